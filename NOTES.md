@@ -1,0 +1,15 @@
+# Notes
+
+## Open questions about the spec
+- **What does "closest" mean?** Taken as the least sum of squared differences in red, green and blue, over the pixels of the block that are inside its picture, with the best available shift.
+- **Who decides on the "optional" flips and shifts?** They cost bits in every block, so the command leaves them out of a file where those bits do more good as a wider index. A flip or a shift is "available" only if the file has bits for it.
+- **May a brightness shift clip?** Taken as no. A shift that would take any value of an entry below 0 or above 255 isn't available for that entry, so a shift never changes a hue.
+- **How is the logo marked?** By rectangles on the command line. Every block that a rectangle touches is a logo block.
+
+## Rules that must always hold
+1. The packed file, with its codebook, indices and headers, is never larger than the space I gave.
+2. My logo comes back pixel for pixel. If it can't, I'm told so and nothing is written.
+3. Every other block gets the closest entry, flip and shift that the file has.
+4. No flash is spent on an entry that no block uses.
+5. The decoder needs no heap and no buffer, writes only inside its picture's part of the frame buffer, and can't be crashed or hung by damaged flash.
+6. The same pictures and options always give the same bytes.
