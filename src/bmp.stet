@@ -1,0 +1,121 @@
+// Reads and writes uncompressed BMP, the format that firmware artwork is delivered in.
+
+must not panic
+
+import ./picture { Length, Picture }
+
+const file_header_size = 14
+const info_header_size = 40  // Later versions of the header add fields after these 40 bytes.
+const headers_size = file_header_size + info_header_size
+
+// The values of the header's compression field that mean "not compressed".
+const plain_colors = 0
+const masked_colors = 3
+
+pub table Problem | message: LogLine {
+  not_bmp         | "it isn't a BMP picture"
+  truncated       | "the picture is cut short"
+  unsupported     | "only uncompressed BMP with 1, 4, 8, 24 or 32 bits a pixel can be read"
+  bad_size        | "the width and height must be from 1 to 65,535"
+  bad_color       | "a pixel's color isn't in the palette"
+  transparent     | "it has transparent pixels, so flatten it onto its background first"
+  too_large       | "the picture is too large for a BMP file"
+}
+
+type Depth = Int where it == 1 or it == 4 or it == 8 or it == 24 or it == 32
+
+// How a row's bytes stand for colors. The palette has four bytes for each color.
+type Colors { depth: Depth, palette: [u8] = [], has_alpha: Bool = false }
+
+pub fn read(file: [u8]) -> Picture fails Problem {
+  if not file.starts_with("BM") { fail :not_bmp }
+  if file.size < headers_size { fail :truncated }
+  colors = read_colors(file)
+
+  // A negative height means that the top row comes first.
+  signed_height = Int(i32.wrap(file.load_le32(22)))
+  width = Length.of(file.load_le32(18)) else fail :bad_size
+  height = Length.of(signed_height.abs()) else fail :bad_size
+  row_size = padded_row_size(width, colors.depth)
+  start = Int(file.load_le32(10))
+  rows = file.slice(start, start + row_size * height) else fail :truncated
+
+  var pixels = List.filled(width * height, u32(0))
+  for y in 0..height {
+    stored_y = if signed_height < 0 { y } else { height - 1 - y }
+    row = rows[stored_y * row_size..(stored_y + 1) * row_size]
+    for x in 0..width { pixels[y * width + x] = colors.pixel_at(row, x) }
+  }
+
+  Picture { width, height, pixels }
+}
+
+fn read_colors(file: [u8]) -> Colors fails Problem {
+  require file.size >= headers_size
+
+  info_size = Int(file.load_le32(14))
+  depth = Depth.of(file.load_le16(28)) else fail :unsupported
+  compression = file.load_le32(30)
+  if info_size < info_header_size { fail :unsupported }
+
+  if compression == masked_colors and depth == 32 {
+    masks = file.slice(headers_size, headers_size + 16) else fail :truncated
+    if masks.load_le32(0) != 0xff0000
+        or masks.load_le32(4) != 0xff00
+        or masks.load_le32(8) != 0xff {
+      fail :unsupported
+    }
+
+    return Colors { depth, has_alpha: info_size >= 56 and masks.load_le32(12) != 0 }
+  }
+
+  if compression != plain_colors { fail :unsupported }
+  if depth > 8 { return Colors { depth } }
+
+  listed = Int(file.load_le32(46))
+  count = if listed == 0 { 1 << depth } else { listed }
+  start = file_header_size + info_size
+  Colors { depth, palette: file.slice(start, start + 4 * count) else fail :truncated }
+}
+
+inline fn Colors.pixel_at(self, row: [u8], x: Int) -> u32 fails Problem {
+  require 0 <= x < 65_535, (x + 1) * @depth <= row.size * 8
+
+  first_bit = x * @depth
+  at = first_bit / 8
+  if @depth > 8 {
+    if @depth == 32 and @has_alpha and row[at + 3] != 255 { fail :transparent }
+    return picture.pixel(row[at + 2], row[at + 1], row[at])
+  }
+
+  index = (Int(row[at]) >> (8 - @depth - first_bit % 8)) % (1 << @depth)
+  [blue, green, red] = @palette.slice(4 * index, 4 * index + 3) else fail :bad_color
+  picture.pixel(red, green, blue)
+}
+
+fn padded_row_size(width: Length, depth: Depth) -> Size { (width * depth + 31) / 32 * 4 }
+
+// Writes 24 bits a pixel, bottom row first, which is the form that every reader accepts.
+pub fn write(image: Picture) -> List<u8> fails Problem {
+  row_size = padded_row_size(image.width, 24)
+  file_size = u32.of(headers_size + row_size * image.height) else fail :too_large
+
+  var file = List.filled(file_size, u8(0))
+  file[..2].copy_from("BM")
+  file.store_le32(2, file_size)
+  file.store_le32(10, headers_size)
+  file.store_le32(14, info_header_size)
+  file.store_le32(18, u32(image.width))
+  file.store_le32(22, u32(image.height))
+  file.store_le16(26, 1)  // There's always one plane.
+  file.store_le16(28, 24)
+  for y in 0..image.height {
+    start = headers_size + (image.height - 1 - y) * row_size
+    for x in 0..image.width {
+      color = image.pixels[y * image.width + x].le_bytes()
+      file[start + 3 * x..start + 3 * x + 3].copy_from(color[..3])
+    }
+  }
+
+  file
+}

@@ -1,0 +1,70 @@
+// Builds a file by hand. `extra` is what comes between the 40-byte header and the rows.
+fn file_of(
+  width: Int,
+  height: Int,
+  depth: u16,
+  rows: [u8],
+  extra: [u8] = [],
+  compression: u32 = 0,
+  info_size: u32 = 40,
+) -> List<u8> {
+  var file = copy "BM".bytes
+  start = 54 + extra.size
+  for field in [start + rows.size, 0, start, Int(info_size), width, height] {
+    file.put_le32(u32.wrap(field))
+  }
+
+  file.put_le16(1)
+  file.put_le16(depth)
+  palette_size = if depth <= 8 { u32(extra.size / 4) } else { 0 }
+  for field in [compression, 0, 0, 0, palette_size, 0] { file.put_le32(field) }
+  concat([file, extra, rows])
+}
+
+const red_and_blue: List<u8> = [0, 0, 255, 0, 255, 0, 0, 0]
+const masks_with_alpha: List<u8> = [0, 0, 255, 0, 0, 255, 0, 0, 255, 0, 0, 0, 0, 0, 0, 255]
+
+test "rows are padded, and go bottom up unless the height is negative" {
+  rows: List<u8> = [1, 2, 3, 0, 4, 5, 6, 0]
+  expect read(file_of(1, 2, 24, rows)).pixels == [0x060504, 0x030201]
+  expect read(file_of(1, -2, 24, rows)).pixels == [0x030201, 0x060504]
+  expect write(Picture { width: 1, height: 2, pixels: [0x060504, 0x030201] })
+    == file_of(1, 2, 24, rows)
+}
+
+test "a palette is read at each depth" {
+  expected: List<u32> = [0x0000ff, 0xff0000, 0x0000ff]
+  expect read(file_of(3, 1, 1, [0b1010_0000, 0, 0, 0], red_and_blue)).pixels == expected
+  expect read(file_of(3, 1, 4, [0x10, 0x10, 0, 0], red_and_blue)).pixels == expected
+  expect read(file_of(3, 1, 8, [1, 0, 1, 0], red_and_blue)).pixels == expected
+  expect read(file_of(3, 1, 8, [1, 2, 1, 0], red_and_blue)) fails :bad_color
+}
+
+test "a fourth byte is ignored, unless it's declared as alpha" {
+  expect read(file_of(1, 1, 32, [1, 2, 3, 9])).pixels == [0x030201]
+  expect read(file_of(1, 1, 32, [1, 2, 3, 9], masks_with_alpha[..12], 3)).pixels == [0x030201]
+  expect read(file_of(1, 1, 32, [1, 2, 3, 255], masks_with_alpha, 3, 56)).pixels == [0x030201]
+  expect read(file_of(1, 1, 32, [1, 2, 3, 9], masks_with_alpha, 3, 56)) fails :transparent
+}
+
+test "what can't be read is refused with its reason" {
+  expect read("P6 1 1 255 abc") fails :not_bmp
+  expect read(file_of(1, 1, 16, [0, 0, 0, 0])) fails :unsupported
+  expect read(file_of(1, 1, 8, [0, 0, 0, 0], red_and_blue, 1)) fails :unsupported
+  expect read(file_of(1, 1, 32, [0, 0, 0, 0], masks_with_alpha.reversed(), 3)) fails :unsupported
+  expect read(file_of(each(0, -1, 65_536), 1, 24, [])) fails :bad_size
+  expect read(file_of(65_535, 65_535, 24, [0, 0, 0, 0])) fails :truncated
+}
+
+test "a file that's cut short anywhere is refused" {
+  file = file_of(3, 1, 8, [1, 0, 1, 0], red_and_blue)
+  for size in 2..file.size { expect read(file[..size]) fails :truncated }
+}
+
+test "reading undoes writing" (colors: List<u32>, extra_width: u8) {
+  width = Int(extra_width) % 5 + 1
+  if colors.size < width { return }
+  height = colors.size / width
+  image = Picture { width, height, pixels: colors[..width * height].map(color => color >> 8) }
+  expect read(write(image)) == image
+}
