@@ -1,0 +1,187 @@
+// Draws pictures from a packed file straight into a frame buffer. This is the part that a firmware
+// needs. It reads the codebook and the codes where they lie, and keeps only a few numbers of its
+// own.
+
+must not panic
+
+import crc
+import ./format { Code, Dimensions, EntryCount, Flip, ShiftBits, ShiftStep, Side, Style }
+import ./picture { Length }
+
+pub table Damage | message: LogLine {
+  not_packed     | "it isn't a file of packed pictures"
+  truncated      | "the file is cut short"
+  bad_header     | "a header has an impossible value"
+  bad_checksum   | "the checksum doesn't match, so the file is damaged"
+  bad_index      | "a block names an entry that the codebook doesn't have"
+  bad_shift      | "a block's shift takes a color out of range"
+}
+
+// A packed file whose headers and checksum are in order.
+pub type Archive {
+  pub readonly style: Style,
+  pub readonly entry_count: EntryCount,
+  pub readonly picture_count: u16,
+  pub readonly size: Size,  // This leaves out any erased flash that follows the file.
+  flash: [u8],
+}
+
+// One picture of an archive, ready to be drawn.
+pub type Screen {
+  pub readonly dimensions: Dimensions,
+  style: Style,
+  entry_count: EntryCount,
+  codebook: [u8],
+  codes: [u8],
+}
+  where codebook.size == entry_count * style.entry_size(),
+    codes.size == dimensions.codes_size(style.side, style.code_bits(entry_count))
+
+pub fn open(flash: [u8]) -> Archive fails Damage {
+  claim never allocates
+  claim terminates
+
+  if not flash.starts_with(format.magic) { fail :not_packed }
+  if flash.size < format.header_size { fail :truncated }
+  if flash[5] != 0 and flash[5] != 2 { fail :bad_header }
+  style = Style {
+    side: Side.of(flash[4]) else fail :bad_header,
+    has_flips: flash[5] == 2,
+    shift_bits: ShiftBits.of(flash[6]) else fail :bad_header,
+    shift_step: ShiftStep.of(flash[7]) else fail :bad_header,
+  }
+
+  entry_count = EntryCount.of(flash.load_le32(8)) else fail :bad_header
+  picture_count = flash.load_le16(12)
+  end = picture_offset(flash, style, entry_count, picture_count)
+  if end > flash.size - format.checksum_size { fail :truncated }
+  if crc.crc32(0, flash[..end]) != flash.load_le32(end) { fail :bad_checksum }
+  Archive { style, entry_count, picture_count, size: end + format.checksum_size, flash }
+}
+
+// Returns the picture with this number, counting from 0, or none if there aren't that many.
+pub fn Archive.screen(self, number: u16) -> Screen? fails Damage {
+  claim never allocates
+  claim terminates
+
+  if number >= @picture_count { return none }
+  read_screen(@flash, @style, @entry_count, picture_offset(@flash, @style, @entry_count, number))
+}
+
+// Skips the codebook and this many pictures. The file has no directory, which would cost flash.
+fn picture_offset(flash: [u8], style: Style, entry_count: EntryCount, number: u16) -> Size
+    fails Damage {
+  var offset: Size = format.header_size + entry_count * style.entry_size()
+  for _ in 0..number {
+    offset += format.picture_header_size + read_screen(flash, style, entry_count, offset).codes.size
+  }
+
+  offset
+}
+
+fn read_screen(flash: [u8], style: Style, entry_count: EntryCount, offset: Size) -> Screen
+    fails Damage {
+  claim if succeeds {
+    offset + format.picture_header_size + result.codes.size <= flash.size
+  }
+
+  codebook_end = format.header_size + entry_count * style.entry_size()
+  codebook = flash.slice(format.header_size, codebook_end) else fail :truncated
+  start = offset + format.picture_header_size
+  if start > flash.size { fail :truncated }
+  dimensions = Dimensions {
+    width: Length.of(flash.load_le16(offset)) else fail :bad_header,
+    height: Length.of(flash.load_le16(offset + 2)) else fail :bad_header,
+  }
+
+  size = dimensions.codes_size(style.side, style.code_bits(entry_count))
+  codes = flash.slice(start, start + size) else fail :truncated
+  Screen { dimensions, style, entry_count, codebook, codes }
+}
+
+// Returns the code of a block. Blocks are numbered row by row from the top left.
+pub fn Screen.code(self, block: Size) -> Code {
+  require block < @dimensions.block_count(@style.side)
+
+  code_bits = @style.code_bits(@entry_count)
+  first_bit = block * code_bits
+  prove first_bit + code_bits <= @dimensions.block_count(@style.side) * code_bits
+  bits = bits_from(@codes, first_bit)
+
+  index_bits = format.index_bits(@entry_count)
+  flip_bits = @style.flip_bits()
+  shift = (bits >> (index_bits + flip_bits)) & ((1 << @style.shift_bits) - 1)
+  Code {
+    entry: u32(bits & ((1 << index_bits) - 1)),
+    flip: (bits >> index_bits) & ((1 << flip_bits) - 1),
+    steps: i8(shift + @style.lowest_steps()),
+  }
+}
+
+// Returns the next 56 bits, or as many as there are.
+inline fn bits_from(bytes: [u8], first_bit: Size) -> Int {
+  require first_bit <= bytes.size * 8
+  claim result >= 0
+
+  at = first_bit / 8
+  var word = u64(0)
+  if at + 8 <= bytes.size {
+    word = bytes.load_le64(at)
+  } else {
+    for i in 0..bytes.size - at { word |= u64(bytes[at + i]) << (8 * i) }
+  }
+
+  Int((word >> (first_bit % 8)) & 0xff_ffff_ffff_ffff)
+}
+
+// Draws the picture with its top left pixel at frame[0], and its rows `stride` pixels apart. To put
+// it elsewhere, pass the part of the frame buffer that starts there. Pixels are 0x00RRGGBB. A block
+// that can't be drawn stops the drawing, and leaves what came before it.
+pub fn Screen.draw(self, edit frame: [u32], stride: u32) fails Damage {
+  require stride >= @dimensions.width
+  require (@dimensions.height - 1) * Int(stride) + @dimensions.width <= frame.size
+  claim never allocates
+  claim terminates
+
+  side = @style.side
+  columns = @dimensions.columns(side)
+  for row in 0..@dimensions.rows(side) {
+    for column in 0..columns {
+      code = @code(row * columns + column)
+      if code.entry >= @entry_count { fail :bad_index }
+      entry_start = Int(code.entry) * @style.entry_size()
+      entry = @codebook[entry_start..entry_start + @style.entry_size()]
+      shift = Int(code.steps) * @style.shift_step
+      if shift != 0 and not can_shift(entry, shift) { fail :bad_shift }
+
+      left = column * side
+      top = row * side
+      width = min(side, @dimensions.width - left)
+      for y in 0..min(side, @dimensions.height - top) {
+        start = (top + y) * Int(stride) + left
+        draw_row(edit frame[start..start + width], entry, side, code.flip, shift, y)
+      }
+    }
+  }
+}
+
+fn can_shift(entry: [u8], shift: Int) -> Bool {
+  var darkest = u8(255), brightest = u8(0)
+  for value in entry {
+    darkest = min(darkest, value)
+    brightest = max(brightest, value)
+  }
+
+  -Int(darkest) <= shift <= 255 - Int(brightest)
+}
+
+inline fn draw_row(edit line: [u32], entry: [u8], side: Side, flip: Flip, shift: Int, y: Int) {
+  require entry.size == 3 * side * side, line.size <= side, 0 <= y < side, -32_768 <= shift < 32_768
+
+  // No color leaves its range, so one addition in two's complement shifts all three.
+  addend = u32.wrap(shift * 0x01_01_01)
+  for x, edit pixel in line {
+    at = format.flipped_offset(side, flip, x, y)
+    pixel = picture.pixel(entry[at], entry[at + 1], entry[at + 2]) +% addend
+  }
+}
