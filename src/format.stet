@@ -14,8 +14,8 @@
 // A code is an index, a flip and a shift, in that order from its lowest bit. The index has the
 // fewest bits that can number the entries. The flip's low bit swaps left and right, and its high
 // bit swaps top and bottom. The shift counts steps up from the lowest that its bits allow, so three
-// bits stand for -4 to 3 steps. A picture's codes are packed lowest bit first, and padded with zeros
-// to a whole byte. Blocks may hang over a picture's right and bottom edges.
+// bits stand for -4 to 3 steps. A picture's codes are packed lowest bit first, and padded with
+// zeros to a whole byte. Blocks may hang over a picture's right and bottom edges.
 
 must not panic
 
@@ -49,7 +49,9 @@ pub data Dimensions { width: Length, height: Length }
 
 pub fn Style.entry_size(self) -> Size { 3 * @side * @side }
 
-pub fn Style.flip_bits(self) -> Size { if @has_flips { 2 } else { 0 } }
+pub fn Style.flip_bits(self) -> Size {
+  if @has_flips { 2 } else { 0 }
+}
 
 pub fn Style.flip_count(self) -> Size { 1 << @flip_bits() }
 

@@ -6,11 +6,8 @@ must not panic
 pub type Length = Int where 1 <= it <= 65_535
 
 // Each pixel is 0x00RRGGBB, and the rows go from top to bottom.
-pub data Picture {
-  width: Length,
-  height: Length,
-  pixels: List<u32>,
-} where pixels.size == width * height
+pub data Picture { width: Length, height: Length, pixels: List<u32> }
+  where pixels.size == width * height
 
 pub fn pixel(red: u8, green: u8, blue: u8) -> u32 {
   (u32(red) << 16) | (u32(green) << 8) | u32(blue)
