@@ -1,0 +1,136 @@
+// A form of a block in which comparing it with all four flips of an entry costs one dot product.
+//
+// Each value in a block's top left quarter has three mirror images. Folding replaces those four by
+// their sum and three differences, which are its four parts. A flip only changes the signs of two
+// parts, and a shift only changes the sums. Folding also makes every squared distance exactly four
+// times as large, so errors can be worked out exactly without unfolding.
+//
+// No arithmetic here can overflow. A folded value is at most 1,020, and a dot product is at most
+// 4 * 192 * 255 * 255. The loops use wrapping operators only so that they need no guards.
+
+import ./blocks
+import ./format { Flip, Side, Style }
+
+// A row has four values of each part, one part after another. A block with a side of 4 has 3 rows,
+// and one with a side of 8 has 12.
+pub data Folded<rows> {
+  values: [[i16; 16]; rows],
+  energy: i32,  // This is the sum of the squares of the block's own values.
+  sum: i32,
+  darkest: u8,
+  brightest: u8,
+}
+
+// The best way to draw a block from one entry, and the sum of squared differences that's left.
+pub data Fit { flip: Flip, steps: i8, error: i32 }
+
+// What each flip multiplies each part by. Part 1 is left minus right, and part 2 is top minus
+// bottom.
+pub const signs: [[i16; 4]; 4] = [[1, 1, 1, 1], [1, -1, 1, -1], [1, 1, -1, -1], [1, -1, -1, 1]]
+
+// Returns where a block has the `at`th value of its top left quarter, once it's been flipped.
+inline fn mirror_offset(side: Side, flip: Flip, at: Size) -> Size {
+  half = side / 2
+  format.flipped_offset(side, flip, at / 3 % half, at / 3 / half) + at % 3
+}
+
+inline fn side_of(rows: Int) -> Side {
+  if rows == 3 { 4 } else { 8 }
+}
+
+pub fn fold<rows>(pixels: [u8]) -> Folded<rows> {
+  require rows == 3 or rows == 12, pixels.size == 16 * rows
+
+  var values = [[i16(0); 16]; rows], energy = i32(0), sum = i32(0)
+  for at in 0..4 * rows {
+    for flip in 0..4 {
+      value = i16(pixels[mirror_offset(side_of(rows), flip, at)])
+      for part in 0..4 {
+        values[at / 4][4 * part + at % 4] += signs[flip][part] * value
+      }
+
+      energy += i32(value) * i32(value)
+      sum += i32(value)
+    }
+  }
+
+  (darkest, brightest) = blocks.extremes(pixels)
+  Folded { values, energy, sum, darkest, brightest }
+}
+
+// Returns the pixels that are nearest to these folded values, which needn't be any real block's.
+pub fn unfold<rows>(value_at: fn(Int, Int) -> F64) -> List<u8> {
+  var pixels = List.filled(16 * rows, u8(0))
+  for at in 0..4 * rows {
+    for flip in 0..4 {
+      var total = 0.0
+      for part in 0..4 {
+        total += F64(signs[flip][part]) * value_at(at / 4, 4 * part + at % 4)
+      }
+
+      pixels[mirror_offset(side_of(rows), flip, at)] =
+        u8((total / 4.0).round().to_int_clamped(0, 255))
+    }
+  }
+
+  pixels
+}
+
+// The steps of shift that are available for an entry: those that the style has, and that take none
+// of its values out of range.
+pub data Reach { lowest: i32, highest: i32 }
+
+pub fn reach(style: Style, darkest: u8, brightest: u8) -> Reach {
+  Reach {
+    lowest: i32(max(style.lowest_steps(), -(Int(darkest) / style.shift_step))),
+    highest: i32(min(style.highest_steps(), (255 - Int(brightest)) / style.shift_step)),
+  }
+}
+
+// Adds the best shift to an unshifted `error`. The block's `count` values add up to `excess` more
+// than the entry's. The error is a parabola in the shift, so the nearest step in reach is the best.
+pub inline fn with_shift(
+  flip: Flip,
+  error: i32,
+  excess: i32,
+  count: i32,
+  step: i32,
+  reach: Reach,
+) -> Fit {
+  if reach.lowest == reach.highest { return Fit { flip, steps: 0, error } }
+  unit = count * step
+  steps = (2 * excess + unit).floor_div(2 * unit).clamp(reach.lowest, reach.highest)
+  shift = steps * step
+  Fit { flip, steps: i8(steps), error: error + shift * (count * shift - 2 * excess) }
+}
+
+pub inline fn fit<rows>(
+  block: Folded<rows>,
+  entry: Folded<rows>,
+  reach: Reach,
+  style: Style,
+) -> Fit {
+  var pairs = [i32(0); 8]
+  for row in 0..rows {
+    for k in 0..8 {
+      pairs[k] +%= i32(block.values[row][2 * k]) *% i32(entry.values[row][2 * k])
+        +% i32(block.values[row][2 * k + 1]) *% i32(entry.values[row][2 * k + 1])
+    }
+  }
+
+  // The flip is kept in the two low bits, which are free because a folded dot product is four times
+  // the plain one. Ties go to the lower flip.
+  var best = i32.min_value()
+  for flip in 0..4 {
+    var dot = i32(0)
+    for part in 0..4 {
+      dot +%= i32(signs[flip][part]) *% (pairs[2 * part] +% pairs[2 * part + 1])
+    }
+
+    if flip == 0 or style.has_flips { best = max(best, dot +% i32(3 - flip)) }
+  }
+
+  error = block.energy +% entry.energy -% 2 *% (best >> 2)
+  count = i32(16 * rows)
+  with_shift(3 - Int(best & 3), error, block.sum - entry.sum, count, i32(style.shift_step), reach)
+}
