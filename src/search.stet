@@ -1,0 +1,306 @@
+// Finds a block's closest entry, flip and shift. The answer is exact, though most entries are
+// skipped.
+//
+// Entries are kept in tiles of 16, which are compared with a block all at once, and the tiles are
+// the leaves of a k-d tree. The tree is built on a few traits of a block that no flip changes, and
+// that two blocks can't differ in by more than they differ in all. So a branch can be skipped when
+// its traits alone are further away than the best entry that's been found.
+
+import ./blocks { Block }
+import ./folded { Fit, Folded, Reach }
+import ./format { Style }
+
+const tile_size = 16
+
+// Traits are floats of at most about 3,500, so they're rounded by far less than this. Each entry's
+// bounds are widened by it, so that rounding can never hide the closest entry.
+const trait_margin: F32 = 0.05
+
+// Brightness, two measures of hue, and the amount of detail in each folded part. The last is
+// unused.
+type Traits = [F32; 8]
+
+type Bounds { low: Traits, high: Traits }
+type Node { bounds: Bounds, below: Below }
+type Below = tile(u32) | branches(u32, u32)
+
+// Each array has a lane for each entry. `pairs` has two neighboring values for each, to suit the
+// instruction that multiplies and adds pairs.
+type Tile<rows> {
+  pairs: [[[i16; 32]; 8]; rows],
+  numbers: [u32; 16],
+  energies: [i32; 16],
+  sums: [i32; 16],
+  whole_steps: [i32; 16],  // The sum, divided by what one step of shift adds to it.
+  remainders: [i32; 16],
+  lowest: [i32; 16],
+  highest: [i32; 16],
+}
+
+pub data Match { entry: u32, fit: Fit }
+
+pub type Index<rows> {
+  style: Style,
+  entries: List<Folded<rows>>,
+  nodes: List<Node> = [],  // The root is the last.
+  tiles: List<Tile<rows>> = [],
+}
+
+type Member { number: u32, bounds: Bounds }
+
+pub fn index<rows>(take entries: List<Folded<rows>>, style: Style) -> Index<rows> {
+  require not entries.is_empty(), style.entry_size() == 16 * rows
+
+  var members = List.filled_by(entries.size, i => Member {
+    number: u32(i),
+    bounds: bounds_of(entries[i], style),
+  })
+
+  var built = Index { style, entries }
+  _ = built.add_node(edit members)
+  built
+}
+
+fn Index.add_node<rows>(edit self, edit members: [Member]) -> u32 {
+  var bounds = members[0].bounds, shared = copy members[0].bounds
+  for member in members {
+    for k in 0..8 {
+      bounds.low[k] = min(bounds.low[k], member.bounds.low[k])
+      bounds.high[k] = max(bounds.high[k], member.bounds.high[k])
+      shared.low[k] = max(shared.low[k], member.bounds.low[k])
+      shared.high[k] = min(shared.high[k], member.bounds.high[k])
+    }
+  }
+
+  var below = Below.tile(u32(@tiles.size))
+  if members.size <= tile_size {
+    @tiles.push(@tile_of(members))
+  } else {
+    // Split on the trait with the widest gap between two members, and keep the tiles full.
+    var widest = 0
+    for k in 1..7 {
+      if shared.low[k] - shared.high[k] > shared.low[widest] - shared.high[widest] { widest = k }
+    }
+
+    members.sort_by(member => member.bounds.low[widest] + member.bounds.high[widest])
+    middle = (members.size / 2).round_up(tile_size)
+    below = :branches(@add_node(edit members[..middle]), @add_node(edit members[middle..]))
+  }
+
+  @nodes.push(Node { bounds, below })
+  u32(@nodes.size - 1)
+}
+
+fn Index.tile_of<rows>(self, members: [Member]) -> Tile<rows> {
+  zeros = [i32(0); 16]
+  var tile = Tile {
+    pairs: [[[i16(0); 32]; 8]; rows],
+    numbers: [u32(0); 16],
+    energies: zeros,
+    sums: zeros,
+    whole_steps: zeros,
+    remainders: zeros,
+    lowest: zeros,
+    highest: zeros,
+  }
+
+  unit = i32(16 * rows * @style.shift_step)
+  for lane in 0..tile_size {
+    number = members[min(lane, members.size - 1)].number  // Spare lanes repeat the last entry.
+    entry = @entries[number]
+    for row in 0..rows {
+      for k in 0..16 {
+        tile.pairs[row][k / 2][2 * lane + k % 2] = entry.values[row][k]
+      }
+    }
+
+    reach = folded.reach(@style, entry.darkest, entry.brightest)
+    tile.numbers[lane] = number
+    tile.energies[lane] = entry.energy
+    tile.sums[lane] = entry.sum
+    tile.whole_steps[lane] = entry.sum / unit
+    tile.remainders[lane] = entry.sum % unit
+    tile.lowest[lane] = reach.lowest
+    tile.highest[lane] = reach.highest
+  }
+
+  tile
+}
+
+// Each trait is the block's length along one of seven directions or subspaces that are all at right
+// angles, which is why their distance is never more than the blocks' own.
+inline fn traits_of<rows>(block: Folded<rows>) -> Traits {
+  var colors = [0; 3], squares = [0; 4]
+  for row in 0..rows {
+    for k in 0..4 { colors[(4 * row + k) % 3] += Int(block.values[row][k]) }
+    for k in 0..16 {
+      squares[k / 4] += Int(block.values[row][k]) * Int(block.values[row][k])
+    }
+  }
+
+  [red, green, blue] = colors
+  pixels = 16 * rows / 3
+  even_detail = squares[0] * pixels / 4 - (red * red + green * green + blue * blue)
+  [
+    F32(red + green + blue) / F32(3 * pixels).sqrt(),
+    F32(red - blue) / F32(2 * pixels).sqrt(),
+    F32(red - 2 * green + blue) / F32(6 * pixels).sqrt(),
+    (F32(even_detail) / F32(pixels)).sqrt(),
+    F32(squares[1]).sqrt() / 2.0,
+    F32(squares[2]).sqrt() / 2.0,
+    F32(squares[3]).sqrt() / 2.0,
+    0.0,
+  ]
+}
+
+// Returns bounds on the traits of all that an entry can draw. A shift changes only its brightness.
+fn bounds_of<rows>(entry: Folded<rows>, style: Style) -> Bounds {
+  traits = traits_of(entry)
+  var bounds = Bounds { low: traits, high: traits }
+  reach = folded.reach(style, entry.darkest, entry.brightest)
+  step = F32(style.shift_step) * F32(16 * rows).sqrt()
+  bounds.low[0] += F32(reach.lowest) * step
+  bounds.high[0] += F32(reach.highest) * step
+  for k in 0..8 {
+    bounds.low[k] -= trait_margin
+    bounds.high[k] += trait_margin
+  }
+
+  bounds
+}
+
+// Returns an error that nothing within these bounds can beat.
+inline fn Bounds.least_error(self, traits: Traits) -> F32 {
+  var squares = [F32(0); 8]
+  for k in 0..8 {
+    below = @low[k] - traits[k]
+    above = traits[k] - @high[k]
+    larger = if below > above { below } else { above }
+    gap = if larger > 0.0 { larger } else { 0.0 }
+    squares[k] = gap * gap
+  }
+
+  ((squares[0] + squares[4]) + (squares[2] + squares[6]))
+    + ((squares[1] + squares[5]) + (squares[3] + squares[7]))
+}
+
+// This is for a block that's wholly inside its picture.
+pub simd fn Index.closest<rows>(self, block: Folded<rows>) -> Match {
+  traits = traits_of(block)
+  var best = u32(0), best_error = i32.max_value()
+
+  // The tree is balanced, so it has fewer than 32 levels, and each leaves one branch waiting.
+  var waiting = [(u32(@nodes.size - 1), F32(0)); 32], count = 1
+  while count > 0 {
+    count -= 1
+    (node, least_error) = waiting[count]
+    if least_error >= F32(best_error) { continue }
+    match @nodes[node].below {
+      :branches(left, right) => {
+        first = (left, @nodes[left].bounds.least_error(traits))
+        second = (right, @nodes[right].bounds.least_error(traits))
+        waiting[count + Int(first.1 <= second.1)] = first  // The nearer one goes on top.
+        waiting[count + Int(first.1 > second.1)] = second
+        count += 2
+      }
+      :tile(number) => {
+        errors = @tiles[number].errors(block, @style)
+        var least = i32.max_value()
+        for lane in 0..16 { least = min(least, errors[lane]) }
+        if least < best_error {
+          best_error = least
+          best = @tiles[number].numbers[errors.find(least) else panic("it's one of them")]
+        }
+      }
+    }
+  }
+
+  entry = @entries[best]
+  reach = folded.reach(@style, entry.darkest, entry.brightest)
+  Match { entry: best, fit: folded.fit(block, entry, reach, @style) }
+}
+
+// Returns the error that `folded.fit` would give for each entry. As there, nothing can overflow.
+inline fn Tile.errors<rows>(self, block: Folded<rows>, style: Style) -> [i32; 16] {
+  var dots = [[i32(0); 16]; 4]
+  for row in 0..rows {
+    for pair in 0..8 {
+      first = i32(block.values[row][2 * pair])
+      second = i32(block.values[row][2 * pair + 1])
+      for lane in 0..16 {
+        dots[pair / 2][lane] +%= i32(@pairs[row][pair][2 * lane]) *% first
+          +% i32(@pairs[row][pair][2 * lane + 1]) *% second
+      }
+    }
+  }
+
+  // Dividing the two sums separately gives the nearest step with no division in the lanes.
+  count = i32(16 * rows)
+  step = i32(style.shift_step)
+  whole_steps = (block.sum + count * step / 2) / (count * step)
+  remainder = (block.sum + count * step / 2) % (count * step)
+
+  var errors = [i32(0); 16]
+  for lane in 0..16 {
+    (upper, lower) = (dots[0][lane] +% dots[2][lane], dots[0][lane] -% dots[2][lane])
+    (upper_side, lower_side) = (dots[1][lane] +% dots[3][lane], dots[1][lane] -% dots[3][lane])
+    unflipped = upper +% upper_side
+    flipped = max(upper -% upper_side, max(lower +% lower_side, lower -% lower_side))
+    dot = if style.has_flips { max(unflipped, flipped) } else { unflipped }
+
+    nearest = whole_steps -% @whole_steps[lane] -% i32(remainder < @remainders[lane])
+    shift = min(max(nearest, @lowest[lane]), @highest[lane]) *% step
+    excess = block.sum -% @sums[lane]
+    errors[lane] =
+      block.energy +% @energies[lane] -% (dot >> 1) +% shift *% (count *% shift -% 2 *% excess)
+  }
+
+  errors
+}
+
+// This is for a block that hangs over its picture's edge, where only the pixels that show count.
+// There are few such blocks, so it tries every entry.
+pub simd fn closest_at_edge(block: Block, entries: [List<u8>], style: Style) -> Match {
+  require not entries.is_empty()
+
+  // A flip undoes itself, so the block can be flipped once in place of every entry.
+  shown = List.filled_by(
+    block.pixels.size,
+    i => u8(i / 3 % style.side < block.width and i / 3 / style.side < block.height),
+  )
+  views = List.filled_by(
+    style.flip_count(),
+    flip => (
+      blocks.flipped(block.pixels, style.side, flip),
+      blocks.flipped(shown, style.side, flip),
+    ),
+  )
+
+  count = i32(3 * block.width * block.height)
+  var best = Match { entry: 0, fit: Fit { flip: 0, steps: 0, error: i32.max_value() } }
+  for number, entry in entries {
+    (darkest, brightest) = blocks.extremes(entry)
+    reach = folded.reach(style, darkest, brightest)
+    for flip, (pixels, mask) in views {
+      (error, excess) = masked_difference(pixels, entry, mask)
+      fit = folded.with_shift(flip, error, excess, count, i32(style.shift_step), reach)
+      if fit.error < best.fit.error { best = Match { entry: u32(number), fit } }
+    }
+  }
+
+  best
+}
+
+// Returns the sum of the squared differences, and of the differences, where the mask is 1.
+inline fn masked_difference(pixels: [u8], entry: [u8], mask: [u8]) -> (i32, i32) {
+  require entry.size == pixels.size, mask.size == pixels.size
+
+  var squares = i32(0), sum = i32(0)
+  for i in 0..pixels.size {
+    difference = (i32(pixels[i]) - i32(entry[i])) * i32(mask[i])
+    squares +%= difference *% difference
+    sum +%= difference
+  }
+
+  (squares, sum)
+}
