@@ -1,0 +1,226 @@
+// Grows a codebook by splitting the worst-served group of blocks, again and again.
+//
+// Training only decides how good the pictures look. None of the rules about the packed file rests
+// on it, except that it keeps the fixed entries and stays within its limit.
+
+import parallel
+import ./blocks { Block }
+import ./folded { Fit, Folded }
+import ./format { Style }
+import ./search
+
+const rounds_per_split = 3
+const max_refinements = 12
+
+pub data Sample<rows> { block: Folded<rows>, uses: Size }
+
+// The error is the sum of squared differences over every use of every block.
+pub data Codebook {
+  entries: List<List<u8>>,
+  fixed_count: Size,  // This many entries at the start are never changed or removed.
+  error: Int,
+}
+
+// An entry, and the samples that it serves.
+type Group {
+  entry: List<u8>,
+  is_fixed: Bool,
+  members: List<u32> = [],
+  error: Int = 0,
+  worst: u32 = 0,         // This is the member that adds most to the error.
+  center: List<u8> = [],  // This is the members' average, with their flips and shifts undone.
+}
+
+pub fn samples_of<rows>(all: [Block]) -> List<Sample<rows>> {
+  parallel.map(all, block => Sample { block: folded.fold<rows>(block.pixels), uses: block.uses })
+}
+
+// Returns a codebook of at most `limit` entries, which starts with the fixed ones.
+pub fn grow<rows>(
+  samples: [Sample<rows>],
+  fixed: [List<u8>],
+  limit: Size,
+  style: Style,
+) -> Codebook {
+  require not samples.is_empty(), 1 <= limit, fixed.size <= limit
+
+  first = if fixed.is_empty() { [List.filled(style.entry_size(), u8(128))] } else { copy fixed }
+  split_until(samples, regroup(samples, first, fixed.size, style), fixed, limit, style)
+}
+
+// A split only divides one group, so some blocks end up nearer to another group's entry. This moves
+// them there, centers the entries again, and reuses any entry that's left idle, for as long as it
+// pays.
+pub fn refine<rows>(
+  samples: [Sample<rows>],
+  take codebook: Codebook,
+  limit: Size,
+  style: Style,
+) -> Codebook {
+  require codebook.fixed_count <= codebook.entries.size <= limit
+
+  for _ in 0..max_refinements {
+    before = codebook.error
+    groups = regroup(samples, codebook.entries, codebook.fixed_count, style)
+    codebook = split_until(samples, groups, codebook.entries[..codebook.fixed_count], limit, style)
+    if before - codebook.error <= before / 500 { break }
+  }
+
+  codebook
+}
+
+// Gives each sample to its closest entry, and moves each entry that's free to its group's center.
+fn regroup<rows>(
+  samples: [Sample<rows>],
+  entries: [List<u8>],
+  fixed_count: Size,
+  style: Style,
+) -> List<Group> {
+  index = search.index(entries.map(entry => folded.fold<rows>(entry)), style)
+  var members = List.filled(entries.size, List<u32>())
+  for number, entry in parallel.map(samples, sample => index.closest(sample.block).entry) {
+    members[entry].push(u32(number))
+  }
+
+  groups = parallel.filled_by(entries.size, i => {
+    start = Group { entry: entries[i], is_fixed: i < fixed_count }
+    settle(samples, members[i], [start], 2, style)
+  })
+
+  groups.flatten()
+}
+
+fn split_until<rows>(
+  samples: [Sample<rows>],
+  take groups: List<Group>,
+  fixed: [List<u8>],
+  limit: Size,
+  style: Style,
+) -> Codebook {
+  // Each split lowers the error, so this ends even when a split leaves only one group.
+  var heap = Heap.of(groups, is_worse)
+  while heap.size < limit {
+    if (heap.peek()?.error else 0) == 0 { break }
+    worst = heap.pop(is_worse) else panic("it was just seen")
+    for half in take split(samples, worst, style) { heap.push(half, is_worse) }
+  }
+
+  var codebook = Codebook { entries: copy fixed, fixed_count: fixed.size, error: 0 }
+  for group in take heap.into_list() {
+    codebook.error += group.error
+    if not group.is_fixed { codebook.entries.push(group.entry) }
+  }
+
+  codebook
+}
+
+fn is_worse(first: Group, second: Group) -> Bool { first.error > second.error }
+
+// Returns one or two groups with the same members and less error.
+fn split<rows>(samples: [Sample<rows>], group: Group, style: Style) -> List<Group> {
+  // Starting from the worst member and its reflection in the entry cuts the group through its
+  // middle. The worst member and the entry itself would often peel off just that member.
+  entry = folded.fold<rows>(group.entry)
+  worst = samples[group.worst].block
+  fit = folded.fit(worst, entry, folded.reach(style, entry.darkest, entry.brightest), style)
+  toward = folded.unfold<rows>((row, lane) => aligned(worst, fit, style, row, lane))
+  away = List.filled_by(toward.size, i => u8((2 * Int(group.entry[i]) - toward[i]).clamp(0, 255)))
+  kept = Group { entry: group.entry, is_fixed: group.is_fixed }
+  starts = [if group.is_fixed { kept } else { free(away) }, free(toward)]
+  halves = settle(samples, group.members, starts, rounds_per_split, style)
+  if total_error(halves) < group.error { return halves }
+
+  // This can't fail to help, since the worst member is then drawn exactly and no other is worse
+  // off.
+  exact = folded.unfold<rows>((row, lane) => F64(worst.values[row][lane]))
+  settle(samples, group.members, [kept, free(exact)], rounds_per_split, style)
+}
+
+fn free(take entry: List<u8>) -> Group { Group { entry, is_fixed: false } }
+
+fn total_error(groups: [Group]) -> Int { groups.sum(group => group.error) }
+
+// Runs rounds of k-means over some of the samples, and returns the best round's groups. Rounding
+// and the limits on shifts mean that a center isn't always better than the entry that it replaces.
+fn settle<rows>(
+  samples: [Sample<rows>],
+  members: [u32],
+  starts: [Group],
+  rounds: Size,
+  style: Style,
+) -> List<Group> {
+  var best = gather(samples, members, starts, style)
+  for _ in 1..rounds {
+    if best.all(group => group.is_fixed or group.center == group.entry) { break }
+    moved = best.map(group => Group {
+      entry: if group.is_fixed { group.entry } else { group.center },
+      is_fixed: group.is_fixed,
+    })
+
+    next = gather(samples, members, moved, style)
+    if total_error(next) >= total_error(best) { break }
+    best = next
+  }
+
+  best
+}
+
+// What `gather` keeps for a group while it works.
+type Tally<rows> {
+  entry: Folded<rows>,
+  reach: folded.Reach,
+  sums: [[F64; 16]; rows],
+  uses: Int = 0,
+  worst_error: Int = -1,
+}
+
+// Shares the members among a few empty groups, and drops any group that's free and gets none.
+simd fn gather<rows>(
+  samples: [Sample<rows>],
+  members: [u32],
+  starts: [Group],
+  style: Style,
+) -> List<Group> {
+  var groups = copy starts
+  var tallies = starts.map(group => {
+    entry = folded.fold<rows>(group.entry)
+    reach = folded.reach(style, entry.darkest, entry.brightest)
+    Tally { entry, reach, sums: [[0.0; 16]; rows] }
+  })
+
+  for member in members {
+    sample = samples[member]
+    var side = 0, fit = Fit { flip: 0, steps: 0, error: i32.max_value() }
+    for i, tally in tallies {
+      other = folded.fit(sample.block, tally.entry, tally.reach, style)
+      if other.error < fit.error { (side, fit) = (i, other) }
+    }
+
+    edit group = groups[side]
+    edit tally = tallies[side]
+    error = Int(fit.error) * sample.uses
+    group.members.push(member)
+    group.error += error
+    if error > tally.worst_error { (group.worst, tally.worst_error) = (member, error) }
+    tally.uses += sample.uses
+    for row in 0..rows {
+      for lane in 0..16 {
+        tally.sums[row][lane] += F64(sample.uses) * aligned(sample.block, fit, style, row, lane)
+      }
+    }
+  }
+
+  for i, tally in tallies {
+    if groups[i].is_fixed or tally.uses == 0 { continue }
+    groups[i].center = folded.unfold<rows>((row, lane) => tally.sums[row][lane] / F64(tally.uses))
+  }
+
+  groups.retain(group => group.is_fixed or not group.members.is_empty())
+  groups
+}
+
+// Returns a folded value of the entry that would draw this block exactly, with this flip and shift.
+inline fn aligned<rows>(block: Folded<rows>, fit: Fit, style: Style, row: Int, lane: Int) -> F64 {
+  shift = if lane < 4 { 4 * i32(fit.steps) * i32(style.shift_step) } else { 0 }
+  F64(i32(folded.signs[fit.flip][lane / 4]) * i32(block.values[row][lane]) - shift)
+}
