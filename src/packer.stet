@@ -1,0 +1,174 @@
+// Fits artwork into a given space: chooses a style, trains a codebook for it, and checks the
+// result.
+
+import parallel
+import ./blocks { Artwork, Block, Rectangle }
+import ./coding { Coding }
+import ./decoder
+import ./encoder
+import ./exact
+import ./format { Dimensions, Side, Style }
+import ./picture { Picture }
+import ./training { Codebook }
+
+// The shifts that are tried, as bits and the levels in a step. Fine steps suit smooth backgrounds,
+// and coarse ones suit pictures with strong light and shade.
+const shift_ladders = [
+  (2, 2),
+  (2, 16),
+  (3, 1),
+  (3, 4),
+  (3, 16),
+  (4, 2),
+  (4, 8),
+  (5, 4),
+  (6, 2),
+  (8, 1),
+]
+
+// What the packer may choose among.
+pub data Choices { side: Side? = none, may_flip: Bool = true, may_shift: Bool = true }
+
+pub data TooSmall { needed: Int }
+
+pub data Packed {
+  file: List<u8>,
+  // This has each picture's sum of squared differences, as the decoder draws it.
+  errors: List<Int>,
+}
+
+// A style, the entries that draw the logo in it, and how many entries there's room for in all.
+type Plan { style: Style, logo_entries: List<List<u8>>, limit: Size }
+
+type Draft { style: Style, coding: Coding, error: Int }
+
+pub fn pack(artwork: [Artwork], space: Size, choices: Choices = Choices {}) -> Packed
+    fails TooSmall {
+  require 1 <= artwork.size <= 65_535
+
+  pictures = artwork.map(art => art.dimensions())
+  var drafts = List<Draft>(), needed = Int.max_value()
+  for side in [Side(4), Side(8)] {
+    if choices.side is some(chosen) and chosen != side { continue }
+    all = blocks.cut(artwork, side)
+    var plans = List<Plan>()
+    for (style, logo_entries) in take logo_covers(all.distinct, styles(side, choices)) {
+      fewest = max(logo_entries.size, 1)
+      needed = min(needed, encoder.file_size(style, fewest, pictures))
+      limit = encoder.most_entries(style, pictures, space) else continue
+      if fewest <= limit { plans.push(Plan { style, logo_entries, limit }) }
+    }
+
+    if plans.is_empty() { continue }
+    drafts.push(
+      if side == 4 { draft<3>(all, plans, pictures) } else { draft<12>(all, plans, pictures) }
+    )
+  }
+
+  best = drafts.min_by(
+    each => (each.error, encoder.file_size(each.style, each.coding.entries.size, pictures))
+  ) else fail TooSmall { needed }
+  file = encoder.encode(best.style, best.coding.entries, pictures, best.coding.codes)
+  if file.size > space { panic("the packed file is larger than was planned") }
+  Packed { errors: checked_errors(file, artwork), file }
+}
+
+fn styles(side: Side, choices: Choices) -> List<Style> {
+  var all = List<Style>()
+  for has_flips in [false, true] {
+    if has_flips and not choices.may_flip { continue }
+    all.push(Style { side, has_flips })
+    if not choices.may_shift { continue }
+    for (shift_bits, shift_step) in shift_ladders {
+      all.push(Style { side, has_flips, shift_bits, shift_step })
+    }
+  }
+
+  all
+}
+
+fn logo_covers(all: [Block], tried: [Style]) -> List<(Style, List<List<u8>>)> {
+  parallel.map(tried, style => {
+    entries = exact.cover(all, style, all.size, block => block.is_logo)
+    (style, entries else panic("a block never needs more than one entry"))
+  })
+}
+
+// Returns the best coding that's found for one size of block.
+fn draft<rows>(all: blocks.Blocks, plans: [Plan], pictures: [Dimensions]) -> Draft {
+  (style, entries) = lossless(all.distinct, plans, pictures) else trained<rows>(all.distinct, plans)
+  (coded, error) = coding.assign<rows>(all, entries, style)
+  Draft { style, coding: coded, error }
+}
+
+// If there's room to draw everything exactly, returns the smallest way to do that.
+fn lossless(all: [Block], plans: [Plan], pictures: [Dimensions]) -> (Style, List<List<u8>>)? {
+  covers = parallel.map(plans, plan => {
+    exact.cover(all, plan.style, plan.limit, _ => true).map(entries => (plan.style, entries))
+  })
+
+  covers
+    .filter_map(cover => cover)
+    .min_by(((style, entries)) => encoder.file_size(style, entries.size, pictures))
+}
+
+// Grows a codebook for each plan, and refines the one that does best.
+fn trained<rows>(all: [Block], plans: [Plan]) -> (Style, List<List<u8>>) {
+  samples = training.samples_of<rows>(all)
+  grown =
+    parallel.map(plans, plan => training.grow(samples, plan.logo_entries, plan.limit, plan.style))
+  best = grown.find_min_by(codebook => codebook.error) else panic("there's at least one plan")
+  plan = plans[best]
+  (plan.style, training.refine(samples, grown[best], plan.limit, plan.style).entries)
+}
+
+// Draws each picture from the finished bytes, as a firmware would, and returns its error. A logo
+// that's wrong would be a bug here, and mustn't be burned into flash, so that panics.
+fn checked_errors(file: [u8], artwork: [Artwork]) -> List<Int> {
+  var errors = List<Int>()
+  for number, art in artwork {
+    drawn = (unpack(file, u16(number)) catch damage {
+      panic("the packed file is unreadable: {damage.message}")
+    }) else panic("a picture is missing from the packed file")
+
+    if not art.logo.all(area => is_same_within(area, art.picture, drawn)) {
+      panic("the logo didn't come back exactly")
+    }
+
+    errors.push(squared_error(art.picture, drawn))
+  }
+
+  errors
+}
+
+// Returns the picture with this number, or none if the file doesn't have that many.
+pub fn unpack(file: [u8], number: u16) -> Picture? fails decoder.Damage {
+  screen = try decoder.open(file).screen(number)
+  Dimensions { width, height } = screen.dimensions
+  var pixels = List.filled(width * height, u32(0))
+  screen.draw(edit pixels, u32(width))
+  Picture { width, height, pixels }
+}
+
+fn is_same_within(area: Rectangle, original: Picture, drawn: Picture) -> Bool {
+  for y in Int(area.top)..Int(area.top) + area.height {
+    start = y * original.width + area.left
+    if original.pixels[start..start + area.width] != drawn.pixels[start..start + area.width] {
+      return false
+    }
+  }
+
+  true
+}
+
+fn squared_error(original: Picture, drawn: Picture) -> Int {
+  var total = 0
+  for i, pixel in original.pixels {
+    for shift in [0, 8, 16] {
+      difference = Int(u8.wrap(pixel >> shift)) - Int(u8.wrap(drawn.pixels[i] >> shift))
+      total += difference * difference
+    }
+  }
+
+  total
+}

@@ -1,0 +1,157 @@
+import random
+import ./model
+
+type Extent = Int where 1 <= it <= 18
+data Sketch { width: Extent, height: Extent, has_logo: Bool }
+
+// Paints bands of noise of different strengths over a slope, and marks a random rectangle.
+fn artwork_from(sketches: [Sketch], seed: u32) -> List<Artwork> {
+  var rng = random.new(seed), artwork = List<Artwork>()
+  for Sketch { width, height, has_logo } in sketches {
+    var pixels = List<u32>()
+    for y in 0..height {
+      noise = [1, 4, 100][(y / 4 + Int(seed)) % 3]
+      for x in 0..width {
+        pixels.push(
+          picture.pixel(u8(8 * x + rng.below(noise)), u8(255 - 8 * x), u8(5 * y + rng.below(noise)))
+        )
+      }
+    }
+
+    (left, top) = (rng.below(width), rng.below(height))
+    area = Rectangle {
+      left: u16(left),
+      top: u16(top),
+      width: 1 + rng.below(min(width - left, 6)),
+      height: 1 + rng.below(min(height - top, 6)),
+    }
+
+    artwork.push(Artwork {
+      picture: Picture { width, height, pixels },
+      logo: if has_logo { [area] } else { [] },
+    })
+  }
+
+  artwork
+}
+
+fn least_space(artwork: [Artwork], choices: Choices = Choices {}) -> Int {
+  _ = pack(artwork, 0, choices) catch too_small { return too_small.needed }
+  panic("no file is empty")
+}
+
+// Returns the block of a picture whose top left pixel is given, with zeros past the picture's edge.
+fn block_at(image: Picture, left: Int, top: Int, side: Int) -> Block {
+  width = min(side, image.width - left)
+  height = min(side, image.height - top)
+  var pixels = List.filled(3 * side * side, u8(0))
+  for y in 0..height {
+    for x in 0..width {
+      pixel = image.pixels[(top + y) * image.width + left + x]
+      for color in 0..3 {
+        pixels[3 * (y * side + x) + color] = u8.wrap(pixel >> (16 - 8 * color))
+      }
+    }
+  }
+
+  Block { pixels, width, height }
+}
+
+fn touches(area: Rectangle, left: Int, top: Int, side: Int) -> Bool {
+  Int(area.left) < left + side
+    and left < Int(area.left) + area.width
+    and Int(area.top) < top + side
+    and top < Int(area.top) + area.height
+}
+
+// Checks the spec's four promises, going only by the file's bytes and what's drawn from them.
+fn check_promises(artwork: [Artwork], space: Size, packed: Packed) {
+  expect packed.file.size <= space
+
+  archive = decoder.open(packed.file)
+  side = archive.style.side
+  entry_size = 3 * side * side
+  entries = packed.file[14..14 + archive.entry_count * entry_size].chunks(entry_size)
+    .map(entry => copy entry)
+  choices = model.drawable(entries, archive.style)
+  var used = Set<u32>()
+  for number, art in artwork {
+    screen = archive.screen(u16(number)) else panic("a picture is missing")
+    drawn = unpack(packed.file, u16(number)) else panic("a picture is missing")
+    expect drawn.width == art.picture.width and drawn.height == art.picture.height
+
+    var place = 0, total = 0
+    for top in 0..drawn.height by side {
+      for left in 0..drawn.width by side {
+        wanted = block_at(art.picture, left, top, side)
+        error = model.error(wanted, block_at(drawn, left, top, side).pixels, side)
+        expect error == model.least_error(wanted, choices, side)
+        if art.logo.any(area => touches(area, left, top, side)) { expect error == 0 }
+        used.add(screen.code(place).entry)
+        place += 1
+        total += error
+      }
+    }
+
+    expect packed.errors[number] == total
+  }
+
+  expect used.size == archive.entry_count
+}
+
+test "every promise is kept, from the least space up" (
+  first: Sketch,
+  second: Sketch?,
+  choices: Choices,
+  spare: u8,
+  seed: u32,
+) {
+  set_time_limit(120s)
+  artwork = artwork_from(if second is some(other) { [first, other] } else { [first] }, seed)
+  space = least_space(artwork, choices) + 3 * Int(spare)
+  packed = pack(artwork, space, choices)
+  check_promises(artwork, space, packed)
+
+  style = decoder.open(packed.file).style
+  expect style.side == (choices.side else style.side)
+  expect (choices.may_flip or not style.has_flips) and (choices.may_shift or style.shift_bits == 0)
+}
+
+test "the space that's asked for is exactly enough" {
+  artwork =
+    artwork_from([Sketch { width: 17, height: 11, has_logo: each(false, true) }], each(1, 2, 3))
+  needed = least_space(artwork)
+  check_promises(artwork, needed, pack(artwork, needed))
+  expect pack(artwork, needed - 1) fails TooSmall { needed }
+}
+
+test "with room to spare, nothing is lost and the rest isn't used" {
+  artwork = artwork_from([Sketch { width: 18, height: 13, has_logo: false }], 1)
+  packed = pack(artwork, 1 << 56)
+  expect unpack(packed.file, 0) == artwork[0].picture
+  expect packed.file.size <= 22 + 20 * 48 + 13
+  expect pack(artwork, packed.file.size).file == packed.file
+}
+
+test "a mirrored, brightened logo is stored once" {
+  pixels = List.filled_by(32, i => {
+    (x, y) = (i % 8, i / 8)
+    u32(if x < 4 { 0x203040 + 9 * x + 2 * y } else { 0x303040 + 0x1010 + 9 * (7 - x) + 2 * y })
+  })
+
+  logo = Rectangle { left: 0, top: 0, width: 8, height: 4 }
+  artwork = [Artwork { picture: Picture { width: 8, height: 4, pixels }, logo: [logo] }]
+  expect least_space(artwork) == 22 + 48 + 1
+  expect unpack(pack(artwork, 71).file, 0) == artwork[0].picture
+  expect least_space(artwork, Choices { may_flip: false }) == 22 + 2 * 48 + 1
+  expect least_space(artwork, Choices { may_shift: false }) == 22 + 2 * 48 + 1
+}
+
+test "the last check notices one wrong pixel of the logo, and no other" {
+  original = Picture { width: 4, height: 3, pixels: List.filled(12, u32(0)) }
+  var drawn = copy original
+  wrong = each(0..12)
+  drawn.pixels[wrong] = 1
+  area = Rectangle { left: 1, top: 1, width: 2, height: 2 }
+  expect is_same_within(area, original, drawn) == not [5, 6, 9, 10].has(wrong)
+}
