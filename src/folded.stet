@@ -26,7 +26,7 @@ pub data Fit { flip: Flip, steps: i8, error: i32 }
 
 // What each flip multiplies each part by. Part 1 is left minus right, and part 2 is top minus
 // bottom.
-pub const signs: [[i16; 4]; 4] = [[1, 1, 1, 1], [1, -1, 1, -1], [1, 1, -1, -1], [1, -1, -1, 1]]
+const signs: [[i16; 4]; 4] = [[1, 1, 1, 1], [1, -1, 1, -1], [1, 1, -1, -1], [1, -1, -1, 1]]
 
 // Returns where a block has the `at`th value of its top left quarter, once it's been flipped.
 inline fn mirror_offset(side: Side, flip: Flip, at: Size) -> Size {
@@ -99,9 +99,10 @@ pub inline fn with_shift(
 ) -> Fit {
   if reach.lowest == reach.highest { return Fit { flip, steps: 0, error } }
   unit = count * step
-  steps = (2 * excess + unit).floor_div(2 * unit).clamp(reach.lowest, reach.highest)
-  shift = steps * step
-  Fit { flip, steps: i8(steps), error: error + shift * (count * shift - 2 * excess) }
+  above_lowest = u32(max(excess +% (unit >> 1) -% reach.lowest *% unit, 0)) / u32(unit)
+  steps = min(reach.lowest +% i32(above_lowest), reach.highest)
+  shift = steps *% step
+  Fit { flip, steps: i8(steps), error: error +% shift *% (count *% shift -% 2 *% excess) }
 }
 
 pub inline fn fit<rows>(
@@ -133,4 +134,43 @@ pub inline fn fit<rows>(
   error = block.energy +% entry.energy -% 2 *% (best >> 2)
   count = i32(16 * rows)
   with_shift(3 - Int(best & 3), error, block.sum - entry.sum, count, i32(style.shift_step), reach)
+}
+
+// A weighted average of blocks, each with its fit's flip and shift undone. The sums are whole
+// numbers far below 2^53, so the floats are exact.
+pub type Average<rows> { sums: [[F64; 16]; rows], steps: Int = 0, weight: Int = 0 }
+
+const lane_signs: [[F64; 16]; 4] = spread_signs()
+
+fn spread_signs() -> [[F64; 16]; 4] {
+  var spread = [[0.0; 16]; 4]
+  for flip in 0..4 {
+    for lane in 0..16 { spread[flip][lane] = F64(signs[flip][lane / 4]) }
+  }
+
+  spread
+}
+
+pub fn empty_average<rows>() -> Average<rows> { Average { sums: [[0.0; 16]; rows] } }
+
+pub inline fn Average.add<rows>(edit self, block: Folded<rows>, fit: Fit, weight: Size) {
+  var factors = [0.0; 16]
+  for lane in 0..16 { factors[lane] = lane_signs[fit.flip][lane] * F64(weight) }
+  for row in 0..rows {
+    for lane in 0..16 {
+      @sums[row][lane] += factors[lane] * F64(i32(block.values[row][lane]))
+    }
+  }
+
+  @steps += Int(fit.steps) * weight
+  @weight += weight
+}
+
+pub inline fn Average.pixels<rows>(self, style: Style) -> List<u8> {
+  require @weight > 0
+
+  shifts = F64(4 * @steps * style.shift_step)
+  unfold<rows>(
+    (row, lane) => (@sums[row][lane] - if lane < 4 { shifts } else { 0.0 }) / F64(@weight)
+  )
 }

@@ -225,11 +225,11 @@ inline fn Tile.errors<rows>(self, block: Folded<rows>, style: Style) -> [i32; 16
   var dots = [[i32(0); 16]; 4]
   for row in 0..rows {
     for pair in 0..8 {
-      first = i32(block.values[row][2 * pair])
-      second = i32(block.values[row][2 * pair + 1])
+      var repeated = [i16(0); 32]
+      for k in 0..32 { repeated[k] = block.values[row][2 * pair + k % 2] }
       for lane in 0..16 {
-        dots[pair / 2][lane] +%= i32(@pairs[row][pair][2 * lane]) *% first
-          +% i32(@pairs[row][pair][2 * lane + 1]) *% second
+        dots[pair / 2][lane] +%= i32(@pairs[row][pair][2 * lane]) *% i32(repeated[2 * lane])
+          +% i32(@pairs[row][pair][2 * lane + 1]) *% i32(repeated[2 * lane + 1])
       }
     }
   }

@@ -5,7 +5,7 @@
 
 import parallel
 import ./blocks { Block }
-import ./folded { Fit, Folded }
+import ./folded { Average, Fit, Folded }
 import ./format { Style }
 import ./search
 
@@ -123,7 +123,9 @@ fn split<rows>(samples: [Sample<rows>], group: Group, style: Style) -> List<Grou
   entry = folded.fold<rows>(group.entry)
   worst = samples[group.worst].block
   fit = folded.fit(worst, entry, folded.reach(style, entry.darkest, entry.brightest), style)
-  toward = folded.unfold<rows>((row, lane) => aligned(worst, fit, style, row, lane))
+  var aligned = folded.empty_average<rows>()
+  aligned.add(worst, fit, 1)
+  toward = aligned.pixels(style)
   away = List.filled_by(toward.size, i => u8((2 * Int(group.entry[i]) - toward[i]).clamp(0, 255)))
   kept = Group { entry: group.entry, is_fixed: group.is_fixed }
   starts = [if group.is_fixed { kept } else { free(away) }, free(toward)]
@@ -169,8 +171,7 @@ fn settle<rows>(
 type Tally<rows> {
   entry: Folded<rows>,
   reach: folded.Reach,
-  sums: [[F64; 16]; rows],
-  uses: Int = 0,
+  average: Average<rows>,
   worst_error: Int = -1,
 }
 
@@ -185,7 +186,7 @@ simd fn gather<rows>(
   var tallies = starts.map(group => {
     entry = folded.fold<rows>(group.entry)
     reach = folded.reach(style, entry.darkest, entry.brightest)
-    Tally { entry, reach, sums: [[0.0; 16]; rows] }
+    Tally { entry, reach, average: folded.empty_average<rows>() }
   })
 
   for member in members {
@@ -202,25 +203,14 @@ simd fn gather<rows>(
     group.members.push(member)
     group.error += error
     if error > tally.worst_error { (group.worst, tally.worst_error) = (member, error) }
-    tally.uses += sample.uses
-    for row in 0..rows {
-      for lane in 0..16 {
-        tally.sums[row][lane] += F64(sample.uses) * aligned(sample.block, fit, style, row, lane)
-      }
-    }
+    tally.average.add(sample.block, fit, sample.uses)
   }
 
   for i, tally in tallies {
-    if groups[i].is_fixed or tally.uses == 0 { continue }
-    groups[i].center = folded.unfold<rows>((row, lane) => tally.sums[row][lane] / F64(tally.uses))
+    if groups[i].is_fixed or groups[i].members.is_empty() { continue }
+    groups[i].center = tally.average.pixels(style)
   }
 
   groups.retain(group => group.is_fixed or not group.members.is_empty())
   groups
-}
-
-// Returns a folded value of the entry that would draw this block exactly, with this flip and shift.
-inline fn aligned<rows>(block: Folded<rows>, fit: Fit, style: Style, row: Int, lane: Int) -> F64 {
-  shift = if lane < 4 { 4 * i32(fit.steps) * i32(style.shift_step) } else { 0 }
-  F64(i32(folded.signs[fit.flip][lane / 4]) * i32(block.values[row][lane]) - shift)
 }
