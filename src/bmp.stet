@@ -95,10 +95,15 @@ inline fn Colors.pixel_at(self, row: [u8], x: Int) -> u32 fails Problem {
 
 fn padded_row_size(width: Length, depth: Depth) -> Size { (width * depth + 31) / 32 * 4 }
 
+// Returns the size of the file that `write` would make.
+pub fn written_size(width: Length, height: Length) -> u32 fails Problem {
+  u32.of(headers_size + padded_row_size(width, 24) * height) else fail :too_large
+}
+
 // Writes 24 bits a pixel, bottom row first, which is the form that every reader accepts.
 pub fn write(image: Picture) -> List<u8> fails Problem {
   row_size = padded_row_size(image.width, 24)
-  file_size = u32.of(headers_size + row_size * image.height) else fail :too_large
+  file_size = written_size(image.width, image.height)
 
   var file = List.filled(file_size, u8(0))
   file[..2].copy_from("BM")

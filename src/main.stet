@@ -6,6 +6,7 @@ import settings
 import system
 import ./blocks { Artwork }
 import ./bmp
+import ./decoder
 import ./format { Side }
 import ./marks { Mark }
 import ./packer { Choices }
@@ -24,7 +25,7 @@ type Pictures = List<cli.File> where 1 <= it.size <= 65_535, "must be from 1 to 
 data Pack {
   space: Space,      // the flash that's free, in bytes or as in 96K (98,304) or 1M
   out: cli.File,     // where to write the packed file
-  logo: List<Mark>,  // keep picture N exact (the first is 0), or a rectangle of it. May be repeated
+  logo: List<Mark>,  // keep picture N exact (the first is 0), or a rectangle of it
   block: Side?,      // use only blocks of this side, 4 or 8
   no_flips: Bool,    // never flip an entry
   no_shifts: Bool,   // never shift an entry's brightness
@@ -99,9 +100,22 @@ fn read_artwork(files: Pictures, options: Pack) -> List<Artwork> {
 fn draw(file: cli.File, number: u16, options: Draw) {
   refuse_overwriting(file, options.out)
   bytes = read(file)
-  found = packer.unpack(bytes, number) catch damage { fail bad_file(file, damage.message) }
-  picture = found else fail bad_file(file, "it has no picture {number}, counting from 0")
-  save(options.out, bmp.write(picture) catch problem { fail bad_file(file, problem.message) })
+  found = decoder.open(bytes).screen(number) catch damage { fail bad_file(file, damage.message) }
+  screen = found else fail bad_file(file, "it has no picture {number}, counting from 0")
+  drawn = draw_bmp(screen) catch e {
+    fail match e {
+      decoder.Damage(damage) => bad_file(file, damage.message)
+      bmp.Problem(problem) => bad_file(file, problem.message)
+    }
+  }
+
+  save(options.out, drawn)
+}
+
+fn draw_bmp(screen: decoder.Screen) -> List<u8> {
+  // A tiny file can describe a huge picture, so this comes before any memory is taken for it.
+  _ = bmp.written_size(screen.dimensions.width, screen.dimensions.height)
+  bmp.write(packer.picture_of(screen))
 }
 
 fn info(file: cli.File) {

@@ -2,6 +2,7 @@
 import server/scenarios {
   CommandResult, check_all_or_nothing, check_concurrent, read_file_bytes, run_command, write_file,
 }
+import crc
 import ./picture { Picture }
 
 // Returns a BMP of flat 4x4 blocks side by side, in these grays.
@@ -87,6 +88,16 @@ test "bad input is refused, and nothing is written" with scenarios {
 
     expect read_file_bytes("rom") is none
     expect run_command("pack a.bmp -s 1K -o nowhere/rom").exit_code == 3
+  })
+}
+
+test "a tiny file with a picture too large for BMP is refused" with scenarios {
+  header: List<u8> = [4, 0, 0, 1, 1, 0, 0, 0, 1, 0]
+  body = concat(["BSCB", header, List.filled(48, u8(0)), [255, 255, 255, 255]])
+  with_tool(() => {
+    write_file("rom", concat([body, crc.crc32(0, body).le_bytes()]))
+    expect run_command("draw rom 0 -o out.bmp")
+      == refusal(2, "rom: the picture is too large for a BMP file")
   })
 }
 

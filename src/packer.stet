@@ -142,8 +142,11 @@ fn checked_errors(file: [u8], artwork: [Artwork]) -> List<Int> {
 }
 
 // Returns the picture with this number, or none if the file doesn't have that many.
-pub fn unpack(file: [u8], number: u16) -> Picture? fails decoder.Damage {
-  screen = try decoder.open(file).screen(number)
+fn unpack(file: [u8], number: u16) -> Picture? fails decoder.Damage {
+  picture_of(try decoder.open(file).screen(number))
+}
+
+pub fn picture_of(screen: decoder.Screen) -> Picture fails decoder.Damage {
   Dimensions { width, height } = screen.dimensions
   var pixels = List.filled(width * height, u32(0))
   screen.draw(edit pixels, u32(width))
