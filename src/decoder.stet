@@ -143,10 +143,17 @@ pub fn Screen.draw(self, edit frame: [u32], stride: u32) fails Damage {
   claim never allocates
   claim terminates
 
+  // Whether or not it fails, nothing beside or below the picture is touched.
+  claim is_same_outside(frame, old frame, @dimensions, stride)
+
   side = @style.side
   columns = @dimensions.columns(side)
   for row in 0..@dimensions.rows(side) {
+    invariant is_same_outside(frame, old frame, @dimensions, stride)
+
     for column in 0..columns {
+      invariant is_same_outside(frame, old frame, @dimensions, stride)
+
       code = @code(row * columns + column)
       if code.entry >= @entry_count { fail :bad_index }
       entry_start = Int(code.entry) * @style.entry_size()
@@ -158,10 +165,26 @@ pub fn Screen.draw(self, edit frame: [u32], stride: u32) fails Damage {
       top = row * side
       width = min(side, @dimensions.width - left)
       for y in 0..min(side, @dimensions.height - top) {
+        invariant is_same_outside(frame, old frame, @dimensions, stride)
+
         start = (top + y) * Int(stride) + left
+        proof row_is_inside(top + y, left, width, stride)
         draw_row(edit frame[start..start + width], entry, side, code.flip, shift, y)
       }
     }
+  }
+}
+
+spec fn is_same_outside(frame: [u32], before: [u32], picture: Dimensions, stride: Int) -> Bool {
+  stride > 0 and frame.size == before.size and every i in 0..frame.size {
+    if i % stride >= picture.width or i / stride >= picture.height { frame[i] == before[i] }
+  }
+}
+
+proof fn row_is_inside(y: Int, left: Int, width: Int, stride: Int) {
+  require y >= 0, left >= 0, stride > 0, left + width <= stride
+  claim every i in y * stride + left..y * stride + left + width {
+    i / stride == y and i % stride < left + width
   }
 }
 

@@ -46,6 +46,11 @@ pub fn pack(artwork: [Artwork], space: Size, choices: Choices = Choices {}) -> P
     fails TooSmall {
   require 1 <= artwork.size <= 65_535
 
+  // These hold because the finished bytes are checked, so no later change can skip the checks.
+  claim if succeeds {
+    result.file.size <= space and keeps_logo(result.file, artwork)
+  }
+
   pictures = artwork.map(art => art.dimensions())
   var drafts = List<Draft>(), needed = Int.max_value()
   for side in [Side(4), Side(8)] {
@@ -69,8 +74,12 @@ pub fn pack(artwork: [Artwork], space: Size, choices: Choices = Choices {}) -> P
     each => (each.error, encoder.file_size(each.style, each.coding.entries.size, pictures))
   ) else fail TooSmall { needed }
   file = encoder.encode(best.style, best.coding.entries, pictures, best.coding.codes)
+
+  // Either of these would be a bug here, whose result mustn't be burned into flash.
   if file.size > space { panic("the packed file is larger than was planned") }
-  Packed { errors: checked_errors(file, artwork), file }
+  if not keeps_logo(file, artwork) { panic("the logo didn't come back exactly") }
+  errors = List.filled_by(artwork.size, i => squared_error(artwork[i].picture, redrawn(file, i)))
+  Packed { file, errors }
 }
 
 fn styles(side: Side, choices: Choices) -> List<Style> {
@@ -122,23 +131,20 @@ fn trained<rows>(all: [Block], plans: [Plan]) -> (Style, List<List<u8>>) {
   (plan.style, training.refine(samples, grown[best], plan.limit, plan.style).entries)
 }
 
-// Draws each picture from the finished bytes, as a firmware would, and returns its error. A logo
-// that's wrong would be a bug here, and mustn't be burned into flash, so that panics.
-fn checked_errors(file: [u8], artwork: [Artwork]) -> List<Int> {
-  var errors = List<Int>()
+fn keeps_logo(file: [u8], artwork: [Artwork]) -> Bool {
   for number, art in artwork {
-    drawn = (unpack(file, u16(number)) catch damage {
-      panic("the packed file is unreadable: {damage.message}")
-    }) else panic("a picture is missing from the packed file")
-
-    if not art.logo.all(area => is_same_within(area, art.picture, drawn)) {
-      panic("the logo didn't come back exactly")
-    }
-
-    errors.push(squared_error(art.picture, drawn))
+    if art.logo.is_empty() { continue }
+    drawn = redrawn(file, number)
+    if not art.logo.all(area => is_same_within(area, art.picture, drawn)) { return false }
   }
 
-  errors
+  true
+}
+
+// Draws a picture from bytes that were just packed, as a firmware would.
+fn redrawn(file: [u8], number: Int) -> Picture {
+  found = unpack(file, u16(number)) catch damage { panic("it's unreadable: {damage.message}") }
+  found else panic("a picture is missing from the packed file")
 }
 
 // Returns the picture with this number, or none if the file doesn't have that many.

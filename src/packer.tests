@@ -149,9 +149,11 @@ test "a mirrored, brightened logo is stored once" {
 
 test "the last check notices one wrong pixel of the logo, and no other" {
   original = Picture { width: 4, height: 3, pixels: List.filled(12, u32(0)) }
-  var drawn = copy original
+  var changed = copy original
   wrong = each(0..12)
-  drawn.pixels[wrong] = 1
-  area = Rectangle { left: 1, top: 1, width: 2, height: 2 }
-  expect is_same_within(area, original, drawn) == not [5, 6, 9, 10].has(wrong)
+  changed.pixels[wrong] = 1
+  file = pack([Artwork { picture: original }, Artwork { picture: changed }], 1000).file
+  logo: List<Rectangle> = [Rectangle { left: 1, top: 1, width: 2, height: 2 }]
+  expect keeps_logo(file, [Artwork { picture: original }, Artwork { picture: original, logo }])
+    == not [5, 6, 9, 10].has(wrong)
 }
