@@ -1,17 +1,19 @@
 // Writes a packed file, and says beforehand how large it will be.
 
 import crc
-import ./format { Code, Dimensions, EntryCount, Style }
+import ./format { Code, CodeBits, Dimensions, EntryCount, Side, Style }
 
 // Returns the size of the whole file, with its headers and checksum.
 pub fn file_size(style: Style, entry_count: EntryCount, pictures: [Dimensions]) -> Int {
-  var size = format.header_size + entry_count * style.entry_size() + format.checksum_size
-  for dimensions in pictures {
-    size += format.picture_header_size
-    size += dimensions.codes_size(style.side, style.code_bits(entry_count))
-  }
+  code_bits = style.code_bits(entry_count)
+  format.header_size
+    + entry_count * style.entry_size()
+    + format.checksum_size
+    + pictures.sum(dimensions => picture_size(dimensions, style.side, code_bits))
+}
 
-  size
+fn picture_size(dimensions: Dimensions, side: Side, code_bits: CodeBits) -> Size {
+  format.picture_header_size + dimensions.codes_size(side, code_bits)
 }
 
 // Returns the most entries that leave room for their indices, or none if not even one fits.
@@ -19,8 +21,10 @@ pub fn file_size(style: Style, entry_count: EntryCount, pictures: [Dimensions]) 
 // Each bit of index doubles the entries that can be named, but takes a bit from every block, which
 // leaves less room to store them. So this tries each width, and keeps the one that allows most.
 pub fn most_entries(style: Style, pictures: [Dimensions], space: Size) -> EntryCount? {
+  claim if result is some(count) { file_size(style, count, pictures) <= space }
+
   var most: EntryCount? = none
-  for width in 0..=32 {
+  for width in 0..33 {
     fewest = EntryCount((1 << width) / 2 + 1)
     spare = space - file_size(style, fewest, pictures)
     if spare < 0 { break }
@@ -40,15 +44,26 @@ pub fn encode(
   require 1 <= entries.size <= 0xffff_ffff, pictures.size <= 65_535
   require entries.all(entry => entry.size == style.entry_size())
   require codes.size == pictures.sum(dimensions => dimensions.block_count(style.side))
+  claim result.size == file_size(style, entries.size, pictures)
 
   var file = copy format.magic.bytes
   file.extend([u8(style.side), u8(style.flip_bits()), u8(style.shift_bits), u8(style.shift_step)])
   file.put_le32(u32(entries.size))
   file.put_le16(u16(pictures.size))
-  for entry in entries { file.extend(entry) }
+  for i, entry in entries {
+    invariant file.size == format.header_size + i * style.entry_size()
 
+    file.extend(entry)
+  }
+
+  spec code_bits = style.code_bits(entries.size)
   var first = 0
-  for dimensions in pictures {
+  for i, dimensions in pictures {
+    invariant file.size
+      == format.header_size
+        + entries.size * style.entry_size()
+        + pictures[..i].sum(each => picture_size(each, style.side, code_bits))
+
     file.put_le16(u16(dimensions.width))
     file.put_le16(u16(dimensions.height))
     end = first + dimensions.block_count(style.side)
@@ -63,10 +78,14 @@ pub fn encode(
 fn put_codes(edit file: List<u8>, style: Style, entry_count: EntryCount, codes: [Code]) {
   require codes.all(code => code.entry < entry_count and code.flip < style.flip_count())
   require codes.all(code => style.lowest_steps() <= code.steps <= style.highest_steps())
+  claim file.size == (old file).size + (codes.size * style.code_bits(entry_count)).ceil_div(8)
 
   index_bits = format.index_bits(entry_count)
   var pending = 0, pending_bits = 0
-  for code in codes {
+  for i, code in codes {
+    invariant 0 <= pending_bits < 8
+    invariant 8 * (file.size - (old file).size) + pending_bits == i * style.code_bits(entry_count)
+
     shift = Int(code.steps) - style.lowest_steps()
     bits = Int(code.entry) | (code.flip << index_bits) | (shift << (index_bits + style.flip_bits()))
     pending |= bits << pending_bits
