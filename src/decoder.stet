@@ -152,8 +152,6 @@ pub fn Screen.draw(self, edit frame: [u32], stride: u32) fails Damage {
     invariant is_same_outside(frame, old frame, @dimensions, stride)
 
     for column in 0..columns {
-      invariant is_same_outside(frame, old frame, @dimensions, stride)
-
       code = @code(row * columns + column)
       if code.entry >= @entry_count { fail :bad_index }
       entry_start = Int(code.entry) * @style.entry_size()
@@ -165,8 +163,6 @@ pub fn Screen.draw(self, edit frame: [u32], stride: u32) fails Damage {
       top = row * side
       width = min(side, @dimensions.width - left)
       for y in 0..min(side, @dimensions.height - top) {
-        invariant is_same_outside(frame, old frame, @dimensions, stride)
-
         start = (top + y) * Int(stride) + left
         proof row_is_inside(top + y, left, width, stride)
         draw_row(edit frame[start..start + width], entry, side, code.flip, shift, y)
