@@ -68,6 +68,18 @@ pub fn Archive.screen(self, number: u16) -> Screen? fails Damage {
   read_screen(@flash, @style, @entry_count, picture_offset(@flash, @style, @entry_count, number))
 }
 
+// Lists all the pictures in one pass. This is for tools, which have a heap.
+pub fn Archive.screens(self) -> List<Screen> fails Damage {
+  var screens = List<Screen>(), offset = picture_offset(@flash, @style, @entry_count, 0)
+  for _ in 0..@picture_count {
+    screen = read_screen(@flash, @style, @entry_count, offset)
+    offset += format.picture_header_size + screen.codes.size
+    screens.push(screen)
+  }
+
+  screens
+}
+
 // Skips the codebook and this many pictures. The file has no directory, which would cost flash.
 fn picture_offset(flash: [u8], style: Style, entry_count: EntryCount, number: u16) -> Size
     fails Damage {

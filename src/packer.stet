@@ -78,7 +78,8 @@ pub fn pack(artwork: [Artwork], space: Size, choices: Choices = Choices {}) -> P
   // Either of these would be a bug here, whose result mustn't be burned into flash.
   if file.size > space { panic("the packed file is larger than was planned") }
   if not keeps_logo(file, artwork) { panic("the logo didn't come back exactly") }
-  errors = List.filled_by(artwork.size, i => squared_error(artwork[i].picture, redrawn(file, i)))
+  var errors = List<Int>()
+  redraw(file, (number, drawn) => errors.push(squared_error(artwork[number].picture, drawn)))
   Packed { file, errors }
 }
 
@@ -132,24 +133,25 @@ fn trained<rows>(all: [Block], plans: [Plan]) -> (Style, List<List<u8>>) {
 }
 
 fn keeps_logo(file: [u8], artwork: [Artwork]) -> Bool {
-  for number, art in artwork {
-    if art.logo.is_empty() { continue }
-    drawn = redrawn(file, number)
-    if not art.logo.all(area => is_same_within(area, art.picture, drawn)) { return false }
+  var kept = 0
+  redraw(file, (number, drawn) => {
+    art = artwork[number]
+    if art.logo.all(area => is_same_within(area, art.picture, drawn)) { kept += 1 }
+  })
+
+  kept == artwork.size
+}
+
+// Draws each picture from bytes that were just packed, as a firmware would.
+fn redraw(file: [u8], visit: fn(Int, Picture)) {
+  screens = decoder.open(file).screens() catch damage { unreadable(damage) }
+  for number, screen in screens {
+    visit(number, picture_of(screen) catch damage { unreadable(damage) })
   }
-
-  true
 }
 
-// Draws a picture from bytes that were just packed, as a firmware would.
-fn redrawn(file: [u8], number: Int) -> Picture {
-  found = unpack(file, u16(number)) catch damage { panic("it's unreadable: {damage.message}") }
-  found else panic("a picture is missing from the packed file")
-}
-
-// Returns the picture with this number, or none if the file doesn't have that many.
-fn unpack(file: [u8], number: u16) -> Picture? fails decoder.Damage {
-  picture_of(try decoder.open(file).screen(number))
+fn unreadable(damage: decoder.Damage) -> never {
+  panic("the packed file is unreadable: {damage.message}")
 }
 
 pub fn picture_of(screen: decoder.Screen) -> Picture fails decoder.Damage {

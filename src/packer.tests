@@ -35,6 +35,8 @@ fn artwork_from(sketches: [Sketch], seed: u32) -> List<Artwork> {
   artwork
 }
 
+fn unpack(file: [u8], number: u16) -> Picture? { picture_of(try decoder.open(file).screen(number)) }
+
 fn least_space(artwork: [Artwork], choices: Choices = Choices {}) -> Int {
   _ = pack(artwork, 0, choices) catch too_small { return too_small.needed }
   panic("no file is empty")

@@ -10,8 +10,7 @@ pub fn describe(file: [u8], errors: [Int] = []) -> Text fails decoder.Damage {
   style = archive.style
   code_bits = style.code_bits(archive.entry_count)
   var pictures = List<Text>(), codes_size = 0
-  for number in 0..archive.picture_count {
-    screen = archive.screen(u16(number)) else panic("the archive counted it")
+  for number, screen in archive.screens() {
     dimensions = screen.dimensions
     codes_size += dimensions.codes_size(style.side, code_bits)
     var line = "picture {number}: {dimensions.width}x{dimensions.height}"
