@@ -13,3 +13,13 @@
 4. No flash is spent on an entry that no block uses.
 5. The decoder needs no heap and no buffer, writes only inside its picture's part of the frame buffer, and can't be crashed or hung by damaged flash.
 6. The same pictures and options always give the same bytes.
+
+## Other rules
+- A picture's width and height, and the number of pictures, are at most 65,535, since the file has 16 bits for each.
+- A BMP may have 1, 4, 8, 24 or 32 bits a pixel. One that declares an alpha channel is refused unless every pixel is opaque.
+- A logo rectangle has to lie wholly inside its picture.
+- If there's room to keep everything exact, the smallest such file that's found is written, and the rest of the space is left alone. The file is never padded.
+- Bytes after the end of a packed file, such as erased flash, are ignored. A file with a wrong checksum is refused.
+- A block with an impossible index or shift stops the drawing there. The `draw` command then writes nothing.
+- `draw` writes 24-bit BMP, and refuses a picture that would pass that format's limit of 4 GB.
+- `--out` may not name one of the inputs. An existing output is replaced whole or not at all.
