@@ -4,7 +4,7 @@
 
 must not panic
 
-import crc
+import ./checksum
 import ./format { Code, Dimensions, EntryCount, Flip, ShiftBits, ShiftStep, Side, Style }
 import ./picture { Length }
 
@@ -55,7 +55,7 @@ pub fn open(flash: [u8]) -> Archive fails Damage {
   picture_count = flash.load_le16(12)
   end = picture_offset(flash, style, entry_count, picture_count)
   if end > flash.size - format.checksum_size { fail :truncated }
-  if crc.crc32(0, flash[..end]) != flash.load_le32(end) { fail :bad_checksum }
+  if checksum.of(flash[..end]) != flash.load_le32(end) { fail :bad_checksum }
   Archive { style, entry_count, picture_count, size: end + format.checksum_size, flash }
 }
 

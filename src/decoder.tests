@@ -1,3 +1,5 @@
+import crc
+
 fn sealed(body: [u8]) -> List<u8> { concat([body, crc.crc32(0, body).le_bytes()]) }
 
 // The first entry is black. In the other two, red counts the pixels from 10 and from 30.
