@@ -4,8 +4,10 @@
 
 must not panic
 
+import cursor/low_bits
 import ./checksum
 import ./format { Code, Dimensions, EntryCount, Flip, ShiftBits, ShiftStep, Side, Style }
+import ./meaning { Stored }
 import ./picture { Length }
 
 pub table Damage | message: LogLine {
@@ -23,8 +25,12 @@ pub type Archive {
   pub readonly entry_count: EntryCount,
   pub readonly picture_count: u16,
   pub readonly size: Size,  // This leaves out any erased flash that follows the file.
-  flash: [u8],
+  pub readonly flash: [u8],
 }
+  claim meaning.is_packed(@flash)
+  claim @style == meaning.style_of(@flash)
+  claim @entry_count == meaning.entry_count_of(@flash)
+  claim @picture_count == meaning.picture_count_of(@flash)
 
 // One picture of an archive, ready to be drawn.
 pub type Screen {
@@ -37,9 +43,21 @@ pub type Screen {
   where codebook.size == entry_count * style.entry_size(),
     codes.size == dimensions.codes_size(style.side, style.code_bits(entry_count))
 
+pub spec fn Screen.stored(self) -> Stored {
+  Stored {
+    style: @style,
+    entry_count: @entry_count,
+    codebook: @codebook,
+    dimensions: @dimensions,
+    codes: @codes,
+  }
+}
+
 pub fn open(flash: [u8]) -> Archive fails Damage {
   claim never allocates
   claim terminates
+  claim succeeds == meaning.is_packed(flash)
+  claim if succeeds { result.flash == flash }
 
   if not flash.starts_with(format.magic) { fail :not_packed }
   if flash.size < format.header_size { fail :truncated }
@@ -63,6 +81,8 @@ pub fn open(flash: [u8]) -> Archive fails Damage {
 pub fn Archive.screen(self, number: u16) -> Screen? fails Damage {
   claim never allocates
   claim terminates
+  claim succeeds and (result is not none) == (number < @picture_count)
+  claim if succeeds and result is some(found) { found.stored() == meaning.stored(@flash, number) }
 
   if number >= @picture_count { return none }
   read_screen(@flash, @style, @entry_count, picture_offset(@flash, @style, @entry_count, number))
@@ -70,8 +90,15 @@ pub fn Archive.screen(self, number: u16) -> Screen? fails Damage {
 
 // Lists all the pictures in one pass. This is for tools, which have a heap.
 pub fn Archive.screens(self) -> List<Screen> fails Damage {
+  claim succeeds and result.size == @picture_count
+  claim if succeeds {
+    every number, screen in result { screen.stored() == meaning.stored(@flash, number) }
+  }
+
   var screens = List<Screen>(), offset = picture_offset(@flash, @style, @entry_count, 0)
-  for _ in 0..@picture_count {
+  for number in 0..Int(@picture_count) {
+    invariant offset == meaning.picture_start(@flash, number)
+
     screen = read_screen(@flash, @style, @entry_count, offset)
     offset += format.picture_header_size + screen.codes.size
     screens.push(screen)
@@ -83,8 +110,17 @@ pub fn Archive.screens(self) -> List<Screen> fails Damage {
 // Skips the codebook and this many pictures. The file has no directory, which would cost flash.
 fn picture_offset(flash: [u8], style: Style, entry_count: EntryCount, number: u16) -> Size
     fails Damage {
+  proved require style == meaning.style_of(flash), entry_count == meaning.entry_count_of(flash)
+  claim succeeds == every earlier in 0..Int(number) {
+    meaning.has_picture_at(flash, meaning.picture_start(flash, earlier))
+  }
+
+  claim if succeeds { result == meaning.picture_start(flash, number) }
+
   var offset: Size = format.header_size + entry_count * style.entry_size()
-  for _ in 0..number {
+  for skipped in 0..Int(number) {
+    invariant offset == meaning.picture_start(flash, skipped)
+
     offset += format.picture_header_size + read_screen(flash, style, entry_count, offset).codes.size
   }
 
@@ -93,6 +129,11 @@ fn picture_offset(flash: [u8], style: Style, entry_count: EntryCount, number: u1
 
 fn read_screen(flash: [u8], style: Style, entry_count: EntryCount, offset: Size) -> Screen
     fails Damage {
+  proved require style == meaning.style_of(flash), entry_count == meaning.entry_count_of(flash)
+  proved require offset >= format.header_size + meaning.codebook_size(flash)
+  claim succeeds == meaning.has_picture_at(flash, offset)
+  claim if succeeds { result.stored() == meaning.stored_at(flash, offset) }
+  claim if succeeds { result.codes.size == meaning.codes_size_at(flash, offset) }
   claim if succeeds {
     offset + format.picture_header_size + result.codes.size <= flash.size
   }
@@ -114,36 +155,30 @@ fn read_screen(flash: [u8], style: Style, entry_count: EntryCount, offset: Size)
 // Returns the code of a block. Blocks are numbered row by row from the top left.
 pub fn Screen.code(self, block: Size) -> Code {
   require block < @dimensions.block_count(@style.side)
+  claim result.entry == @stored().index(block)
+  claim result.flip == @stored().flip(block)
+  claim result.steps == @stored().steps(block)
 
-  code_bits = @style.code_bits(@entry_count)
-  first_bit = block * code_bits
-  prove first_bit + code_bits <= @dimensions.block_count(@style.side) * code_bits
-  bits = bits_from(@codes, first_bit)
-
+  first_bit = block * @style.code_bits(@entry_count)
+  word = low_bits.peek_at(@codes, first_bit)
   index_bits = format.index_bits(@entry_count)
   flip_bits = @style.flip_bits()
-  shift = (bits >> (index_bits + flip_bits)) & ((1 << @style.shift_bits) - 1)
+  spec bytes = @codes
+  proof low_bits.field_is_number(word, bytes, first_bit, 0, index_bits)
+  proof low_bits.field_is_number(word, bytes, first_bit, index_bits, flip_bits)
+  proof low_bits.field_is_number(word, bytes, first_bit, index_bits + flip_bits, @style.shift_bits)
   Code {
-    entry: u32(bits & ((1 << index_bits) - 1)),
-    flip: (bits >> index_bits) & ((1 << flip_bits) - 1),
-    steps: i8(shift + @style.lowest_steps()),
+    entry: u32(field(word, 0, index_bits)),
+    flip: field(word, index_bits, flip_bits),
+    steps: i8(field(word, index_bits + flip_bits, @style.shift_bits) + @style.lowest_steps()),
   }
 }
 
-// Returns the next 56 bits, or as many as there are.
-inline fn bits_from(bytes: [u8], first_bit: Size) -> Int {
-  require first_bit <= bytes.size * 8
-  claim result >= 0
+inline fn field(word: u64, start: Int, bits: Int) -> Int {
+  require 0 <= start < 64, 0 <= bits <= 32
+  claim result == (word >> start) & low_bits.low_mask(bits), 0 <= result < 1 << bits
 
-  at = first_bit / 8
-  var word = u64(0)
-  if at + 8 <= bytes.size {
-    word = bytes.load_le64(at)
-  } else {
-    for i in 0..bytes.size - at { word |= u64(bytes[at + i]) << (8 * i) }
-  }
-
-  Int((word >> (first_bit % 8)) & 0xff_ffff_ffff_ffff)
+  Int((word >> start) & ((u64(1) << bits) - 1))
 }
 
 // Draws the picture with its top left pixel at frame[0], and its rows `stride` pixels apart. To put
