@@ -4,6 +4,8 @@
 
 must not panic
 
+part proofs/decoder
+
 import cursor/low_bits
 import ./checksum
 import ./format { Code, Dimensions, EntryCount, Flip, ShiftBits, ShiftStep, Side, Style }
@@ -193,28 +195,70 @@ pub fn Screen.draw(self, edit frame: [u32], stride: u32) fails Damage {
   // Whether or not it fails, nothing beside or below the picture is touched.
   claim is_same_outside(frame, old frame, @dimensions, stride)
 
-  side = @style.side
-  columns = @dimensions.columns(side)
-  for row in 0..@dimensions.rows(side) {
+  // It only fails at a code that can't be drawn, and otherwise every pixel is what the file says.
+  claim succeeds == @stored().can_draw_all()
+  claim if succeeds {
+    every y in 0..@dimensions.height {
+      every x in 0..@dimensions.width { frame[y * stride + x] == @stored().pixel(x, y) }
+    }
+  }
+
+  columns = @dimensions.columns(@style.side)
+  for row in 0..@dimensions.rows(@style.side) {
     invariant is_same_outside(frame, old frame, @dimensions, stride)
+    invariant every place in 0..row * columns { @stored().can_draw(place) }
+    invariant is_drawn_before(frame, @stored(), stride, 0, row)
 
     for column in 0..columns {
-      code = @code(row * columns + column)
-      if code.entry >= @entry_count { fail :bad_index }
-      entry_start = Int(code.entry) * @style.entry_size()
-      entry = @codebook[entry_start..entry_start + @style.entry_size()]
-      shift = Int(code.steps) * @style.shift_step
-      if shift != 0 and not can_shift(entry, shift) { fail :bad_shift }
+      invariant is_same_outside(frame, old frame, @dimensions, stride)
+      invariant every place in 0..row * columns + column { @stored().can_draw(place) }
+      invariant is_drawn_before(frame, @stored(), stride, column, row)
 
-      left = column * side
-      top = row * side
-      width = min(side, @dimensions.width - left)
-      for y in 0..min(side, @dimensions.height - top) {
-        start = (top + y) * Int(stride) + left
-        proof row_is_inside(top + y, left, width, stride)
-        draw_row(edit frame[start..start + width], entry, side, code.flip, shift, y)
-      }
+      @draw_block(edit frame, stride, column, row)
     }
+  }
+
+  prove every y in 0..@dimensions.height {
+    every x in 0..@dimensions.width { frame[y * stride + x] == @stored().pixel(x, y) }
+  } by {
+    index_splits(y, x, stride)
+  }
+}
+
+inline fn Screen.draw_block(self, edit frame: [u32], stride: u32, column: Int, row: Int)
+    fails Damage {
+  require 0 <= column < @dimensions.columns(@style.side), 0 <= row < @dimensions.rows(@style.side)
+  require stride >= @dimensions.width
+  require (@dimensions.height - 1) * Int(stride) + @dimensions.width <= frame.size
+  claim succeeds == @stored().can_draw(row * @dimensions.columns(@style.side) + column)
+  claim if fails { frame == old frame }
+  claim if succeeds {
+    has_new_rows(frame, old frame, @stored(), stride, column, row, @style.side)
+  }
+
+  side = @style.side
+  code = @code(row * @dimensions.columns(side) + column)
+  if code.entry >= @entry_count { fail :bad_index }
+  entry_start = Int(code.entry) * @style.entry_size()
+  entry = @codebook[entry_start..entry_start + @style.entry_size()]
+  prove entry == @stored().entry(code.entry)
+  shift = Int(code.steps) * @style.shift_step
+  if shift != 0 and not can_shift(entry, shift) { fail :bad_shift }
+
+  left = column * side
+  top = row * side
+  width = min(side, @dimensions.width - left)
+  for y in 0..min(side, @dimensions.height - top) {
+    invariant has_new_rows(frame, old frame, @stored(), stride, column, row, y)
+
+    start = (top + y) * Int(stride) + left
+    spec before = frame
+    draw_row(edit frame[start..start + width], entry, side, code.flip, shift, y)
+    prove every x in 0..width { frame[start + x] == @stored().pixel(left + x, top + y) } by {
+      pixel_in_block(@stored(), column, row, x, y)
+    }
+
+    proof row_is_added(frame, before, old frame, @stored(), stride, column, row, y)
   }
 }
 
@@ -224,14 +268,10 @@ spec fn is_same_outside(frame: [u32], before: [u32], picture: Dimensions, stride
   }
 }
 
-proof fn row_is_inside(y: Int, left: Int, width: Int, stride: Int) {
-  require y >= 0, left >= 0, stride > 0, left + width <= stride
-  claim every i in y * stride + left..y * stride + left + width {
-    i / stride == y and i % stride < left + width
-  }
-}
-
 fn can_shift(entry: [u8], shift: Int) -> Bool {
+  require not entry.is_empty()
+  claim result == every value in entry { 0 <= value + shift <= 255 }
+
   var darkest = u8(255), brightest = u8(0)
   for value in entry {
     darkest = min(darkest, value)
@@ -243,6 +283,10 @@ fn can_shift(entry: [u8], shift: Int) -> Bool {
 
 inline fn draw_row(edit line: [u32], entry: [u8], side: Side, flip: Flip, shift: Int, y: Int) {
   require entry.size == 3 * side * side, line.size <= side, 0 <= y < side, -32_768 <= shift < 32_768
+  proved require every value in entry { 0 <= value + shift <= 255 }
+  claim every x, pixel in line {
+    pixel == shifted_pixel(entry, meaning.source_of(side, flip, x, y), shift)
+  }
 
   // No color leaves its range, so one addition in two's complement shifts all three.
   addend = u32.wrap(shift * 0x01_01_01)

@@ -115,3 +115,48 @@ pub spec fn Stored.steps(self, place: Int) -> Int {
     place * @style.code_bits(@entry_count) + format.index_bits(@entry_count) + @style.flip_bits()
   number_at(@codes, first_bit, @style.shift_bits) - (1 << @style.shift_bits) / 2
 }
+
+pub spec fn Stored.entry(self, index: Int) -> [u8] {
+  part_of(@codebook, index * @style.entry_size(), @style.entry_size())
+}
+
+// Whether a block's code names an entry that exists, with a flip and a shift that it can have.
+pub spec fn Stored.can_draw(self, place: Int) -> Bool {
+  @index(place) < @entry_count
+    and is_available(@style, @entry(@index(place)), @flip(place), @steps(place))
+}
+
+pub spec fn Stored.can_draw_all(self) -> Bool {
+  every place in 0..@dimensions.block_count(@style.side) { @can_draw(place) }
+}
+
+// The block that the pixel at (x, y) is in.
+pub spec fn Stored.place_of(self, x: Int, y: Int) -> Int {
+  y / @style.side * @dimensions.columns(@style.side) + x / @style.side
+}
+
+// The red (0), green (1) or blue (2) of the pixel at (x, y).
+pub spec fn Stored.color(self, x: Int, y: Int, color: Int) -> Int {
+  (side, place) = (@style.side, @place_of(x, y))
+  byte_at(@entry(@index(place)), source_of(side, @flip(place), x % side, y % side) + color)
+    + @steps(place) * @style.shift_step
+}
+
+pub spec fn Stored.pixel(self, x: Int, y: Int) -> Int {
+  opaque
+  0x1_00_00 * @color(x, y, 0) + 0x1_00 * @color(x, y, 1) + @color(x, y, 2)
+}
+
+// Whether the style has bits for this flip and shift, and the shift keeps the entry in range.
+pub spec fn is_available(style: Style, entry: [u8], flip: Int, steps: Int) -> Bool {
+  0 <= flip < (if style.has_flips { 4 } else { 1 })
+    and 0 <= steps + (1 << style.shift_bits) / 2 < 1 << style.shift_bits
+    and every value in entry { 0 <= value + steps * style.shift_step <= 255 }
+}
+
+// Where an entry has the pixel that a flip puts at (x, y) of a block.
+pub spec fn source_of(side: Int, flip: Int, x: Int, y: Int) -> Int {
+  column = if flip == 1 or flip == 3 { side - 1 - x } else { x }
+  row = if flip == 2 or flip == 3 { side - 1 - y } else { y }
+  3 * (row * side + column)
+}

@@ -10,5 +10,7 @@ pub data Picture { width: Length, height: Length, pixels: List<u32> }
   where pixels.size == width * height
 
 pub fn pixel(red: u8, green: u8, blue: u8) -> u32 {
+  claim result == 0x1_00_00 * red + 0x1_00 * green + blue
+
   (u32(red) << 16) | (u32(green) << 8) | u32(blue)
 }

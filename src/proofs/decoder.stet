@@ -1,0 +1,95 @@
+// The steps of the proof that the decoder draws the right pixels.
+
+part of decoder
+
+// Whether the blocks before this one are drawn.
+spec fn is_drawn_before(frame: [u32], stored: Stored, stride: Int, column: Int, row: Int) -> Bool {
+  side = stored.style.side
+  stride > 0 and every i in 0..frame.size {
+    (x, y) = (i % stride, i / stride)
+    is_before = y < row * side or (y < row * side + side and x < column * side)
+    if is_before and x < stored.dimensions.width and y < stored.dimensions.height {
+      frame[i] == stored.pixel(x, y)
+    }
+  }
+}
+
+// Whether the first rows of a block have been drawn, and nothing else has changed.
+spec fn has_new_rows(
+  frame: [u32],
+  before: [u32],
+  stored: Stored,
+  stride: Int,
+  column: Int,
+  row: Int,
+  count: Int,
+) -> Bool {
+  side = stored.style.side
+  stride > 0 and frame.size == before.size and every i in 0..frame.size {
+    (x, y) = (i % stride, i / stride)
+    is_new = column * side <= x < min(column * side + side, stored.dimensions.width)
+      and row * side <= y < min(row * side + count, stored.dimensions.height)
+    frame[i] == if is_new { stored.pixel(x, y) } else { Int(before[i]) }
+  }
+}
+
+proof fn row_is_added(
+  frame: [u32],
+  before: [u32],
+  first: [u32],
+  stored: Stored,
+  stride: Int,
+  column: Int,
+  row: Int,
+  y: Int,
+) {
+  spec left = column * stored.style.side
+  spec top = row * stored.style.side
+  spec start = (top + y) * stride + left
+  spec width = min(stored.style.side, stored.dimensions.width - left)
+
+  require 0 <= left < stored.dimensions.width <= stride, 0 <= top, 0 <= y
+  require top + y < stored.dimensions.height
+  require has_new_rows(before, first, stored, stride, column, row, y)
+  require frame.size == before.size, 0 <= start, start + width <= frame.size
+  require every i in 0..frame.size { start <= i < start + width or frame[i] == before[i] }
+  require every x in 0..width { frame[start + x] == stored.pixel(left + x, top + y) }
+
+  claim has_new_rows(frame, first, stored, stride, column, row, y + 1)
+
+  row_is_inside(top + y, left, width, stride)
+  prove every i in start..start + width { frame[i] == stored.pixel(i % stride, i / stride) } by {
+    prove frame[start + (i - start)] == stored.pixel(left + (i - start), top + y)
+  }
+}
+
+proof fn pixel_in_block(stored: Stored, column: Int, row: Int, x: Int, y: Int) {
+  spec side = stored.style.side
+  spec place = row * stored.dimensions.columns(side) + column
+
+  require 0 <= column, 0 <= row, 0 <= x < side, 0 <= y < side
+
+  claim stored.pixel(column * side + x, row * side + y) == shifted_pixel(
+    stored.entry(stored.index(place)),
+    meaning.source_of(side, stored.flip(place), x, y),
+    stored.steps(place) * stored.style.shift_step,
+  )
+
+  index_splits(column, x, side)
+  index_splits(row, y, side)
+  unfold stored.pixel(column * side + x, row * side + y)
+}
+
+spec fn shifted_pixel(entry: [u8], at: Int, shift: Int) -> Int {
+  0x1_00_00 * meaning.byte_at(entry, at)
+    + 0x1_00 * meaning.byte_at(entry, at + 1)
+    + meaning.byte_at(entry, at + 2)
+    + 0x01_01_01 * shift
+}
+
+proof fn row_is_inside(y: Int, left: Int, width: Int, stride: Int) {
+  require y >= 0, left >= 0, stride > 0, left + width <= stride
+  claim every i in y * stride + left..y * stride + left + width {
+    i / stride == y and i % stride == i - y * stride
+  }
+}
