@@ -1,7 +1,11 @@
 // Writes a packed file, and says beforehand how large it will be.
 
+part proofs/encoder
+
 import crc
-import ./format { Code, CodeBits, Dimensions, EntryCount, Side, Style }
+import cursor/low_bits
+import ./format { Code, CodeBits, Dimensions, EntryCount, IndexBits, Side, Style }
+import ./meaning { Stored }
 
 // Returns the size of the whole file, with its headers and checksum.
 pub fn file_size(style: Style, entry_count: EntryCount, pictures: [Dimensions]) -> Int {
@@ -34,6 +38,46 @@ pub fn most_entries(style: Style, pictures: [Dimensions], space: Size) -> EntryC
   most
 }
 
+// Whether a reader of the file finds just these entries, pictures and codes.
+pub spec fn holds(
+  file: [u8],
+  style: Style,
+  entries: [List<u8>],
+  pictures: [Dimensions],
+  codes: [Code],
+) -> Bool {
+  meaning.is_packed(file)
+    and has_codebook(file, style, entries)
+    and meaning.picture_count_of(file) == pictures.size
+    and every number in 0..pictures.size { has_picture(file, number, style.side, pictures, codes) }
+}
+
+pub spec fn has_codebook(file: [u8], style: Style, entries: [List<u8>]) -> Bool {
+  meaning.style_of(file) == style
+    and meaning.entry_count_of(file) == entries.size
+    and every index, entry in entries { meaning.entry_of(file, index) == entry }
+}
+
+pub spec fn has_picture(
+  file: [u8],
+  number: Int,
+  side: Side,
+  pictures: [Dimensions],
+  codes: [Code],
+) -> Bool {
+  require 0 <= number < pictures.size
+
+  stored = meaning.stored(file, number)
+  stored.dimensions == pictures[number]
+    and has_codes(stored, codes, meaning.first_place(pictures, side, number))
+}
+
+pub spec fn has_codes(stored: Stored, codes: [Code], first: Int) -> Bool {
+  count = stored.dimensions.block_count(stored.style.side)
+  0 <= first <= codes.size - count
+    and every place in 0..count { stored.has_code(place, codes[first + place]) }
+}
+
 // `codes` has the codes of all the pictures, one picture after another.
 pub fn encode(
   style: Style,
@@ -45,17 +89,9 @@ pub fn encode(
   require entries.all(entry => entry.size == style.entry_size())
   require codes.size == pictures.sum(dimensions => dimensions.block_count(style.side))
   claim result.size == file_size(style, entries.size, pictures)
+  claim holds(result, style, entries, pictures, codes)
 
-  var file = copy format.magic.bytes
-  file.extend([u8(style.side), u8(style.flip_bits()), u8(style.shift_bits), u8(style.shift_step)])
-  file.put_le32(u32(entries.size))
-  file.put_le16(u16(pictures.size))
-  for i, entry in entries {
-    invariant file.size == format.header_size + i * style.entry_size()
-
-    file.extend(entry)
-  }
-
+  var file = header_and_codebook(style, entries, u16(pictures.size))
   spec code_bits = style.code_bits(entries.size)
   var first = 0
   for i, dimensions in pictures {
@@ -63,39 +99,126 @@ pub fn encode(
       == format.header_size
         + entries.size * style.entry_size()
         + pictures[..i].sum(each => picture_size(each, style.side, code_bits))
+    invariant first == meaning.first_place(pictures, style.side, i)
+    invariant meaning.picture_start(file, i) == file.size
+    invariant has_start(file, style, entries, pictures, codes, i)
 
-    file.put_le16(u16(dimensions.width))
-    file.put_le16(u16(dimensions.height))
+    spec before = file
     end = first + dimensions.block_count(style.side)
-    put_codes(edit file, style, entries.size, codes[first..end])
+    put_picture(edit file, style, entries.size, dimensions, codes[first..end])
+    proof start_is_kept(before, file, style, entries, pictures, codes, i)
+    prove has_picture(file, i, style.side, pictures, codes)
     first = end
   }
 
+  spec body = file
   file.put_le32(crc.crc32(0, file))
+  proof start_is_kept(body, file, style, entries, pictures, codes, pictures.size)
+  prove file[..body.size] == body
   file
 }
 
-fn put_codes(edit file: List<u8>, style: Style, entry_count: EntryCount, codes: [Code]) {
+fn header_and_codebook(style: Style, entries: [List<u8>], picture_count: u16) -> List<u8> {
+  require 1 <= entries.size <= 0xffff_ffff
+  require entries.all(entry => entry.size == style.entry_size())
+  claim result.size == format.header_size + entries.size * style.entry_size()
+  claim meaning.has_header(result) and meaning.picture_count_of(result) == picture_count
+  claim has_codebook(result, style, entries)
+
+  var header = copy format.magic.bytes
+  header.extend([u8(style.side), u8(style.flip_bits()), u8(style.shift_bits), u8(style.shift_step)])
+  header.put_le32(u32(entries.size))
+  header.put_le16(picture_count)
+
+  spec size = style.entry_size()
+  var codebook = List<u8>()
+  for i, entry in entries {
+    invariant codebook.size == i * size
+    invariant every index in 0..i {
+      meaning.part_of(codebook, index * size, size) == entries[index]
+    }
+
+    codebook.extend(entry)
+  }
+
+  header + codebook
+}
+
+fn put_picture(
+  edit file: List<u8>,
+  style: Style,
+  entry_count: EntryCount,
+  dimensions: Dimensions,
+  codes: [Code],
+) {
+  spec start = (old file).size
+  proved require meaning.has_header(file), codes.size == dimensions.block_count(style.side)
+  proved require meaning.style_of(file) == style, meaning.entry_count_of(file) == entry_count
+  claim (old file).is_prefix_of(file)
+  claim file.size == start + picture_size(dimensions, style.side, style.code_bits(entry_count))
+  claim file.size == start + 4 + meaning.codes_size_at(file, start)
+  claim meaning.has_picture_at(file, start) and meaning.dimensions_at(file, start) == dimensions
+  claim has_codes(meaning.stored_at(file, start), codes, 0)
+
+  bytes = packed_codes(style, entry_count, codes)
+  file.put_le16(u16(dimensions.width))
+  file.put_le16(u16(dimensions.height))
+  file.extend(bytes)
+  proof header_is_kept(old file, file)
+  prove meaning.dimensions_at(file, start) == dimensions
+  prove meaning.stored_at(file, start).codes == bytes
+}
+
+fn packed_codes(style: Style, entry_count: EntryCount, codes: [Code]) -> List<u8> {
   require codes.all(code => code.entry < entry_count and code.flip < style.flip_count())
   require codes.all(code => style.lowest_steps() <= code.steps <= style.highest_steps())
-  claim file.size == (old file).size + (codes.size * style.code_bits(entry_count)).ceil_div(8)
+  spec code_bits = style.code_bits(entry_count)
+  claim result.size == (codes.size * code_bits).ceil_div(8)
+  claim every place, code in codes {
+    reads_as(result, place * code_bits, style, format.index_bits(entry_count), code)
+  }
 
   index_bits = format.index_bits(entry_count)
-  var pending = 0, pending_bits = 0
+  var writer = low_bits.Writer.new()
   for i, code in codes {
-    invariant 0 <= pending_bits < 8
-    invariant 8 * (file.size - (old file).size) + pending_bits == i * style.code_bits(entry_count)
+    invariant writer.position() == i * code_bits
+    invariant every place in 0..i {
+      has_written(writer, place * code_bits, style, index_bits, codes[place])
+    }
 
-    shift = Int(code.steps) - style.lowest_steps()
-    bits = Int(code.entry) | (code.flip << index_bits) | (shift << (index_bits + style.flip_bits()))
-    pending |= bits << pending_bits
-    pending_bits += style.code_bits(entry_count)
-    while pending_bits >= 8 {
-      file.push(u8.wrap(pending))
-      pending >>= 8
-      pending_bits -= 8
+    spec before = writer
+    put_code(edit writer, style, index_bits, code)
+    prove every place in 0..i {
+      has_written(writer, place * code_bits, style, index_bits, codes[place])
+    } by {
+      code_is_kept(before, writer, place * code_bits, style, index_bits, codes[place])
     }
   }
 
-  if pending_bits > 0 { file.push(u8(pending)) }
+  spec written = writer
+  writer.align()
+  prove every place, code in codes {
+    reads_as(writer.out, place * code_bits, style, index_bits, code)
+  } by {
+    code_reads_back(written, writer, place * code_bits, style, index_bits, code)
+  }
+
+  writer.finish()
+}
+
+fn put_code(edit writer: low_bits.Writer, style: Style, index_bits: IndexBits, code: Code) {
+  proved require code.entry < 1 << index_bits, code.flip < style.flip_count()
+  proved require style.lowest_steps() <= code.steps <= style.highest_steps()
+  spec start = (old writer).position()
+  claim writer.extends(old writer)
+  claim writer.position() == start + index_bits + style.flip_bits() + style.shift_bits
+  claim has_written(writer, start, style, index_bits, code)
+
+  writer.put(Int(code.entry), index_bits)
+  spec with_index = writer
+  writer.put(code.flip, style.flip_bits())
+  spec with_flip = writer
+  writer.put(Int(code.steps) - style.lowest_steps(), style.shift_bits)
+  proof number_is_kept(with_index, writer, start, index_bits)
+  proof number_is_kept(with_flip, writer, start + index_bits, style.flip_bits())
 }

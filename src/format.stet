@@ -63,7 +63,11 @@ pub fn Style.code_bits(self, entry_count: EntryCount) -> CodeBits {
   index_bits(entry_count) + @flip_bits() + @shift_bits
 }
 
-pub fn index_bits(entry_count: EntryCount) -> IndexBits { u32(entry_count - 1).bit_width() }
+pub fn index_bits(entry_count: EntryCount) -> IndexBits {
+  claim (1 << result) / 2 < entry_count <= 1 << result
+
+  u32(entry_count - 1).bit_width()
+}
 
 pub fn Dimensions.columns(self, side: Side) -> Size { @width.ceil_div(side) }
 

@@ -4,7 +4,7 @@
 
 import crc
 import cursor/low_bits { number_at }
-import ./format { Dimensions, EntryCount, Style }
+import ./format { Code, Dimensions, EntryCount, Side, Style }
 
 pub spec fn byte_at(bytes: [u8], at: Int) -> Int {
   if 0 <= at < bytes.size { bytes[at] } else { 0 }
@@ -52,6 +52,11 @@ pub spec fn entry_count_of(file: [u8]) -> EntryCount { max(u32_at(file, 8), 1) }
 pub spec fn picture_count_of(file: [u8]) -> Int { u16_at(file, 12) }
 
 pub spec fn codebook_size(file: [u8]) -> Int { entry_count_of(file) * style_of(file).entry_size() }
+
+pub spec fn entry_of(file: [u8], index: Int) -> [u8] {
+  size = style_of(file).entry_size()
+  part_of(part_of(file, 14, codebook_size(file)), index * size, size)
+}
 
 // Where a picture's header is. After the last picture, that's where the checksum is.
 pub spec fn picture_start(file: [u8], number: Int) -> Int {
@@ -116,6 +121,10 @@ pub spec fn Stored.steps(self, place: Int) -> Int {
   number_at(@codes, first_bit, @style.shift_bits) - (1 << @style.shift_bits) / 2
 }
 
+pub spec fn Stored.has_code(self, place: Int, code: Code) -> Bool {
+  @index(place) == code.entry and @flip(place) == code.flip and @steps(place) == code.steps
+}
+
 pub spec fn Stored.entry(self, index: Int) -> [u8] {
   part_of(@codebook, index * @style.entry_size(), @style.entry_size())
 }
@@ -159,4 +168,13 @@ pub spec fn source_of(side: Int, flip: Int, x: Int, y: Int) -> Int {
   column = if flip == 1 or flip == 3 { side - 1 - x } else { x }
   row = if flip == 2 or flip == 3 { side - 1 - y } else { y }
   3 * (row * side + column)
+}
+
+// How many blocks come before a picture's, when all the pictures' blocks are in one list.
+pub spec fn first_place(pictures: [Dimensions], side: Side, number: Int) -> Int {
+  require number <= pictures.size
+  claim result >= 0
+
+  if number <= 0 { return 0 }
+  first_place(pictures, side, number - 1) + pictures[number - 1].block_count(side)
 }
