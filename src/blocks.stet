@@ -1,6 +1,8 @@
 // Cuts pictures into blocks. Artwork repeats itself a lot, so equal blocks are kept only once.
 
+import ./closeness { Patch, source }
 import ./format { Dimensions, Flip, Side }
+import ./meaning
 import ./picture { Length, Picture }
 
 // The pixels from (left, top) up to but not including (left + width, top + height).
@@ -23,6 +25,12 @@ pub data Block {
 pub data Blocks {
   distinct: List<Block>,
   order: List<u32>,  // This says which block is at each place, in the order of a file's codes.
+}
+
+pub spec fn Block.patch(self) -> Patch { Patch { values: @pixels, width: @width, height: @height } }
+
+pub fn Block.has_side(self, side: Side) -> Bool {
+  @pixels.size == 3 * side * side and 1 <= @width <= side and 1 <= @height <= side
 }
 
 pub fn Rectangle.is_inside(self, image: Picture) -> Bool {
@@ -85,10 +93,19 @@ fn mark_logo(edit distinct: [Block], order: [u32], columns: Size, side: Side, ar
 }
 
 pub fn flipped(pixels: [u8], side: Side, flip: Flip) -> List<u8> {
+  claim is_flipped(result, pixels, side, flip)
+
   var out = List<u8>()
   out.reserve(pixels.size)
   for y in 0..side {
+    invariant out.size == 3 * side * y
+    invariant every i, value in out { value == meaning.byte_at(pixels, source(side, flip, i)) }
+
     for x in 0..side {
+      invariant out.size == 3 * (side * y + x)
+      invariant every i, value in out { value == meaning.byte_at(pixels, source(side, flip, i)) }
+
+      proof index_splits(y, x, side)
       at = format.flipped_offset(side, flip, x, y)
       out.extend(pixels[at..at + 3])
     }
@@ -97,8 +114,21 @@ pub fn flipped(pixels: [u8], side: Side, flip: Flip) -> List<u8> {
   out
 }
 
+pub spec fn is_flipped(flipped: [u8], pixels: [u8], side: Side, flip: Int) -> Bool {
+  flipped.size == 3 * side * side
+    and every i, value in flipped { value == meaning.byte_at(pixels, source(side, flip, i)) }
+}
+
+pub spec fn are_extremes(pixels: [u8], darkest: u8, brightest: u8) -> Bool {
+  pixels.has(darkest)
+    and pixels.has(brightest)
+    and every value in pixels { darkest <= value <= brightest }
+}
+
 // Returns the darkest and the brightest of a block's values, over all three colors.
 pub fn extremes(pixels: [u8]) -> (u8, u8) {
+  claim if not pixels.is_empty() { are_extremes(pixels, result.0, result.1) }
+
   var darkest = u8(255), brightest = u8(0)
   for value in pixels {
     darkest = min(darkest, value)

@@ -8,8 +8,12 @@
 // No arithmetic here can overflow. A folded value is at most 1,020, and a dot product is at most
 // 4 * 192 * 255 * 255. The loops use wrapping operators only so that they need no guards.
 
+part proofs/shifts
+
 import ./blocks
+import ./closeness { Patch }
 import ./format { Flip, Side, Style }
+import ./meaning
 
 // A row has four values of each part, one part after another. A block with a side of 4 has 3 rows,
 // and one with a side of 8 has 12.
@@ -23,6 +27,12 @@ pub data Folded<rows> {
 
 // The best way to draw a block from one entry, and the sum of squared differences that's left.
 pub data Fit { flip: Flip, steps: i8, error: i32 }
+
+// Whether a fit can be drawn, and has the error that it says.
+pub spec fn is_true_fit(fit: Fit, wanted: Patch, entry: [u8], style: Style) -> Bool {
+  meaning.is_available(style, entry, fit.flip, fit.steps)
+    and fit.error == closeness.error(wanted, entry, style, fit.flip, fit.steps)
+}
 
 // What each flip multiplies each part by. Part 1 is left minus right, and part 2 is top minus
 // bottom.
@@ -97,11 +107,34 @@ pub inline fn with_shift(
   step: i32,
   reach: Reach,
 ) -> Fit {
+  claim result.flip == flip
+  spec is_small = is_in_range(reach, step) and 1 <= count <= 192 and -49_000 <= excess <= 49_000
+  claim if is_small { result.steps == best_steps(count, excess, step, reach) }
+  claim if is_small and 0 <= error <= 1 << 28 {
+    result.error == error + shift_cost(count, excess, result.steps * step)
+  }
+
   if reach.lowest == reach.highest { return Fit { flip, steps: 0, error } }
   unit = count * step
+  prove if is_small { 1 <= unit <= 49_000 and -49_000 <= reach.lowest * unit <= 0 } by {
+    mul_monotonic(-255, reach.lowest * step, count)
+  }
+
   above_lowest = u32(max(excess +% (unit >> 1) -% reach.lowest *% unit, 0)) / u32(unit)
   steps = min(reach.lowest +% i32(above_lowest), reach.highest)
+  proof if is_small { nearest_from_lowest(excess + unit / 2, unit, reach.lowest) }
+  prove if is_small {
+    above_lowest == max(excess + unit / 2 - reach.lowest * unit, 0) / unit
+  }
+
+  prove if is_small { steps == best_steps(count, excess, step, reach) }
+  prove if is_small { -255 <= steps * step <= 255 }
   shift = steps *% step
+  prove if is_small { shift == steps * step and -49_000 <= count * shift <= 49_000 }
+  prove if is_small {
+    -(1 << 26) <= shift * (count * shift - 2 * excess) <= 1 << 26
+  }
+
   Fit { flip, steps: i8(steps), error: error +% shift *% (count *% shift -% 2 *% excess) }
 }
 

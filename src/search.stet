@@ -6,9 +6,14 @@
 // that two blocks can't differ in by more than they differ in all. So a branch can be skipped when
 // its traits alone are further away than the best entry that's been found.
 
+part proofs/edges
+
 import ./blocks { Block }
+import ./closeness { Patch, source, square }
 import ./folded { Fit, Folded, Reach }
-import ./format { Style }
+import ./format { Code, Flip, Side, Style }
+import ./meaning { byte_at }
+import ./proofs/sums
 
 const tile_size = 16
 
@@ -38,6 +43,13 @@ type Tile<rows> {
 }
 
 pub data Match { entry: u32, fit: Fit }
+
+pub fn Match.code(self) -> Code { Code { entry: @entry, flip: @fit.flip, steps: @fit.steps } }
+
+// Whether a match can be drawn, and has the error that it says.
+spec fn is_true_match(found: Match, wanted: Patch, entries: [List<u8>], style: Style) -> Bool {
+  found.entry < entries.size and folded.is_true_fit(found.fit, wanted, entries[found.entry], style)
+}
 
 pub type Index<rows> {
   style: Style,
@@ -261,7 +273,9 @@ inline fn Tile.errors<rows>(self, block: Folded<rows>, style: Style) -> [i32; 16
 // This is for a block that hangs over its picture's edge, where only the pixels that show count.
 // There are few such blocks, so it tries every entry.
 pub simd fn closest_at_edge(block: Block, entries: [List<u8>], style: Style) -> Match {
-  require not entries.is_empty()
+  require not entries.is_empty(), block.has_side(style.side)
+  spec wanted = block.patch()
+  claim closeness.is_closest(wanted, entries, style, result.code())
 
   // A flip undoes itself, so the block can be flipped once in place of every entry.
   shown = List.filled_by(
@@ -276,14 +290,45 @@ pub simd fn closest_at_edge(block: Block, entries: [List<u8>], style: Style) -> 
     ),
   )
 
+  prove every flip, view in views { is_view(view.0, view.1, wanted, style.side, flip) } by {
+    prove every i in 0..shown.size { 0 <= source(style.side, flip, i) < shown.size } by {
+      sums.flip_undoes_itself(style.side, flip, i)
+    }
+  }
+
   count = i32(3 * block.width * block.height)
+  proof shown_count_is_area(wanted, style.side)
   var best = Match { entry: 0, fit: Fit { flip: 0, steps: 0, error: i32.max_value() } }
   for number, entry in entries {
+    invariant if number == 0 {
+      best.fit.error == i32.max_value()
+    } else {
+      is_true_match(best, wanted, entries, style)
+    }
+
+    invariant every other in 0..number {
+      closeness.cannot_beat(wanted, entries[other], style, best.fit.error)
+    }
+
     (darkest, brightest) = blocks.extremes(entry)
     reach = folded.reach(style, darkest, brightest)
     for flip, (pixels, mask) in views {
-      (error, excess) = masked_difference(pixels, entry, mask)
-      fit = folded.with_shift(flip, error, excess, count, i32(style.shift_step), reach)
+      invariant if number == 0 and flip == 0 {
+        best.fit.error == i32.max_value()
+      } else {
+        is_true_match(best, wanted, entries, style)
+      }
+
+      invariant every other in 0..number {
+        closeness.cannot_beat(wanted, entries[other], style, best.fit.error)
+      }
+
+      invariant every tried in 0..flip {
+        flip_cannot_beat(wanted, entry, style, tried, best.fit.error)
+      }
+
+      proof if entry.size > 0 { folded.reach_is_right(style, entry, darkest, brightest) }
+      fit = masked_fit(pixels, mask, count, entry, flip, reach, style, proof_only(wanted))
       if fit.error < best.fit.error { best = Match { entry: u32(number), fit } }
     }
   }
@@ -291,13 +336,55 @@ pub simd fn closest_at_edge(block: Block, entries: [List<u8>], style: Style) -> 
   best
 }
 
+// Returns the best shift of an entry for one flipped view of the wanted block.
+inline fn masked_fit(
+  pixels: [u8],
+  mask: [u8],
+  count: i32,
+  entry: [u8],
+  flip: Flip,
+  reach: Reach,
+  style: Style,
+  wanted: ProofOnly<Patch>,
+) -> Fit {
+  require entry.size == pixels.size
+  proved require flip < style.flip_count(), is_view(pixels, mask, wanted, style.side, flip)
+  proved require count == shown_count(wanted, style.side), 1 <= count <= 192
+  proved require entry.size == 0 or folded.is_reach(reach, style, entry)
+  claim result.flip == flip and folded.is_true_fit(result, wanted, entry, style)
+  claim result.error < i32.max_value()
+  claim flip_cannot_beat(wanted, entry, style, flip, result.error)
+
+  (error, excess) = masked_difference(pixels, entry, mask)
+  fit = folded.with_shift(flip, error, excess, count, i32(style.shift_step), reach)
+  prove every steps in Int(reach.lowest)..Int(reach.highest) + 1 {
+    fit.error <= closeness.error(wanted, entry, style, flip, steps)
+  } by {
+    error_by_view(pixels, mask, wanted, entry, style, flip, steps)
+    folded.nearest_step_is_best(count, excess, style.shift_step, reach, steps)
+  }
+
+  proof error_by_view(pixels, mask, wanted, entry, style, flip, fit.steps)
+  proof error_by_view(pixels, mask, wanted, entry, style, flip, 0)
+  prove fit.error <= closeness.error(wanted, entry, style, flip, 0)
+  prove meaning.is_available(style, entry, 0, fit.steps)
+  fit
+}
+
 // Returns the sum of the squared differences, and of the differences, where the mask is 1.
 inline fn masked_difference(pixels: [u8], entry: [u8], mask: [u8]) -> (i32, i32) {
   require entry.size == pixels.size, mask.size == pixels.size
+  proved require pixels.size <= 192, every bit in mask { bit <= 1 }
+  claim result.0 == masked_squares(pixels, entry, mask, 0, pixels.size), 0 <= result.0 <= 1 << 24
+  claim result.1 == masked_sum(pixels, entry, mask, pixels.size), -49_000 <= result.1 <= 49_000
 
   var squares = i32(0), sum = i32(0)
   for i in 0..pixels.size {
+    invariant squares == masked_squares(pixels, entry, mask, 0, i), 0 <= squares <= 255 * 255 * i
+    invariant sum == masked_sum(pixels, entry, mask, i), -255 * i <= sum <= 255 * i
+
     difference = (i32(pixels[i]) - i32(entry[i])) * i32(mask[i])
+    prove difference == masked(pixels, entry, mask, 0, i) and -255 <= difference <= 255
     squares +%= difference *% difference
     sum +%= difference
   }

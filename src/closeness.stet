@@ -1,0 +1,63 @@
+// What "closest" means, in the words that claims use. None of this is compiled.
+
+import ./format { Code, Side, Style }
+import ./meaning { byte_at, is_available }
+
+// The values that a block should have, laid out as an entry's are. Only the first `width` columns
+// and `height` rows are inside the picture.
+pub spec data Patch { values: List<u8>, width: Int, height: Int }
+
+pub spec fn Patch.shows(self, side: Side, i: Int) -> Bool {
+  i / 3 % side < @width and i / 3 / side < @height
+}
+
+// Where an entry has the value that a flip puts at position `i` of a block.
+pub spec fn source(side: Side, flip: Int, i: Int) -> Int {
+  meaning.source_of(side, flip, i / 3 % side, i / 3 / side) + i % 3
+}
+
+// How far off one value is drawn, or 0 if it's outside the picture.
+pub spec fn miss(wanted: Patch, entry: [u8], side: Side, flip: Int, shift: Int, i: Int) -> Int {
+  drawn = byte_at(entry, source(side, flip, i)) + shift
+  if wanted.shows(side, i) { byte_at(wanted.values, i) - drawn } else { 0 }
+}
+
+pub spec fn square(n: Int) -> Int {
+  claim result >= 0
+
+  n * n
+}
+
+pub spec fn error(wanted: Patch, entry: [u8], style: Style, flip: Int, steps: Int) -> Int {
+  opaque
+
+  claim result >= 0
+
+  range_list(0, style.entry_size())
+    .sum(i => square(miss(wanted, entry, style.side, flip, steps * style.shift_step, i)))
+}
+
+// Whether no flip and shift of this entry has less error than `least`.
+pub spec fn cannot_beat(wanted: Patch, entry: [u8], style: Style, least: Int) -> Bool {
+  every flip in 0..4 {
+    every steps in -128..128 {
+      if is_available(style, entry, flip, steps) {
+        least <= error(wanted, entry, style, flip, steps)
+      }
+    }
+  }
+}
+
+// Whether a code can be drawn, and no other entry, flip and shift would be closer.
+pub spec fn is_closest(wanted: Patch, entries: [List<u8>], style: Style, code: Code) -> Bool {
+  code.entry < entries.size
+    and is_available(style, entries[code.entry], code.flip, code.steps)
+    and every other in entries {
+      cannot_beat(
+        wanted,
+        other,
+        style,
+        error(wanted, entries[code.entry], style, code.flip, code.steps),
+      )
+    }
+}
