@@ -5,25 +5,39 @@
 // parts, and a shift only changes the sums. Folding also makes every squared distance exactly four
 // times as large, so errors can be worked out exactly without unfolding.
 //
-// No arithmetic here can overflow. A folded value is at most 1,020, and a dot product is at most
-// 4 * 192 * 255 * 255. The loops use wrapping operators only so that they need no guards.
+// The loops use wrapping operators only so that they need no guards. Their claims show that nothing
+// wraps.
 
-part proofs/shifts
+part proofs/fits, proofs/shifts
 
 import ./blocks
 import ./closeness { Patch }
 import ./format { Flip, Side, Style }
 import ./meaning
+import ./proofs/parts
 
 // A row has four values of each part, one part after another. A block with a side of 4 has 3 rows,
 // and one with a side of 8 has 12.
-pub data Folded<rows> {
-  values: [[i16; 16]; rows],
-  energy: i32,  // This is the sum of the squares of the block's own values.
-  sum: i32,
-  darkest: u8,
-  brightest: u8,
+pub type Folded<rows> {
+  pub readonly values: [[i16; 16]; rows],
+  pub readonly energy: i32,  // This is the sum of the squares of the block's own values.
+  pub readonly sum: i32,
+  pub readonly darkest: u8,
+  pub readonly brightest: u8,
+  pub readonly pixels: ProofOnly<List<u8>>,  // This is the block that was folded.
 }
+  claim (rows == 3 or rows == 12) and @pixels.size == 16 * rows
+  claim every row in 0..rows {
+    every lane in 0..16 {
+      @values[row][lane] == parts.part_at(@pixels, side_of(rows), lane / 4, 4 * row + lane % 4)
+    }
+  }
+  claim @energy == parts.overlap(@pixels, @pixels, side_of(rows), 0, 4 * rows)
+  claim 0 <= @energy <= 192 * 255 * 255
+  claim @sum == parts.total(@pixels, side_of(rows), 4 * rows)
+  claim blocks.are_extremes(@pixels, @darkest, @brightest)
+
+pub spec fn Folded.patch<rows>(self) -> Patch { parts.whole(@pixels, side_of(rows)) }
 
 // The best way to draw a block from one entry, and the sum of squared differences that's left.
 pub data Fit { flip: Flip, steps: i8, error: i32 }
@@ -40,32 +54,76 @@ const signs: [[i16; 4]; 4] = [[1, 1, 1, 1], [1, -1, 1, -1], [1, 1, -1, -1], [1, 
 
 // Returns where a block has the `at`th value of its top left quarter, once it's been flipped.
 inline fn mirror_offset(side: Side, flip: Flip, at: Size) -> Size {
+  claim result == parts.mirror(side, flip, at)
+
   half = side / 2
   format.flipped_offset(side, flip, at / 3 % half, at / 3 / half) + at % 3
 }
 
-inline fn side_of(rows: Int) -> Side {
+pub inline fn side_of(rows: Int) -> Side {
   if rows == 3 { 4 } else { 8 }
 }
 
 pub fn fold<rows>(pixels: [u8]) -> Folded<rows> {
   require rows == 3 or rows == 12, pixels.size == 16 * rows
+  claim result.pixels == pixels
 
+  side = side_of(rows)
   var values = [[i16(0); 16]; rows], energy = i32(0), sum = i32(0)
   for at in 0..4 * rows {
-    for flip in 0..4 {
-      value = i16(pixels[mirror_offset(side_of(rows), flip, at)])
-      for part in 0..4 {
-        values[at / 4][4 * part + at % 4] += signs[flip][part] * value
+    invariant every row in 0..rows {
+      every lane in 0..16 {
+        if 4 * row + lane % 4 < at {
+          values[row][lane] == parts.part_at(pixels, side, lane / 4, 4 * row + lane % 4)
+        }
+      }
+    }
+
+    invariant energy == parts.overlap(pixels, pixels, side, 0, at),
+      0 <= energy <= 4 * at * 255 * 255
+    invariant sum == parts.total(pixels, side, at)
+
+    a = corner(pixels, side, 0, at)
+    b = corner(pixels, side, 1, at)
+    c = corner(pixels, side, 2, at)
+    d = corner(pixels, side, 3, at)
+    for part in 0..4 {
+      invariant every row in 0..rows {
+        every lane in 0..16 {
+          if 4 * row + lane % 4 < at or (4 * row + lane % 4 == at and lane / 4 < part) {
+            values[row][lane] == parts.part_at(pixels, side, lane / 4, 4 * row + lane % 4)
+          }
+        }
       }
 
-      energy += i32(value) * i32(value)
-      sum += i32(value)
+      value = i16(signed_sum(part, a, b, c, d))
+      prove value == parts.part_at(pixels, side, part, at)
+      values[at / 4][4 * part + at % 4] = value
     }
+
+    energy += a * a + b * b + c * c + d * d
+    sum += a + b + c + d
   }
 
   (darkest, brightest) = blocks.extremes(pixels)
-  Folded { values, energy, sum, darkest, brightest }
+  Folded { values, energy, sum, darkest, brightest, pixels: proof_only(pixels) }
+}
+
+inline fn corner(pixels: [u8], side: Side, flip: Flip, at: Size) -> i32 {
+  claim result == parts.corner(pixels, side, flip, at)
+
+  i32(pixels[mirror_offset(side, flip, at)])
+}
+
+// Adds up four numbers with one row of `signs`.
+inline fn signed_sum(which: Flip, a: i32, b: i32, c: i32, d: i32) -> i32 {
+  claim if [a, b, c, d].all(n => -(1 << 28) <= n <= 1 << 28) {
+    result == parts.signed_sum(which, a, b, c, d)
+  } by {
+    cases which
+  }
+
+  a +% i32(signs[which][1]) *% b +% i32(signs[which][2]) *% c +% i32(signs[which][3]) *% d
 }
 
 // Returns the pixels that are nearest to these folded values, which needn't be any real block's.
@@ -96,6 +154,8 @@ pub fn reach(style: Style, darkest: u8, brightest: u8) -> Reach {
     highest: i32(min(style.highest_steps(), (255 - Int(brightest)) / style.shift_step)),
   }
 }
+
+pub inline fn Folded.reach<rows>(self, style: Style) -> Reach { reach(style, @darkest, @brightest) }
 
 // Adds the best shift to an unshifted `error`. The block's `count` values add up to `excess` more
 // than the entry's. The error is a parabola in the shift, so the nearest step in reach is the best.
@@ -144,29 +204,84 @@ pub inline fn fit<rows>(
   reach: Reach,
   style: Style,
 ) -> Fit {
+  spec is_sound = style.side == side_of(rows) and reach == entry.reach(style)
+  claim if is_sound { is_true_fit(result, block.patch(), entry.pixels, style) }
+  claim if is_sound { result.error == least_error(block, entry, style) }
+
+  spec side = side_of(rows)
+  pairs = pair_dots(block, entry)
+  dots = [pairs[0] +% pairs[1], pairs[2] +% pairs[3], pairs[4] +% pairs[5], pairs[6] +% pairs[7]]
+  prove every part in 0..4 {
+    dots[part] == parts.dot(block.pixels, entry.pixels, side, part, 4 * rows)
+  } by {
+    cases part
+  }
+
+  // The flip is kept in the two low bits, which are free because a folded dot product is four times
+  // the plain one. Ties go to the lower flip.
+  var best = tagged_dot(dots, 0)
+  if style.has_flips {
+    best = max(max(best, tagged_dot(dots, 1)), max(tagged_dot(dots, 2), tagged_dot(dots, 3)))
+  }
+
+  proof dots_are_overlaps(block, entry)
+  flip = 3 - Int(best & 3)
+  prove best == 4 * (best >> 2) + 3 - flip
+  prove flip < style.flip_count() and best >> 2 == block.overlap(entry, flip)
+  prove best >> 2 == best_overlap(block, entry, style)
+  error = block.energy +% entry.energy -% 2 *% (best >> 2)
+  prove error == block.energy + entry.energy - 2 * block.overlap(entry, flip)
+  count = i32(16 * rows)
+  found = with_shift(flip, error, block.sum - entry.sum, count, i32(style.shift_step), reach)
+  proof if is_sound {
+    reach_is_right(style, entry.pixels, entry.darkest, entry.brightest)
+    error_when_folded(block, entry, style, flip, 0)
+    error_when_folded(block, entry, style, flip, found.steps)
+    prove meaning.is_available(style, entry.pixels, 0, found.steps)
+  }
+
+  found
+}
+
+inline fn tagged_dot(dots: [i32; 4], flip: Flip) -> i32 {
+  proved require every part in 0..4 { -(1 << 26) <= dots[part] <= 1 << 26 }
+  claim result == parts.signed_sum(flip, dots[0], dots[1], dots[2], dots[3]) + 3 - flip
+
+  signed_sum(flip, dots[0], dots[1], dots[2], dots[3]) +% i32(3 - flip)
+}
+
+// Returns each part's dot product in two halves, which suits the instruction that multiplies and
+// adds pairs.
+inline fn pair_dots<rows>(block: Folded<rows>, entry: Folded<rows>) -> [i32; 8] {
+  claim every k in 0..8 { result[k] == half_dot(block, entry, k, rows) }
+  claim every part in 0..4 {
+    result[2 * part] + result[2 * part + 1]
+      == parts.dot(block.pixels, entry.pixels, side_of(rows), part, 4 * rows)
+  }
+
   var pairs = [i32(0); 8]
   for row in 0..rows {
+    invariant every k in 0..8 { pairs[k] == half_dot(block, entry, k, row) }
+
     for k in 0..8 {
+      invariant every j in 0..8 {
+        pairs[j] == half_dot(block, entry, j, if j < k { row + 1 } else { row })
+      }
+
+      proof pair_is_product(block, entry, row, k)
       pairs[k] +%= i32(block.values[row][2 * k]) *% i32(entry.values[row][2 * k])
         +% i32(block.values[row][2 * k + 1]) *% i32(entry.values[row][2 * k + 1])
     }
   }
 
-  // The flip is kept in the two low bits, which are free because a folded dot product is four times
-  // the plain one. Ties go to the lower flip.
-  var best = i32.min_value()
-  for flip in 0..4 {
-    var dot = i32(0)
-    for part in 0..4 {
-      dot +%= i32(signs[flip][part]) *% (pairs[2 * part] +% pairs[2 * part + 1])
-    }
-
-    if flip == 0 or style.has_flips { best = max(best, dot +% i32(3 - flip)) }
+  prove every part in 0..4 {
+    pairs[2 * part] + pairs[2 * part + 1]
+      == parts.dot(block.pixels, entry.pixels, side_of(rows), part, 4 * rows)
+  } by {
+    halves_make_dot(block, entry, part, rows)
   }
 
-  error = block.energy +% entry.energy -% 2 *% (best >> 2)
-  count = i32(16 * rows)
-  with_shift(3 - Int(best & 3), error, block.sum - entry.sum, count, i32(style.shift_step), reach)
+  pairs
 }
 
 // A weighted average of blocks, each with its fit's flip and shift undone. The sums are whole

@@ -55,3 +55,9 @@ pub proof fn sum_of_flipped(side: Side, flip: Int, f: fn(Int) -> Int) {
 
   reordered(3 * side * side, i => source(side, flip, i), i => source(side, flip, i), f)
 }
+
+pub proof fn last_four(n: Int, f: fn(Int) -> Int) {
+  require n >= 0
+  claim range_list(0, 4 * n + 4).sum(f)
+    == range_list(0, 4 * n).sum(f) + f(4 * n) + f(4 * n + 1) + f(4 * n + 2) + f(4 * n + 3)
+}
