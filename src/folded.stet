@@ -208,14 +208,7 @@ pub inline fn fit<rows>(
   claim if is_sound { is_true_fit(result, block.patch(), entry.pixels, style) }
   claim if is_sound { result.error == least_error(block, entry, style) }
 
-  spec side = side_of(rows)
-  pairs = pair_dots(block, entry)
-  dots = [pairs[0] +% pairs[1], pairs[2] +% pairs[3], pairs[4] +% pairs[5], pairs[6] +% pairs[7]]
-  prove every part in 0..4 {
-    dots[part] == parts.dot(block.pixels, entry.pixels, side, part, 4 * rows)
-  } by {
-    cases part
-  }
+  dots = part_dots(block, entry)
 
   // The flip is kept in the two low bits, which are free because a folded dot product is four times
   // the plain one. Ties go to the lower flip.
@@ -250,15 +243,11 @@ inline fn tagged_dot(dots: [i32; 4], flip: Flip) -> i32 {
   signed_sum(flip, dots[0], dots[1], dots[2], dots[3]) +% i32(3 - flip)
 }
 
-// Returns each part's dot product in two halves, which suits the instruction that multiplies and
-// adds pairs.
-inline fn pair_dots<rows>(block: Folded<rows>, entry: Folded<rows>) -> [i32; 8] {
-  claim every k in 0..8 { result[k] == half_dot(block, entry, k, rows) }
-  claim every part in 0..4 {
-    result[2 * part] + result[2 * part + 1]
-      == parts.dot(block.pixels, entry.pixels, side_of(rows), part, 4 * rows)
-  }
+// Returns the dot product of each part of two blocks.
+pub inline fn part_dots<rows>(block: Folded<rows>, entry: Folded<rows>) -> [i32; 4] {
+  claim every part in 0..4 { result[part] == block.dot(entry, part) } by { cases part }
 
+  // Each is added up in two halves, to suit the instruction that multiplies and adds pairs.
   var pairs = [i32(0); 8]
   for row in 0..rows {
     invariant every k in 0..8 { pairs[k] == half_dot(block, entry, k, row) }
@@ -281,7 +270,7 @@ inline fn pair_dots<rows>(block: Folded<rows>, entry: Folded<rows>) -> [i32; 8] 
     halves_make_dot(block, entry, part, rows)
   }
 
-  pairs
+  [pairs[0] +% pairs[1], pairs[2] +% pairs[3], pairs[4] +% pairs[5], pairs[6] +% pairs[7]]
 }
 
 // A weighted average of blocks, each with its fit's flip and shift undone. The sums are whole

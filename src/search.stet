@@ -2,9 +2,8 @@
 // skipped.
 //
 // Entries are kept in tiles of 16, which are compared with a block all at once, and the tiles are
-// the leaves of a k-d tree. The tree is built on a few traits of a block that no flip changes, and
-// that two blocks can't differ in by more than they differ in all. So a branch can be skipped when
-// its traits alone are further away than the best entry that's been found.
+// the leaves of a k-d tree on their traits. A branch is skipped when its traits alone are further
+// away than the best entry that's been found.
 
 part proofs/edges
 
@@ -14,18 +13,10 @@ import ./folded { Fit, Folded, Reach }
 import ./format { Code, Flip, Side, Style }
 import ./meaning { byte_at }
 import ./proofs/sums
+import ./traits { Bounds }
 
 const tile_size = 16
 
-// Traits are floats of at most about 3,500, so they're rounded by far less than this. Each entry's
-// bounds are widened by it, so that rounding can never hide the closest entry.
-const trait_margin: F32 = 0.05
-
-// Brightness, two measures of hue, and the amount of detail in each folded part. The last is
-// unused.
-type Traits = [F32; 8]
-
-type Bounds { low: Traits, high: Traits }
 type Node { bounds: Bounds, below: Below }
 type Below = tile(u32) | branches(u32, u32)
 
@@ -65,7 +56,7 @@ pub fn index<rows>(take entries: List<Folded<rows>>, style: Style) -> Index<rows
 
   var members = List.filled_by(entries.size, i => Member {
     number: u32(i),
-    bounds: bounds_of(entries[i], style),
+    bounds: traits.bounds_of(entries[i], style),
   })
 
   var built = Index { style, entries }
@@ -139,78 +130,21 @@ fn Index.tile_of<rows>(self, members: [Member]) -> Tile<rows> {
   tile
 }
 
-// Each trait is the block's length along one of seven directions or subspaces that are all at right
-// angles, which is why their distance is never more than the blocks' own.
-inline fn traits_of<rows>(block: Folded<rows>) -> Traits {
-  var colors = [0; 3], squares = [0; 4]
-  for row in 0..rows {
-    for k in 0..4 { colors[(4 * row + k) % 3] += Int(block.values[row][k]) }
-    for k in 0..16 {
-      squares[k / 4] += Int(block.values[row][k]) * Int(block.values[row][k])
-    }
-  }
-
-  [red, green, blue] = colors
-  pixels = 16 * rows / 3
-  even_detail = squares[0] * pixels / 4 - (red * red + green * green + blue * blue)
-  [
-    F32(red + green + blue) / F32(3 * pixels).sqrt(),
-    F32(red - blue) / F32(2 * pixels).sqrt(),
-    F32(red - 2 * green + blue) / F32(6 * pixels).sqrt(),
-    (F32(even_detail) / F32(pixels)).sqrt(),
-    F32(squares[1]).sqrt() / 2.0,
-    F32(squares[2]).sqrt() / 2.0,
-    F32(squares[3]).sqrt() / 2.0,
-    0.0,
-  ]
-}
-
-// Returns bounds on the traits of all that an entry can draw. A shift changes only its brightness.
-fn bounds_of<rows>(entry: Folded<rows>, style: Style) -> Bounds {
-  traits = traits_of(entry)
-  var bounds = Bounds { low: traits, high: traits }
-  reach = folded.reach(style, entry.darkest, entry.brightest)
-  step = F32(style.shift_step) * F32(16 * rows).sqrt()
-  bounds.low[0] += F32(reach.lowest) * step
-  bounds.high[0] += F32(reach.highest) * step
-  for k in 0..8 {
-    bounds.low[k] -= trait_margin
-    bounds.high[k] += trait_margin
-  }
-
-  bounds
-}
-
-// Returns an error that nothing within these bounds can beat.
-inline fn Bounds.least_error(self, traits: Traits) -> F32 {
-  var squares = [F32(0); 8]
-  for k in 0..8 {
-    below = @low[k] - traits[k]
-    above = traits[k] - @high[k]
-    larger = if below > above { below } else { above }
-    gap = if larger > 0.0 { larger } else { 0.0 }
-    squares[k] = gap * gap
-  }
-
-  ((squares[0] + squares[4]) + (squares[2] + squares[6]))
-    + ((squares[1] + squares[5]) + (squares[3] + squares[7]))
-}
-
 // This is for a block that's wholly inside its picture.
 pub simd fn Index.closest<rows>(self, block: Folded<rows>) -> Match {
-  traits = traits_of(block)
+  own = traits.of(block)
   var best = u32(0), best_error = i32.max_value()
 
   // The tree is balanced, so it has fewer than 32 levels, and each leaves one branch waiting.
-  var waiting = [(u32(@nodes.size - 1), F32(0)); 32], count = 1
+  var waiting = [(u32(@nodes.size - 1), u32(0)); 32], count = 1
   while count > 0 {
     count -= 1
-    (node, least_error) = waiting[count]
-    if least_error >= F32(best_error) { continue }
+    (node, distance) = waiting[count]
+    if Int(distance) > traits.error_scale * (Int(best_error) - 1) { continue }
     match @nodes[node].below {
       :branches(left, right) => {
-        first = (left, @nodes[left].bounds.least_error(traits))
-        second = (right, @nodes[right].bounds.least_error(traits))
+        first = (left, @nodes[left].bounds.distance(own))
+        second = (right, @nodes[right].bounds.distance(own))
         waiting[count + Int(first.1 <= second.1)] = first  // The nearer one goes on top.
         waiting[count + Int(first.1 > second.1)] = second
         count += 2
