@@ -188,6 +188,25 @@ pub inline fn with_shift(
   }
 
   prove if is_small { steps == best_steps(count, excess, step, reach) }
+  cost = cost_of_steps(count, excess, steps, step, proof_only(reach))
+  Fit { flip, steps: i8(steps), error: error +% cost }
+}
+
+// Returns what so many steps of shift add to an error.
+pub inline fn cost_of_steps(
+  count: i32,
+  excess: i32,
+  steps: i32,
+  step: i32,
+  reach: ProofOnly<Reach>,
+) -> i32 {
+  spec is_small = is_in_range(reach, step)
+    and reach.lowest <= steps <= reach.highest
+    and 1 <= count <= 192
+    and -49_000 <= excess <= 49_000
+  claim if is_small { result == shift_cost(count, excess, steps * step) }
+  claim if is_small { -(1 << 26) <= result <= 1 << 26 }
+
   prove if is_small { -255 <= steps * step <= 255 }
   shift = steps *% step
   prove if is_small { shift == steps * step and -49_000 <= count * shift <= 49_000 }
@@ -195,7 +214,7 @@ pub inline fn with_shift(
     -(1 << 26) <= shift * (count * shift - 2 * excess) <= 1 << 26
   }
 
-  Fit { flip, steps: i8(steps), error: error +% shift *% (count *% shift -% 2 *% excess) }
+  shift *% (count *% shift -% 2 *% excess)
 }
 
 pub inline fn fit<rows>(

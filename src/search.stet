@@ -5,19 +5,21 @@
 // the leaves of a k-d tree on their traits. A branch is skipped when its traits alone are further
 // away than the best entry that's been found.
 
-part proofs/edges
+part proofs/edges, proofs/tree
 
 import ./blocks { Block }
 import ./closeness { Patch, source, square }
 import ./folded { Fit, Folded, Reach }
 import ./format { Code, Flip, Side, Style }
 import ./meaning { byte_at }
+import ./proofs/parts
 import ./proofs/sums
 import ./traits { Bounds }
 
 const tile_size = 16
 
-type Node { bounds: Bounds, below: Below }
+// `numbers` has all the entries that are below the node.
+type Node { bounds: Bounds, below: Below, numbers: ProofOnly<List<u32>> }
 type Below = tile(u32) | branches(u32, u32)
 
 // Each array has a lane for each entry. `pairs` has two neighboring values for each, to suit the
@@ -42,59 +44,133 @@ spec fn is_true_match(found: Match, wanted: Patch, entries: [List<u8>], style: S
   found.entry < entries.size and folded.is_true_fit(found.fit, wanted, entries[found.entry], style)
 }
 
-pub type Index<rows> {
-  style: Style,
-  entries: List<Folded<rows>>,
+type Tree<rows> {
   nodes: List<Node> = [],  // The root is the last.
   tiles: List<Tile<rows>> = [],
 }
+
+pub type Index<rows> {
+  pub readonly style: Style,
+  pub readonly entries: List<Folded<rows>>,
+  tree: Tree<rows>,
+}
+  claim @style.side == folded.side_of(rows) and not @entries.is_empty()
+  claim is_sound(@tree, @entries, @style)
+  claim @tree.nodes.last() is some(root)
+    and root.numbers.size == @entries.size
+    and every i, number in root.numbers { number == i }
+
+pub spec fn Index.codebook<rows>(self) -> [List<u8>] { @entries.map(entry => entry.pixels) }
 
 type Member { number: u32, bounds: Bounds }
 
 pub fn index<rows>(take entries: List<Folded<rows>>, style: Style) -> Index<rows> {
   require not entries.is_empty(), style.entry_size() == 16 * rows
+  claim result.style == style and identical(result.entries, entries)
 
   var members = List.filled_by(entries.size, i => Member {
     number: u32(i),
     bounds: traits.bounds_of(entries[i], style),
   })
 
-  var built = Index { style, entries }
-  _ = built.add_node(edit members)
-  built
+  var tree = Tree<rows> {}
+  _ = tree.add_node(edit members, entries, style)
+  Index { style, entries, tree }
 }
 
-fn Index.add_node<rows>(edit self, edit members: [Member]) -> u32 {
+fn Tree.add_node<rows>(
+  edit self,
+  edit members: [Member],
+  entries: [Folded<rows>],
+  style: Style,
+) -> u32 {
+  spec numbers = (old members).map(member => member.number)
+  proved require is_sound(self, entries, style)
+  proved require every member in members {
+    is_bounded(member.number, member.bounds, entries, style)
+  }
+
+  claim is_sound(self, entries, style) and @extends(old self)
+  claim result == @nodes.size - 1 and @nodes[result].numbers == numbers
+
   var bounds = members[0].bounds, shared = copy members[0].bounds
-  for member in members {
+  for i, member in members {
+    invariant every j in 0..i { bounds.contain(members[j].bounds) }
+
+    bounds = bounds.joined(member.bounds)
     for k in 0..8 {
-      bounds.low[k] = min(bounds.low[k], member.bounds.low[k])
-      bounds.high[k] = max(bounds.high[k], member.bounds.high[k])
       shared.low[k] = max(shared.low[k], member.bounds.low[k])
       shared.high[k] = min(shared.high[k], member.bounds.high[k])
     }
   }
 
-  var below = Below.tile(u32(@tiles.size))
+  prove every number in numbers { is_bounded(number, bounds, entries, style) }
   if members.size <= tile_size {
-    @tiles.push(@tile_of(members))
-  } else {
-    // Split on the trait with the widest gap between two members, and keep the tiles full.
-    var widest = 0
-    for k in 1..7 {
-      if shared.low[k] - shared.high[k] > shared.low[widest] - shared.high[widest] { widest = k }
-    }
-
-    members.sort_by(member => member.bounds.low[widest] + member.bounds.high[widest])
-    middle = (members.size / 2).round_up(tile_size)
-    below = :branches(@add_node(edit members[..middle]), @add_node(edit members[middle..]))
+    spec before = self
+    tile = tile_of(members, entries, style)
+    below = Below.tile(u32(@tiles.size))
+    @tiles.push(tile)
+    proof tile_is_added(before, self, tile, entries, style)
+    return @push_node(
+      Node { bounds, below, numbers: proof_only(numbers) },
+      proof_only(entries),
+      proof_only(style),
+    )
   }
 
-  @nodes.push(Node { bounds, below })
+  // Split on the trait with the widest gap between two members, and keep the tiles full.
+  var widest = 0
+  for k in 1..7 {
+    if shared.low[k] - shared.high[k] > shared.low[widest] - shared.high[widest] { widest = k }
+  }
+
+  members.sort_by(member => member.bounds.low[widest] + member.bounds.high[widest])
+  spec sorted = members
+  proof permutation_has_same_items(sorted, old members)
+  middle = (members.size / 2).round_up(tile_size)
+  left = @add_node(edit members[..middle], entries, style)
+  prove members[middle..] == sorted[middle..]
+  right = @add_node(edit members[middle..], entries, style)
+  prove every i, member in sorted {
+    @nodes[left].numbers.has(member.number) or @nodes[right].numbers.has(member.number)
+  } by {
+    prove if i < middle {
+      @nodes[left].numbers[i] == member.number
+    } else {
+      @nodes[right].numbers[i - middle] == member.number
+    }
+  }
+
+  @push_node(
+    Node { bounds, below: :branches(left, right), numbers: proof_only(numbers) },
+    proof_only(entries),
+    proof_only(style),
+  )
+}
+
+fn Tree.push_node<rows>(
+  edit self,
+  take node: Node,
+  entries: ProofOnly<List<Folded<rows>>>,
+  style: ProofOnly<Style>,
+) -> u32 {
+  proved require is_sound(self, entries, style), is_node(node, self, entries, style)
+  claim is_sound(self, entries, style) and @extends(old self)
+  claim result == @nodes.size - 1 and @nodes[result].numbers == node.numbers
+
+  @nodes.push(node)
+  prove every each in @nodes { is_node(each, self, entries, style) } by {
+    node_is_kept(each, old self, self, entries, style)
+  }
+
   u32(@nodes.size - 1)
 }
 
-fn Index.tile_of<rows>(self, members: [Member]) -> Tile<rows> {
+fn tile_of<rows>(members: [Member], entries: [Folded<rows>], style: Style) -> Tile<rows> {
+  require members.size <= tile_size
+  claim is_tile(result, entries, style)
+  claim every lane, member in members { result.numbers[lane] == member.number }
+
   zeros = [i32(0); 16]
   var tile = Tile {
     pairs: [[[i16(0); 32]; 8]; rows],
@@ -107,78 +183,146 @@ fn Index.tile_of<rows>(self, members: [Member]) -> Tile<rows> {
     highest: zeros,
   }
 
-  unit = i32(16 * rows * @style.shift_step)
   for lane in 0..tile_size {
-    number = members[min(lane, members.size - 1)].number  // Spare lanes repeat the last entry.
-    entry = @entries[number]
-    for row in 0..rows {
-      for k in 0..16 {
-        tile.pairs[row][k / 2][2 * lane + k % 2] = entry.values[row][k]
-      }
+    invariant every done in 0..lane {
+      tile.numbers[done] == members[min(done, members.size - 1)].number
+        and tile.numbers[done] < entries.size
+        and has_lane(tile, done, entries[tile.numbers[done]], style)
     }
 
-    reach = folded.reach(@style, entry.darkest, entry.brightest)
+    number = members[min(lane, members.size - 1)].number  // Spare lanes repeat the last entry.
+    tile.set_lane(lane, entries[number], style)
     tile.numbers[lane] = number
-    tile.energies[lane] = entry.energy
-    tile.sums[lane] = entry.sum
-    tile.whole_steps[lane] = entry.sum / unit
-    tile.remainders[lane] = entry.sum % unit
-    tile.lowest[lane] = reach.lowest
-    tile.highest[lane] = reach.highest
   }
 
   tile
 }
 
+inline fn Tile.set_lane<rows>(edit self, lane: Int, entry: Folded<rows>, style: Style) {
+  require 0 <= lane < tile_size
+  claim has_lane(self, lane, entry, style) and @numbers == old @numbers
+  claim every other in 0..tile_size { other == lane or is_same_lane(self, old self, other) }
+
+  for row in 0..rows {
+    invariant has_values_before(@pairs, old @pairs, lane, entry, row, 0)
+
+    for k in 0..16 {
+      invariant has_values_before(@pairs, old @pairs, lane, entry, row, k)
+
+      @pairs[row][k / 2][2 * lane + k % 2] = entry.values[row][k]
+    }
+  }
+
+  unit = i32(16 * rows * style.shift_step)
+  reach = entry.reach(style)
+  @energies[lane] = entry.energy
+  @sums[lane] = entry.sum
+  @whole_steps[lane] = entry.sum / unit
+  @remainders[lane] = entry.sum % unit
+  @lowest[lane] = reach.lowest
+  @highest[lane] = reach.highest
+}
+
 // This is for a block that's wholly inside its picture.
 pub simd fn Index.closest<rows>(self, block: Folded<rows>) -> Match {
+  claim closeness.is_closest(block.patch(), @codebook(), @style, result.code())
+
+  best = @closest_entry(block)
+  entry = @entries[best]
+  fit = folded.fit(block, entry, entry.reach(@style), @style)
+  prove every i, other in @entries {
+    closeness.cannot_beat(block.patch(), @codebook()[i], @style, fit.error)
+  } by {
+    folded.least_error_is_least(block, other, @style)
+  }
+
+  Match { entry: best, fit }
+}
+
+inline fn Index.closest_entry<rows>(self, block: Folded<rows>) -> u32 {
+  claim result < @entries.size
+  claim every number in 0..@entries.size { @error_of(block, result) <= @error_of(block, number) }
+
   own = traits.of(block)
   var best = u32(0), best_error = i32.max_value()
+  proof folded.least_error_is_small(block, @entries[0], @style)
 
   // The tree is balanced, so it has fewer than 32 levels, and each leaves one branch waiting.
-  var waiting = [(u32(@nodes.size - 1), u32(0)); 32], count = 1
+  var waiting = [(u32(@tree.nodes.size - 1), u32(0)); 32], count = 1
+  prove every number in 0..@entries.size { @is_below(waiting[0].0, number) } by {
+    prove @tree.nodes[waiting[0].0].numbers[number] == number
+  }
+
+  proof nothing_is_closer_than_zero(self, block, waiting[0].0)
   while count > 0 {
+    invariant 0 <= count <= 32 and best < @entries.size and @error_of(block, best) <= best_error
+    invariant every k in 0..count { @is_floor(block, waiting[k].0, waiting[k].1) }
+
+    // Any entry that's better than the best so far is below a node that's waiting.
+    invariant every number in 0..@entries.size {
+      best_error <= @error_of(block, number)
+        or any k in 0..count { @is_below(waiting[k].0, number) }
+    }
+
     count -= 1
     (node, distance) = waiting[count]
     if Int(distance) > traits.error_scale * (Int(best_error) - 1) { continue }
-    match @nodes[node].below {
+    prove is_node(@tree.nodes[node], @tree, @entries, @style)
+    match @tree.nodes[node].below {
       :branches(left, right) => {
-        first = (left, @nodes[left].bounds.distance(own))
-        second = (right, @nodes[right].bounds.distance(own))
+        first = (left, @tree.nodes[left].bounds.distance(own))
+        second = (right, @tree.nodes[right].bounds.distance(own))
+        proof distance_is_floor(self, block, own, left, first.1)
+        proof distance_is_floor(self, block, own, right, second.1)
+        spec before = waiting
         waiting[count + Int(first.1 <= second.1)] = first  // The nearer one goes on top.
         waiting[count + Int(first.1 > second.1)] = second
+        prove every k in 0..count { waiting[k] == before[k] }
+        prove every number in 0..@entries.size {
+          if @is_below(node, number) {
+            @is_below(waiting[count].0, number) or @is_below(waiting[count + 1].0, number)
+          }
+        }
+
         count += 2
       }
-      :tile(number) => {
-        errors = @tiles[number].errors(block, @style)
+      :tile(at) => {
+        errors = @tree.tiles[at].errors(block, proof_only(@entries), @style)
         var least = i32.max_value()
-        for lane in 0..16 { least = min(least, errors[lane]) }
+        for lane in 0..16 {
+          invariant every done in 0..lane { least <= errors[done] }
+
+          least = min(least, errors[lane])
+        }
+
+        prove every number in 0..@entries.size {
+          if @is_below(node, number) { least <= @error_of(block, number) }
+        }
+
         if least < best_error {
           best_error = least
-          best = @tiles[number].numbers[errors.find(least) else panic("it's one of them")]
+          best = @tree.tiles[at].numbers[errors.find(least) else panic("it's one of them")]
         }
       }
     }
   }
 
-  entry = @entries[best]
-  reach = folded.reach(@style, entry.darkest, entry.brightest)
-  Match { entry: best, fit: folded.fit(block, entry, reach, @style) }
+  best
 }
 
-// Returns the error that `folded.fit` would give for each entry. As there, nothing can overflow.
-inline fn Tile.errors<rows>(self, block: Folded<rows>, style: Style) -> [i32; 16] {
-  var dots = [[i32(0); 16]; 4]
-  for row in 0..rows {
-    for pair in 0..8 {
-      var repeated = [i16(0); 32]
-      for k in 0..32 { repeated[k] = block.values[row][2 * pair + k % 2] }
-      for lane in 0..16 {
-        dots[pair / 2][lane] +%= i32(@pairs[row][pair][2 * lane]) *% i32(repeated[2 * lane])
-          +% i32(@pairs[row][pair][2 * lane + 1]) *% i32(repeated[2 * lane + 1])
-      }
-    }
+// Returns the error that `folded.fit` would give for each entry.
+inline fn Tile.errors<rows>(
+  self,
+  block: Folded<rows>,
+  entries: ProofOnly<List<Folded<rows>>>,
+  style: Style,
+) -> [i32; 16] {
+  proved require is_tile(self, entries, style)
+  claim every lane in 0..16 {
+    result[lane] == folded.least_error(block, entries[@numbers[lane]], style)
   }
+
+  dots = @dots(block, entries, proof_only(style))
 
   // Dividing the two sums separately gives the nearest step with no division in the lanes.
   count = i32(16 * rows)
@@ -188,20 +332,100 @@ inline fn Tile.errors<rows>(self, block: Folded<rows>, style: Style) -> [i32; 16
 
   var errors = [i32(0); 16]
   for lane in 0..16 {
-    (upper, lower) = (dots[0][lane] +% dots[2][lane], dots[0][lane] -% dots[2][lane])
-    (upper_side, lower_side) = (dots[1][lane] +% dots[3][lane], dots[1][lane] -% dots[3][lane])
-    unflipped = upper +% upper_side
-    flipped = max(upper -% upper_side, max(lower +% lower_side, lower -% lower_side))
-    dot = if style.has_flips { max(unflipped, flipped) } else { unflipped }
+    invariant every done in 0..lane {
+      errors[done] == folded.least_error(block, entries[@numbers[done]], style)
+    }
 
+    spec entry = entries[@numbers[lane]]
+    prove has_lane(self, lane, entry, style)
+    proof folded.dots_are_overlaps(block, entry)
+    dot = best_dot(dots[0][lane], dots[1][lane], dots[2][lane], dots[3][lane], style.has_flips)
+    prove dot == 4 * folded.best_overlap(block, entry, style)
+
+    proof quotients_subtract(block.sum + count * step / 2, entry.sum, count * step)
     nearest = whole_steps -% @whole_steps[lane] -% i32(remainder < @remainders[lane])
-    shift = min(max(nearest, @lowest[lane]), @highest[lane]) *% step
+    steps = min(max(nearest, @lowest[lane]), @highest[lane])
     excess = block.sum -% @sums[lane]
-    errors[lane] =
-      block.energy +% @energies[lane] -% (dot >> 1) +% shift *% (count *% shift -% 2 *% excess)
+    prove steps == folded.best_steps(count, excess, step, entry.reach(style))
+    proof folded.reach_is_right(style, entry.pixels, entry.darkest, entry.brightest)
+    cost = folded.cost_of_steps(count, excess, steps, step, proof_only(entry.reach(style)))
+    proof unfold folded.least_error(block, entry, style)
+    errors[lane] = block.energy +% @energies[lane] -% (dot >> 1) +% cost
   }
 
   errors
+}
+
+// Returns the dot product of each of the block's parts with each entry's.
+inline fn Tile.dots<rows>(
+  self,
+  block: Folded<rows>,
+  entries: ProofOnly<List<Folded<rows>>>,
+  style: ProofOnly<Style>,
+) -> [[i32; 16]; 4] {
+  proved require is_tile(self, entries, style)
+  claim every part in 0..4 {
+    every lane in 0..16 {
+      result[part][lane] == block.dot(entries[@numbers[lane]], part)
+    }
+  }
+
+  var dots = [[i32(0); 16]; 4]
+  for row in 0..rows {
+    invariant has_dots_before(dots, self, block, entries, row, 0, 0)
+
+    for pair in 0..8 {
+      invariant has_dots_before(dots, self, block, entries, row, pair, 0)
+
+      var repeated = [i16(0); 32]
+      for k in 0..32 {
+        invariant every j in 0..k { repeated[j] == block.values[row][2 * pair + j % 2] }
+
+        repeated[k] = block.values[row][2 * pair + k % 2]
+      }
+
+      for lane in 0..16 {
+        invariant has_dots_before(dots, self, block, entries, row, pair, lane)
+
+        spec entry = entries[@numbers[lane]]
+        prove has_lane(self, lane, entry, style)
+        proof pair_is_added(block, entry, row, pair)
+        dots[pair / 2][lane] = with_pair(
+          dots[pair / 2][lane],
+          @pairs[row][pair][2 * lane],
+          repeated[2 * lane],
+          @pairs[row][pair][2 * lane + 1],
+          repeated[2 * lane + 1],
+        )
+        prove dots[pair / 2][lane] == dot_before(block, entry, pair / 2, row, pair + 1)
+      }
+    }
+  }
+
+  dots
+}
+
+inline fn with_pair(total: i32, a: i16, b: i16, c: i16, d: i16) -> i32 {
+  claim if -(1 << 30) <= total + a * b + c * d <= 1 << 30 { result == total + a * b + c * d }
+
+  total +% (i32(a) *% i32(b) +% i32(c) *% i32(d))
+}
+
+// Returns the largest dot product that a flip gives, from those of the four parts.
+inline fn best_dot(a: i32, b: i32, c: i32, d: i32, has_flips: Bool) -> i32 {
+  proved require [a, b, c, d].all(n => -(1 << 26) <= n <= 1 << 26)
+  claim result
+    == if has_flips {
+      max(max(a + b + c + d, a - b + c - d), max(a + b - c - d, a - b - c + d))
+    } else {
+      a + b + c + d
+    }
+
+  (upper, lower) = (a +% c, a -% c)
+  (upper_side, lower_side) = (b +% d, b -% d)
+  unflipped = upper +% upper_side
+  flipped = max(upper -% upper_side, max(lower +% lower_side, lower -% lower_side))
+  if has_flips { max(unflipped, flipped) } else { unflipped }
 }
 
 // This is for a block that hangs over its picture's edge, where only the pixels that show count.

@@ -38,6 +38,22 @@ pub spec fn Bounds.hold<rows>(self, entry: Folded<rows>, style: Style) -> Bool {
   }
 }
 
+pub spec fn Bounds.contain(self, other: Bounds) -> Bool {
+  every k in 0..8 { @low[k] <= other.low[k] and other.high[k] <= @high[k] }
+}
+
+pub inline fn Bounds.joined(self, other: Bounds) -> Bounds {
+  claim result.contain(self) and result.contain(other)
+
+  var both = copy self
+  for k in 0..8 {
+    both.low[k] = min(@low[k], other.low[k])
+    both.high[k] = max(@high[k], other.high[k])
+  }
+
+  both
+}
+
 pub inline fn of<rows>(block: Folded<rows>) -> Traits {
   claim are_traits(result, block)
 

@@ -55,6 +55,21 @@ pub proof fn least_error_is_least<rows>(block: Folded<rows>, entry: Folded<rows>
   }
 }
 
+pub proof fn least_error_is_small<rows>(block: Folded<rows>, entry: Folded<rows>, style: Style) {
+  require style.side == side_of(rows)
+  claim 0 <= least_error(block, entry, style) < i32.max_value()
+
+  reach = entry.reach(style)
+  steps = best_steps(16 * rows, block.sum - entry.sum, style.shift_step, reach)
+  unfold least_error(block, entry, style)
+  dots_are_overlaps(block, entry)
+  nearest_step_is_best(16 * rows, block.sum - entry.sum, style.shift_step, reach, 0)
+  error_when_folded(block, entry, style, 0, steps)
+  error_when_folded(block, entry, style, 1, steps)
+  error_when_folded(block, entry, style, 2, steps)
+  error_when_folded(block, entry, style, 3, steps)
+}
+
 proof fn error_when_folded<rows>(
   block: Folded<rows>,
   entry: Folded<rows>,
