@@ -1,7 +1,7 @@
 // Grows a codebook by splitting the worst-served group of blocks, again and again.
 //
 // Training only decides how good the pictures look. None of the rules about the packed file rests
-// on it, except that it keeps the fixed entries and stays within its limit.
+// on it, except that it keeps the fixed entries and stays within its limit, which is proved.
 
 import parallel
 import ./blocks { Block }
@@ -43,6 +43,8 @@ pub fn grow<rows>(
   style: Style,
 ) -> Codebook {
   require not samples.is_empty(), 1 <= limit, fixed.size <= limit
+  claim result.entries.size <= limit
+  claim result.fixed_count == fixed.size and fixed.is_prefix_of(result.entries)
 
   first = if fixed.is_empty() { [List.filled(style.entry_size(), u8(128))] } else { copy fixed }
   split_until(samples, regroup(samples, first, fixed.size, style), fixed, limit, style)
@@ -58,8 +60,14 @@ pub fn refine<rows>(
   style: Style,
 ) -> Codebook {
   require codebook.fixed_count <= codebook.entries.size <= limit
+  spec fixed = (old codebook).entries[..(old codebook).fixed_count]
+  claim result.entries.size <= limit
+  claim result.fixed_count == fixed.size and fixed.is_prefix_of(result.entries)
 
   for _ in 0..max_refinements {
+    invariant codebook.entries.size <= limit
+    invariant codebook.fixed_count == fixed.size and fixed.is_prefix_of(codebook.entries)
+
     before = codebook.error
     groups = regroup(samples, codebook.entries, codebook.fixed_count, style)
     codebook = split_until(samples, groups, codebook.entries[..codebook.fixed_count], limit, style)
@@ -76,6 +84,9 @@ fn regroup<rows>(
   fixed_count: Size,
   style: Style,
 ) -> List<Group> {
+  require fixed_count <= entries.size
+  claim result.size <= entries.size and count_fixed(result) == fixed_count
+
   index = search.index(entries.map(entry => folded.fold<rows>(entry)), style)
   var members = List.filled(entries.size, List<u32>())
   for number, entry in parallel.map(samples, sample => index.closest(sample.block).entry) {
@@ -87,7 +98,22 @@ fn regroup<rows>(
     settle(samples, members[i], [start], 2, style)
   })
 
+  proof flattening_keeps_counts(groups, fixed_count)
   groups.flatten()
+}
+
+spec fn count_fixed(groups: [Group]) -> Int { groups.count(group => group.is_fixed) }
+
+proof fn flattening_keeps_counts(lists: [List<Group>], fixed_count: Int) {
+  require fixed_count >= 0
+  require every i, list in lists { list.size <= 1 and count_fixed(list) == Int(i < fixed_count) }
+  decreases lists.size
+  claim lists.flat_map(list => list).size <= lists.size
+  claim count_fixed(lists.flat_map(list => list)) == min(fixed_count, lists.size)
+
+  if lists.size > 0 {
+    flattening_keeps_counts(lists[..lists.size - 1], fixed_count)
+  }
 }
 
 fn split_until<rows>(
@@ -97,16 +123,33 @@ fn split_until<rows>(
   limit: Size,
   style: Style,
 ) -> Codebook {
+  proved require groups.size <= limit, count_fixed(groups) == fixed.size
+  claim result.entries.size <= limit
+  claim result.fixed_count == fixed.size and fixed.is_prefix_of(result.entries)
+
   // Each split lowers the error, so this ends even when a split leaves only one group.
   var heap = Heap.of(groups, is_worse)
   while heap.size < limit {
+    invariant heap.size <= limit and count_fixed(heap.items()) == fixed.size
+
     if (heap.peek()?.error else 0) == 0 { break }
     worst = heap.pop(is_worse) else panic("it was just seen")
-    for half in take split(samples, worst, style) { heap.push(half, is_worse) }
+    halves = split(samples, worst, style)
+    spec (others, all) = (heap.items(), halves)
+    for i, half in take halves {
+      invariant heap.size == others.size + i
+      invariant count_fixed(heap.items()) == count_fixed(others) + count_fixed(all[..i])
+
+      heap.push(half, is_worse)
+    }
   }
 
   var codebook = Codebook { entries: copy fixed, fixed_count: fixed.size, error: 0 }
-  for group in take heap.into_list() {
+  spec last = heap.items()
+  for i, group in take heap.into_list() {
+    invariant codebook.entries.size == fixed.size + i - count_fixed(last[..i])
+    invariant codebook.fixed_count == fixed.size and fixed.is_prefix_of(codebook.entries)
+
     codebook.error += group.error
     if not group.is_fixed { codebook.entries.push(group.entry) }
   }
@@ -118,6 +161,8 @@ fn is_worse(first: Group, second: Group) -> Bool { first.error > second.error }
 
 // Returns one or two groups with the same members and less error.
 fn split<rows>(samples: [Sample<rows>], group: Group, style: Style) -> List<Group> {
+  claim result.size <= 2 and count_fixed(result) == Int(group.is_fixed)
+
   // Starting from the worst member and its reflection in the entry cuts the group through its
   // middle. The worst member and the entry itself would often peel off just that member.
   entry = folded.fold<rows>(group.entry)
@@ -151,8 +196,12 @@ fn settle<rows>(
   rounds: Size,
   style: Style,
 ) -> List<Group> {
+  claim result.size <= starts.size and count_fixed(result) == count_fixed(starts)
+
   var best = gather(samples, members, starts, style)
   for _ in 1..rounds {
+    invariant best.size <= starts.size and count_fixed(best) == count_fixed(starts)
+
     if best.all(group => group.is_fixed or group.center == group.entry) { break }
     moved = best.map(group => Group {
       entry: if group.is_fixed { group.entry } else { group.center },
@@ -182,6 +231,8 @@ simd fn gather<rows>(
   starts: [Group],
   style: Style,
 ) -> List<Group> {
+  claim result.size <= starts.size and count_fixed(result) == count_fixed(starts)
+
   var groups = copy starts
   var tallies = starts.map(group => {
     entry = folded.fold<rows>(group.entry)
@@ -190,6 +241,8 @@ simd fn gather<rows>(
   })
 
   for member in members {
+    invariant groups.size == starts.size and count_fixed(groups) == count_fixed(starts)
+
     sample = samples[member]
     var side = 0, fit = Fit { flip: 0, steps: 0, error: i32.max_value() }
     for i, tally in tallies {
@@ -207,6 +260,8 @@ simd fn gather<rows>(
   }
 
   for i, tally in tallies {
+    invariant groups.size == starts.size and count_fixed(groups) == count_fixed(starts)
+
     if groups[i].is_fixed or groups[i].members.is_empty() { continue }
     groups[i].center = tally.average.pixels(style)
   }
