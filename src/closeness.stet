@@ -61,3 +61,18 @@ pub spec fn is_closest(wanted: Patch, entries: [List<u8>], style: Style, code: C
       )
     }
 }
+
+// Whether a flip and a shift of this entry give exactly these values.
+pub spec fn draws(entry: [u8], style: Style, flip: Int, steps: Int, values: [u8]) -> Bool {
+  is_available(style, entry, flip, steps) and every i in 0..style.entry_size() {
+    byte_at(values, i) == byte_at(entry, source(style.side, flip, i)) + steps * style.shift_step
+  }
+}
+
+pub spec fn can_draw(entries: [List<u8>], style: Style, values: [u8]) -> Bool {
+  any entry in entries {
+    any flip in 0..4 {
+      any steps in -128..128 { draws(entry, style, flip, steps, values) }
+    }
+  }
+}
