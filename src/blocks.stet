@@ -1,9 +1,12 @@
 // Cuts pictures into blocks. Artwork repeats itself a lot, so equal blocks are kept only once.
 
+part proofs/blocks
+
 import ./closeness { Patch, source }
 import ./format { Dimensions, Flip, Side }
 import ./meaning
 import ./picture { Length, Picture }
+import ./promises
 
 // The pixels from (left, top) up to but not including (left + width, top + height).
 pub data Rectangle { left: u16, top: u16, width: Length, height: Length }
@@ -41,53 +44,167 @@ pub fn Artwork.dimensions(self) -> Dimensions {
   Dimensions { width: @picture.width, height: @picture.height }
 }
 
-pub fn cut(artwork: [Artwork], side: Side) -> Blocks {
-  var blocks = Blocks { distinct: [], order: [] }
-  var numbers = Map<List<u8>, u32>(), key = List<u8>()
-  for art in artwork {
-    first = blocks.order.size
-    for top in 0..art.picture.height by side {
-      for left in 0..art.picture.width by side {
-        width = min(side, art.picture.width - left)
-        height = min(side, art.picture.height - top)
-        key.clear()
-        key.extend([u8(width), u8(height)])
-        put_pixels(edit key, art.picture, left, top, side)
+// Whether the blocks are the artwork's, place by place, and those of the logo are marked.
+pub spec fn Blocks.are_cut_from(self, artwork: [Artwork], side: Side) -> Bool {
+  pictures = artwork.map(art => art.dimensions())
+  @order.size == meaning.first_place(pictures, side, artwork.size)
+    and every number, art in artwork {
+      @has_art(meaning.first_place(pictures, side, number), art, side)
+    }
+}
 
-        if numbers.get(key) is some(number) {
-          blocks.distinct[number].uses += 1
-          blocks.order.push(number)
-        } else {
-          numbers[key] = u32(blocks.distinct.size)
-          blocks.order.push(u32(blocks.distinct.size))
-          blocks.distinct.push(Block { pixels: copy key[2..], width, height })
-        }
+pub spec fn Blocks.has_art(self, first: Int, art: Artwork, side: Side) -> Bool {
+  columns = promises.columns_of(art.picture, side)
+  every place in 0..art.dimensions().block_count(side) {
+    @has_patch(first + place, promises.patch_at(art.picture, side, place))
+      and if promises.is_logo_block(art, side, place % columns, place / columns) {
+        @is_marked(first + place)
       }
+  }
+}
+
+pub spec fn Blocks.has_patch(self, at: Int, patch: Patch) -> Bool {
+  0 <= at < @order.size and @order[at] < @distinct.size and @distinct[@order[at]].patch() == patch
+}
+
+pub spec fn Blocks.is_marked(self, at: Int) -> Bool {
+  0 <= at < @order.size and @order[at] < @distinct.size and @distinct[@order[at]].is_logo
+}
+
+pub fn cut(artwork: [Artwork], side: Side) -> Blocks {
+  claim result.are_cut_from(artwork, side)
+
+  spec pictures = artwork.map(art => art.dimensions())
+  var blocks = Blocks { distinct: [], order: [] }
+  var numbers = Map<List<u8>, u32>()
+  for number, art in artwork {
+    invariant are_numbers(numbers, blocks.distinct)
+    invariant blocks.order.size == meaning.first_place(pictures, side, number)
+    invariant every done in 0..number {
+      blocks.has_art(meaning.first_place(pictures, side, done), artwork[done], side)
     }
 
-    columns = art.dimensions().columns(side)
-    for area in art.logo {
-      mark_logo(edit blocks.distinct, blocks.order[first..], columns, side, area)
+    spec before = blocks
+    blocks.add_art(edit numbers, art, side)
+    prove every done in 0..number {
+      blocks.has_art(meaning.first_place(pictures, side, done), artwork[done], side)
+    } by {
+      art_is_kept(before, blocks, meaning.first_place(pictures, side, done), artwork[done], side)
     }
   }
 
   blocks
 }
 
-fn put_pixels(edit out: List<u8>, image: Picture, left: Int, top: Int, side: Side) {
-  for y in top..top + side {
-    row = min(y, image.height - 1) * image.width
-    for x in left..left + side {
-      out.extend(image.pixels[row + min(x, image.width - 1)].be_bytes()[1..])
+fn Blocks.add_art(edit self, edit numbers: Map<List<u8>, u32>, art: Artwork, side: Side) {
+  proved require are_numbers(numbers, @distinct)
+  claim are_numbers(numbers, @distinct) and @extends(old self)
+  claim @order.size == old @order.size + art.dimensions().block_count(side)
+  claim @has_art(old @order.size, art, side)
+
+  first = @order.size
+  columns = art.dimensions().columns(side)
+  var key = List<u8>()
+  for place in 0..art.dimensions().block_count(side) {
+    invariant are_numbers(numbers, @distinct) and @extends(old self)
+    invariant @order.size == first + place
+    invariant every done in 0..place {
+      @has_patch(first + done, promises.patch_at(art.picture, side, done))
     }
+
+    set_key(edit key, art.picture, side, place)
+    @add_block(edit numbers, key)
+  }
+
+  spec unmarked = self
+  for i, area in art.logo {
+    invariant @extends(unmarked)
+      and @order == unmarked.order
+      and @distinct.size == unmarked.distinct.size
+    invariant every place in 0..@order.size - first {
+      if (any j in 0..i {
+        promises.touches(art.logo[j], side, place % columns, place / columns)
+      }) {
+        @is_marked(first + place)
+      }
+    }
+
+    @mark_logo(first, columns, side, area)
   }
 }
 
-// Marks each block that the rectangle touches.
-fn mark_logo(edit distinct: [Block], order: [u32], columns: Size, side: Side, area: Rectangle) {
+// A block's key is its width, its height and its pixels.
+fn set_key(edit key: List<u8>, image: Picture, side: Side, place: Size) {
+  claim is_key_of(key, promises.patch_at(image, side, place))
+
+  columns = image.width.ceil_div(side)
+  (left, top) = (place % columns * side, place / columns * side)
+  key.clear()
+  key.extend([u8(min(side, image.width - left)), u8(min(side, image.height - top))])
+  spec start = key
+  for y in 0..side {
+    invariant start.is_prefix_of(key) and key.size == 2 + 3 * side * y
+    invariant every i in 0..key.size - 2 {
+      key[2 + i] == promises.value_at(image, side, left, top, i)
+    }
+
+    row = min(top + y, image.height - 1) * image.width
+    for x in 0..side {
+      invariant start.is_prefix_of(key) and key.size == 2 + 3 * (side * y + x)
+      invariant every i in 0..key.size - 2 {
+        key[2 + i] == promises.value_at(image, side, left, top, i)
+      }
+
+      proof index_splits(y, x, side)
+      key.extend(colors_of(image.pixels[row + min(left + x, image.width - 1)]))
+    }
+  }
+
+  prove key[2..] == promises.patch_at(image, side, place).values
+}
+
+inline fn colors_of(pixel: u32) -> [u8; 3] {
+  claim every color in 0..3 {
+    result[color] == promises.color_of(pixel % 0x1_00_00_00, color)
+  }
+
+  [u8.wrap(pixel >> 16), u8.wrap(pixel >> 8), u8.wrap(pixel)]
+}
+
+fn Blocks.add_block(edit self, edit numbers: Map<List<u8>, u32>, key: [u8]) {
+  require key.size >= 2
+  proved require are_numbers(numbers, @distinct)
+  claim are_numbers(numbers, @distinct) and @extends(old self)
+  claim @order.size == old @order.size + 1
+  claim @has_patch(old @order.size, Patch { values: key[2..], width: key[0], height: key[1] })
+
+  if numbers.get(key) is some(number) {
+    @distinct[number].uses += 1
+    @order.push(number)
+  } else {
+    numbers[key] = u32(@distinct.size)
+    @order.push(u32(@distinct.size))
+    @distinct.push(Block { pixels: copy key[2..], width: key[0], height: key[1] })
+  }
+}
+
+// Marks each block that the rectangle touches, in the picture whose blocks start at `first`.
+fn Blocks.mark_logo(edit self, first: Size, columns: Size, side: Side, area: Rectangle) {
+  require columns >= 1
+  claim @extends(old self) and @order == old @order and @distinct.size == old @distinct.size
+  claim every place in 0..@order.size - first {
+    if promises.touches(area, side, place % columns, place / columns) { @is_marked(first + place) }
+  }
+
   for row in Int(area.top) / side..(Int(area.top) + area.height).ceil_div(side) {
+    invariant @extends(old self) and @order == old @order and @distinct.size == old @distinct.size
+    invariant @is_marked_before(first, columns, side, area, 0, row)
+
     for column in Int(area.left) / side..(Int(area.left) + area.width).ceil_div(side) {
-      distinct[order[row * columns + column]].is_logo = true
+      invariant @extends(old self) and @order == old @order and @distinct.size == old @distinct.size
+      invariant @is_marked_before(first, columns, side, area, column, row)
+
+      @distinct[@order[first + row * columns + column]].is_logo = true
     }
   }
 }
