@@ -1,41 +1,114 @@
 // Gives every block its code, once the codebook is settled.
 
 import parallel
-import ./blocks { Blocks }
+import ./blocks { Block, Blocks }
+import ./closeness { Patch }
 import ./folded
 import ./format { Code, Style }
-import ./search
+import ./search { Index, Match }
 
 // A codebook, and a code for each place in each picture.
 pub data Coding { entries: List<List<u8>>, codes: List<Code> }
 
+pub spec fn Coding.uses_every_entry(self) -> Bool {
+  every number in 0..@entries.size {
+    any code in @codes { code.entry == number }
+  }
+}
+
+// Whether each place has its block's closest code, and that's exact if the block is the logo's.
+pub spec fn Coding.suits(self, all: Blocks, style: Style) -> Bool {
+  @codes.size == all.order.size and every i, number in all.order {
+    number < all.distinct.size and @suits_block(@codes[i], all.distinct[number], style)
+  }
+}
+
+pub spec fn Coding.suits_block(self, code: Code, block: Block, style: Style) -> Bool {
+  closeness.is_closest(block.patch(), @entries, style, code)
+    and if block.is_logo {
+      closeness.error(block.patch(), @entries[code.entry], style, code.flip, code.steps) == 0
+    }
+}
+
+pub spec fn can_draw_logo(entries: [List<u8>], style: Style, distinct: [Block]) -> Bool {
+  every block in distinct {
+    if block.is_logo { closeness.can_draw(entries, style, block.pixels) }
+  }
+}
+
 // Returns the coding, and its sum of squared differences over all the pictures. The logo needs no
 // special care here. The codebook can draw it exactly, so its closest entries do.
 pub fn assign<rows>(all: Blocks, entries: [List<u8>], style: Style) -> (Coding, Int) {
+  claim result.0.entries.size <= entries.size and result.0.uses_every_entry()
+  claim if can_draw_logo(entries, style, all.distinct) { result.0.suits(all, style) }
+
   index = search.index(entries.map(entry => folded.fold<rows>(entry)), style)
-  matches = parallel.map(all.distinct, block => {
-    if block.width == style.side and block.height == style.side {
-      index.closest(folded.fold<rows>(block.pixels))
-    } else {
-      search.closest_at_edge(block, entries, style)
+  prove index.codebook() == entries
+  matches = parallel.map(all.distinct, block => closest(block, index, entries))
+  prove every i, block in all.distinct {
+    closeness.is_closest(block.patch(), entries, style, matches[i].code())
+  }
+
+  codes = all.order.map(number => matches[number].code())
+  coding = without_unused(entries, codes)
+  prove every i, number in all.order {
+    if can_draw_logo(entries, style, all.distinct) {
+      number < all.distinct.size
+        and coding.suits_block(coding.codes[i], all.distinct[number], style)
     }
-  })
+  } by {
+    prove closeness.is_closest(all.distinct[number].patch(), entries, style, codes[i])
+    if all.distinct[number].is_logo {
+      closest_is_exact(all.distinct[number].patch(), entries, style, codes[i])
+    }
+  }
 
-  codes = all.order.map(number => {
-    found = matches[number]
-    Code { entry: found.entry, flip: found.fit.flip, steps: found.fit.steps }
-  })
+  (coding, all.order.sum(number => Int(matches[number].fit.error)))
+}
 
-  (without_unused(entries, codes), all.order.sum(number => Int(matches[number].fit.error)))
+fn closest<rows>(block: Block, index: Index<rows>, entries: [List<u8>]) -> Match {
+  claim if index.codebook() == entries {
+    closeness.is_closest(block.patch(), entries, index.style, result.code())
+  }
+
+  if block.width == index.style.side and block.height == index.style.side {
+    index.closest(folded.fold<rows>(block.pixels))
+  } else {
+    search.closest_at_edge(block, entries, index.style)
+  }
+}
+
+proof fn closest_is_exact(wanted: Patch, entries: [List<u8>], style: Style, code: Code) {
+  require closeness.is_closest(wanted, entries, style, code),
+    closeness.can_draw(entries, style, wanted.values)
+  claim closeness.error(wanted, entries[code.entry], style, code.flip, code.steps) == 0
+
+  prove every entry in entries {
+    every flip in 0..4 {
+      every steps in -128..128 {
+        if closeness.draws(entry, style, flip, steps, wanted.values) {
+          closeness.error(wanted, entry, style, flip, steps) == 0
+        }
+      }
+    }
+  } by {
+    unfold closeness.error(wanted, entry, style, flip, steps)
+    sum_bounds(
+      range_list(0, style.entry_size()),
+      i => closeness.square(
+        closeness.miss(wanted, entry, style.side, flip, steps * style.shift_step, i)
+      ),
+      0,
+      0,
+    )
+  }
 }
 
 // Keeps the entries that some code names, and numbers them in the order of their first use.
 fn without_unused(entries: [List<u8>], codes: [Code]) -> Coding {
   // No unused entry is kept, and every block is still drawn as it was.
-  claim every number in 0..result.entries.size {
-    any code in result.codes { code.entry == number }
-  }
-
+  claim result.uses_every_entry() and result.entries.size <= entries.size
+  claim every entry in result.entries { entries.has(entry) }
   claim result.codes.size == codes.size
   claim every i in 0..codes.size {
     result.codes[i] == Code { ..codes[i], entry: result.codes[i].entry }
@@ -46,6 +119,7 @@ fn without_unused(entries: [List<u8>], codes: [Code]) -> Coding {
   var kept = List<List<u8>>(), renumbered = List<Code>()
   var new_numbers: List<u32?> = List.filled(entries.size, none)
   for code in codes {
+    invariant kept.size == new_numbers.count(number => number is not none)
     invariant every old_number, new_number in new_numbers {
       if new_number is some(at) { at < kept.size and kept[at] == entries[old_number] }
     }
