@@ -37,6 +37,29 @@ pub spec fn error(wanted: Patch, entry: [u8], style: Style, flip: Int, steps: In
     .sum(i => square(miss(wanted, entry, style.side, flip, steps * style.shift_step, i)))
 }
 
+pub proof fn miss_is_within_error(
+  wanted: Patch,
+  entry: [u8],
+  style: Style,
+  flip: Int,
+  steps: Int,
+  i: Int,
+) {
+  spec shift = steps * style.shift_step
+
+  require 0 <= i < style.entry_size()
+
+  claim square(miss(wanted, entry, style.side, flip, shift, i))
+    <= error(wanted, entry, style, flip, steps)
+
+  unfold error(wanted, entry, style, flip, steps)
+  sum_without(
+    range_list(0, style.entry_size()),
+    i,
+    j => square(miss(wanted, entry, style.side, flip, shift, j)),
+  )
+}
+
 // Whether no flip and shift of this entry has less error than `least`.
 pub spec fn cannot_beat(wanted: Patch, entry: [u8], style: Style, least: Int) -> Bool {
   every flip in 0..4 {

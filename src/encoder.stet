@@ -7,8 +7,41 @@ import cursor/low_bits
 import ./format { Code, CodeBits, Dimensions, EntryCount, IndexBits, Side, Style }
 import ./meaning { Stored }
 
-// Returns the size of the whole file, with its headers and checksum.
+// The size of a whole file, with its headers and checksum.
+pub spec fn planned_size(style: Style, entry_count: EntryCount, pictures: [Dimensions]) -> Int {
+  format.header_size
+    + entry_count * style.entry_size()
+    + format.checksum_size
+    + pictures.sum(dimensions => picture_size(dimensions, style.side, style.code_bits(entry_count)))
+}
+
+pub proof fn fewer_entries_are_smaller(
+  style: Style,
+  fewer: EntryCount,
+  more: EntryCount,
+  pictures: [Dimensions],
+) {
+  require fewer <= more
+  claim planned_size(style, fewer, pictures) <= planned_size(style, more, pictures)
+
+  (narrow, wide) = (style.code_bits(fewer), style.code_bits(more))
+  prove narrow <= wide
+  prove every each in pictures {
+    picture_size(each, style.side, narrow) <= picture_size(each, style.side, wide)
+  } by {
+    mul_monotonic(narrow, wide, each.block_count(style.side))
+  }
+
+  sum_le(
+    pictures,
+    each => picture_size(each, style.side, narrow),
+    each => picture_size(each, style.side, wide),
+  )
+}
+
 pub fn file_size(style: Style, entry_count: EntryCount, pictures: [Dimensions]) -> Int {
+  claim result == planned_size(style, entry_count, pictures)
+
   code_bits = style.code_bits(entry_count)
   format.header_size
     + entry_count * style.entry_size()
@@ -25,7 +58,7 @@ fn picture_size(dimensions: Dimensions, side: Side, code_bits: CodeBits) -> Size
 // Each bit of index doubles the entries that can be named, but takes a bit from every block, which
 // leaves less room to store them. So this tries each width, and keeps the one that allows most.
 pub fn most_entries(style: Style, pictures: [Dimensions], space: Size) -> EntryCount? {
-  claim if result is some(count) { file_size(style, count, pictures) <= space }
+  claim if result is some(count) { planned_size(style, count, pictures) <= space }
 
   var most: EntryCount? = none
   for width in 0..33 {
@@ -88,7 +121,7 @@ pub fn encode(
   require 1 <= entries.size <= 0xffff_ffff, pictures.size <= 65_535
   require entries.all(entry => entry.size == style.entry_size())
   require codes.size == pictures.sum(dimensions => dimensions.block_count(style.side))
-  claim result.size == file_size(style, entries.size, pictures)
+  claim result.size == planned_size(style, entries.size, pictures)
   claim holds(result, style, entries, pictures, codes)
 
   var file = header_and_codebook(style, entries, u16(pictures.size))

@@ -1,14 +1,19 @@
 // Fits artwork into a given space: chooses a style, trains a codebook for it, and checks the
 // result.
 
+part proofs/packer
+
 import parallel
 import ./blocks { Artwork, Block, Rectangle }
+import ./closeness
 import ./coding { Coding }
 import ./decoder
 import ./encoder
 import ./exact
-import ./format { Dimensions, Side, Style }
+import ./format { Code, Dimensions, EntryCount, Side, Style }
+import ./meaning { Stored }
 import ./picture { Picture }
+import ./promises
 import ./training { Codebook }
 
 // The shifts that are tried, as bits and the levels in a step. Fine steps suit smooth backgrounds,
@@ -38,7 +43,7 @@ pub data Packed {
 }
 
 // A style, the entries that draw the logo in it, and how many entries there's room for in all.
-type Plan { style: Style, logo_entries: List<List<u8>>, limit: Size }
+type Plan { style: Style, logo_entries: List<List<u8>>, limit: EntryCount }
 
 type Draft { style: Style, coding: Coding, error: Int }
 
@@ -46,36 +51,11 @@ pub fn pack(artwork: [Artwork], space: Size, choices: Choices = Choices {}) -> P
     fails TooSmall {
   require 1 <= artwork.size <= 65_535
 
-  // These hold because the finished bytes are checked, so no later change can skip the checks.
-  claim if succeeds {
-    result.file.size <= space and keeps_logo(result.file, artwork)
-  }
+  claim if succeeds { promises.are_kept(result.file, artwork, space) }
 
-  pictures = artwork.map(art => art.dimensions())
-  var drafts = List<Draft>(), needed = Int.max_value()
-  for side in [Side(4), Side(8)] {
-    if choices.side is some(chosen) and chosen != side { continue }
-    all = blocks.cut(artwork, side)
-    var plans = List<Plan>()
-    for (style, logo_entries) in take logo_covers(all.distinct, styles(side, choices)) {
-      fewest = max(logo_entries.size, 1)
-      needed = min(needed, encoder.file_size(style, fewest, pictures))
-      limit = encoder.most_entries(style, pictures, space) else continue
-      if fewest <= limit { plans.push(Plan { style, logo_entries, limit }) }
-    }
+  file = packed_file(artwork, space, choices)
 
-    if plans.is_empty() { continue }
-    drafts.push(
-      if side == 4 { draft<3>(all, plans, pictures) } else { draft<12>(all, plans, pictures) }
-    )
-  }
-
-  best = drafts.min_by(
-    each => (each.error, encoder.file_size(each.style, each.coding.entries.size, pictures))
-  ) else fail TooSmall { needed }
-  file = encoder.encode(best.style, best.coding.entries, pictures, best.coding.codes)
-
-  // Either of these would be a bug here, whose result mustn't be burned into flash.
+  // The proof doesn't rest on these. They're a last defense, since flash is hard to take back.
   if file.size > space { panic("the packed file is larger than was planned") }
   if not keeps_logo(file, artwork) { panic("the logo didn't come back exactly") }
   var errors = List<Int>()
@@ -83,7 +63,45 @@ pub fn pack(artwork: [Artwork], space: Size, choices: Choices = Choices {}) -> P
   Packed { file, errors }
 }
 
+fn packed_file(artwork: [Artwork], space: Size, choices: Choices) -> List<u8> fails TooSmall {
+  claim if succeeds { promises.are_kept(result, artwork, space) }
+
+  pictures = artwork.map(art => art.dimensions())
+  var drafts = List<Draft>(), needed = Int.max_value()
+  for side in [Side(4), Side(8)] {
+    invariant every each in drafts { each.is_good(artwork, space) }
+
+    if choices.side is some(chosen) and chosen != side { continue }
+    all = blocks.cut(artwork, side)
+    var plans = List<Plan>()
+    for (style, logo_entries) in take logo_covers(all.distinct, styles(side, choices)) {
+      invariant every plan in plans {
+        plan.style.side == side and plan.is_good(all.distinct, pictures, space)
+      }
+
+      fewest = max(logo_entries.size, 1)
+      needed = min(needed, encoder.file_size(style, fewest, pictures))
+      limit = encoder.most_entries(style, pictures, space) else continue
+      if fewest <= limit { plans.push(Plan { style, logo_entries, limit }) }
+    }
+
+    if plans.is_empty() { continue }
+    found = if side == 4 { draft<3>(all, plans, pictures) } else { draft<12>(all, plans, pictures) }
+    proof draft_is_good(found, all, plans, artwork, side, space)
+    drafts.push(found)
+  }
+
+  best = drafts.min_by(
+    each => (each.error, encoder.file_size(each.style, each.coding.entries.size, pictures))
+  ) else fail TooSmall { needed }
+  file = encoder.encode(best.style, best.coding.entries, pictures, best.coding.codes)
+  proof promises_follow(file, best, artwork, space)
+  file
+}
+
 fn styles(side: Side, choices: Choices) -> List<Style> {
+  claim every style in result { style.side == side }
+
   var all = List<Style>()
   for has_flips in [false, true] {
     if has_flips and not choices.may_flip { continue }
@@ -98,6 +116,11 @@ fn styles(side: Side, choices: Choices) -> List<Style> {
 }
 
 fn logo_covers(all: [Block], tried: [Style]) -> List<(Style, List<List<u8>>)> {
+  claim result.size == tried.size
+  claim every i, cover in result {
+    cover.0 == tried[i] and coding.can_draw_logo(cover.1, cover.0, all)
+  }
+
   parallel.map(tried, style => {
     entries = exact.cover(all, style, all.size, block => block.is_logo)
     (style, entries else panic("a block never needs more than one entry"))
@@ -106,6 +129,10 @@ fn logo_covers(all: [Block], tried: [Style]) -> List<(Style, List<List<u8>>)> {
 
 // Returns the best coding that's found for one size of block.
 fn draft<rows>(all: blocks.Blocks, plans: [Plan], pictures: [Dimensions]) -> Draft {
+  proved require every plan in plans { plan.draws_logo(all.distinct) }
+  claim result.coding.uses_every_entry() and result.coding.suits(all, result.style)
+  claim any plan in plans { plan.allows(result.style, result.coding.entries) }
+
   (style, entries) = lossless(all.distinct, plans, pictures) else trained<rows>(all.distinct, plans)
   (coded, error) = coding.assign<rows>(all, entries, style)
   Draft { style, coding: coded, error }
@@ -113,6 +140,10 @@ fn draft<rows>(all: blocks.Blocks, plans: [Plan], pictures: [Dimensions]) -> Dra
 
 // If there's room to draw everything exactly, returns the smallest way to do that.
 fn lossless(all: [Block], plans: [Plan], pictures: [Dimensions]) -> (Style, List<List<u8>>)? {
+  claim if result is some((style, entries)) {
+    coding.can_draw_logo(entries, style, all) and any plan in plans { plan.allows(style, entries) }
+  }
+
   covers = parallel.map(plans, plan => {
     exact.cover(all, plan.style, plan.limit, _ => true).map(entries => (plan.style, entries))
   })
@@ -124,12 +155,18 @@ fn lossless(all: [Block], plans: [Plan], pictures: [Dimensions]) -> (Style, List
 
 // Grows a codebook for each plan, and refines the one that does best.
 fn trained<rows>(all: [Block], plans: [Plan]) -> (Style, List<List<u8>>) {
+  proved require every plan in plans { plan.draws_logo(all) }
+  claim coding.can_draw_logo(result.1, result.0, all)
+  claim any plan in plans { plan.allows(result.0, result.1) }
+
   samples = training.samples_of<rows>(all)
   grown =
     parallel.map(plans, plan => training.grow(samples, plan.logo_entries, plan.limit, plan.style))
   best = grown.find_min_by(codebook => codebook.error) else panic("there's at least one plan")
   plan = plans[best]
-  (plan.style, training.refine(samples, grown[best], plan.limit, plan.style).entries)
+  entries = training.refine(samples, grown[best], plan.limit, plan.style).entries
+  prove plan.logo_entries.is_prefix_of(entries)
+  (plan.style, entries)
 }
 
 fn keeps_logo(file: [u8], artwork: [Artwork]) -> Bool {

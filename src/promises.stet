@@ -1,10 +1,87 @@
 // What a packed file promises about the artwork, in terms of the file's bytes. None of this is
 // compiled.
 
+part proofs/promises
+
 import ./blocks { Artwork, Rectangle }
 import ./closeness { Patch }
 import ./format { Side }
+import ./meaning { Stored }
 import ./picture { Picture }
+
+pub spec fn are_kept(file: [u8], artwork: [Artwork], space: Int) -> Bool {
+  file.size <= space
+    and has_every_picture(file, artwork)
+    and keeps_logo(file, artwork)
+    and has_closest_codes(file, artwork)
+    and uses_every_entry(file)
+}
+
+// The file can be opened, and each picture is there at its own size and can be drawn.
+pub spec fn has_every_picture(file: [u8], artwork: [Artwork]) -> Bool {
+  meaning.is_packed(file)
+    and meaning.picture_count_of(file) == artwork.size
+    and every number, art in artwork {
+      stored = meaning.stored(file, number)
+      stored.dimensions == art.dimensions() and stored.can_draw_all()
+    }
+}
+
+// Every pixel of every block that a logo's rectangle touches is drawn as it was given.
+pub spec fn keeps_logo(file: [u8], artwork: [Artwork]) -> Bool {
+  every number, art in artwork { has_logo(meaning.stored(file, number), art) }
+}
+
+pub spec fn has_logo(stored: Stored, art: Artwork) -> Bool {
+  side = stored.style.side
+  every y in 0..art.picture.height {
+    every x in 0..art.picture.width {
+      if is_logo_block(art, side, x / side, y / side) {
+        stored.pixel(x, y) == pixel_of(art.picture, x, y)
+      }
+    }
+  }
+}
+
+// No block would be closer to the original with another of the file's entries, flips and shifts.
+pub spec fn has_closest_codes(file: [u8], artwork: [Artwork]) -> Bool {
+  every number, art in artwork {
+    stored = meaning.stored(file, number)
+    every place in 0..art.dimensions().block_count(stored.style.side) {
+      is_closest_at(stored, art.picture, place)
+    }
+  }
+}
+
+pub spec fn is_closest_at(stored: Stored, image: Picture, place: Int) -> Bool {
+  wanted = patch_at(image, stored.style.side, place)
+  every index in 0..stored.entry_count {
+    closeness.cannot_beat(wanted, stored.entry(index), stored.style, error_at(stored, image, place))
+  }
+}
+
+pub spec fn error_at(stored: Stored, image: Picture, place: Int) -> Int {
+  wanted = patch_at(image, stored.style.side, place)
+  closeness.error(
+    wanted,
+    stored.entry(stored.index(place)),
+    stored.style,
+    stored.flip(place),
+    stored.steps(place),
+  )
+}
+
+// Each of the file's entries is named by some block of some picture.
+pub spec fn uses_every_entry(file: [u8]) -> Bool {
+  every index in 0..meaning.entry_count_of(file) {
+    any number in 0..meaning.picture_count_of(file) {
+      stored = meaning.stored(file, number)
+      any place in 0..stored.dimensions.block_count(stored.style.side) {
+        stored.index(place) == index
+      }
+    }
+  }
+}
 
 // A picture's pixel without its unused top byte, or 0 if it has none there.
 pub spec fn pixel_of(image: Picture, x: Int, y: Int) -> Int {
