@@ -50,7 +50,6 @@ type Draft { style: Style, coding: Coding, error: Int }
 pub fn pack(artwork: [Artwork], space: Size, choices: Choices = Choices {}) -> Packed
     fails TooSmall {
   require 1 <= artwork.size <= 65_535
-
   claim if succeeds { promises.are_kept(result.file, artwork, space) }
 
   file = packed_file(artwork, space, choices)
@@ -61,6 +60,31 @@ pub fn pack(artwork: [Artwork], space: Size, choices: Choices = Choices {}) -> P
   var errors = List<Int>()
   redraw(file, (number, drawn) => errors.push(squared_error(artwork[number].picture, drawn)))
   Packed { file, errors }
+}
+
+// Whatever is packed, the real decoder opens it and draws each picture, and every pixel of a logo's
+// rectangle is the original's.
+pub proof fn logo_comes_back(
+  artwork: [Artwork],
+  space: Size,
+  choices: Choices,
+  number: u16,
+  area: Rectangle,
+  x: Int,
+  y: Int,
+) {
+  require number < artwork.size <= 65_535, artwork[number].logo.has(area)
+  require area.left <= x < area.left + area.width, area.top <= y < area.top + area.height
+
+  spec original = artwork[number].picture
+  claim if pack(artwork, space, choices) returns packed {
+    decoder.open(packed.file).screen(number) is some(screen)
+      and picture_of(screen).pixels.get(y * original.width + x) is some(pixel)
+      and pixel == promises.pixel_of(original, x, y)
+  }
+
+  prove promises.is_logo_block(artwork[number], 4, x / 4, y / 4)
+  prove promises.is_logo_block(artwork[number], 8, x / 8, y / 8)
 }
 
 fn packed_file(artwork: [Artwork], space: Size, choices: Choices) -> List<u8> fails TooSmall {
@@ -170,10 +194,11 @@ fn trained<rows>(all: [Block], plans: [Plan]) -> (Style, List<List<u8>>) {
 }
 
 fn keeps_logo(file: [u8], artwork: [Artwork]) -> Bool {
+  side = (decoder.open(file) catch damage { unreadable(damage) }).style.side
   var kept = 0
   redraw(file, (number, drawn) => {
     art = artwork[number]
-    if art.logo.all(area => is_same_within(area, art.picture, drawn)) { kept += 1 }
+    if art.logo.all(area => has_same_blocks(area, side, art.picture, drawn)) { kept += 1 }
   })
 
   kept == artwork.size
@@ -192,16 +217,31 @@ fn unreadable(damage: decoder.Damage) -> never {
 }
 
 pub fn picture_of(screen: decoder.Screen) -> Picture fails decoder.Damage {
+  claim succeeds == screen.stored().can_draw_all()
+  claim if succeeds {
+    result.width == screen.dimensions.width
+      and result.height == screen.dimensions.height
+      and every y in 0..result.height {
+        every x in 0..result.width {
+          result.pixels[y * result.width + x] == screen.stored().pixel(x, y)
+        }
+      }
+  }
+
   Dimensions { width, height } = screen.dimensions
   var pixels = List.filled(width * height, u32(0))
   screen.draw(edit pixels, u32(width))
   Picture { width, height, pixels }
 }
 
-fn is_same_within(area: Rectangle, original: Picture, drawn: Picture) -> Bool {
-  for y in Int(area.top)..Int(area.top) + area.height {
-    start = y * original.width + area.left
-    if original.pixels[start..start + area.width] != drawn.pixels[start..start + area.width] {
+// Compares the whole of each block that the rectangle touches.
+fn has_same_blocks(area: Rectangle, side: Side, original: Picture, drawn: Picture) -> Bool {
+  (left, top) = (Int(area.left) / side * side, Int(area.top) / side * side)
+  right = min((Int(area.left) + area.width).round_up(side), original.width)
+  bottom = min((Int(area.top) + area.height).round_up(side), original.height)
+  for y in top..bottom {
+    row = y * original.width
+    if original.pixels[row + left..row + right] != drawn.pixels[row + left..row + right] {
       return false
     }
   }
