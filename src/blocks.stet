@@ -73,12 +73,13 @@ pub spec fn Blocks.is_marked(self, at: Int) -> Bool {
 
 pub fn cut(artwork: [Artwork], side: Side) -> Blocks {
   claim result.are_cut_from(artwork, side)
+  claim result.distinct.size <= result.order.size
 
   spec pictures = artwork.map(art => art.dimensions())
   var blocks = Blocks { distinct: [], order: [] }
   var numbers = Map<List<u8>, u32>()
   for number, art in artwork {
-    invariant are_numbers(numbers, blocks.distinct)
+    invariant are_numbers(numbers, blocks.distinct) and blocks.distinct.size <= blocks.order.size
     invariant blocks.order.size == meaning.first_place(pictures, side, number)
     invariant every done in 0..number {
       blocks.has_art(meaning.first_place(pictures, side, done), artwork[done], side)

@@ -22,6 +22,8 @@ pub proof fn fewer_entries_are_smaller(
   pictures: [Dimensions],
 ) {
   require fewer <= more
+  claim planned_size(style, fewer, pictures) + (more - fewer) * style.entry_size()
+    <= planned_size(style, more, pictures)
   claim planned_size(style, fewer, pictures) <= planned_size(style, more, pictures)
 
   (narrow, wide) = (style.code_bits(fewer), style.code_bits(more))
@@ -59,11 +61,30 @@ fn picture_size(dimensions: Dimensions, side: Side, code_bits: CodeBits) -> Size
 // leaves less room to store them. So this tries each width, and keeps the one that allows most.
 pub fn most_entries(style: Style, pictures: [Dimensions], space: Size) -> EntryCount? {
   claim if result is some(count) { planned_size(style, count, pictures) <= space }
+  claim every count: EntryCount {
+    if planned_size(style, count, pictures) <= space { count <= (result else 0) }
+  }
 
   var most: EntryCount? = none
   for width in 0..33 {
+    invariant if most is some(count) { planned_size(style, count, pictures) <= space }
+    invariant every count: EntryCount {
+      if count <= (1 << width) / 2 and planned_size(style, count, pictures) <= space {
+        count <= (most else 0)
+      }
+    }
+
     fewest = EntryCount((1 << width) / 2 + 1)
     spare = space - file_size(style, fewest, pictures)
+    prove every count: EntryCount {
+      if count >= fewest {
+        planned_size(style, count, pictures)
+          >= space - spare + (count - fewest) * style.entry_size()
+      }
+    } by {
+      fewer_entries_are_smaller(style, fewest, count, pictures)
+    }
+
     if spare < 0 { break }
     most = EntryCount(min(fewest + spare / style.entry_size(), min(1 << width, 0xffff_ffff)))
   }

@@ -52,6 +52,11 @@ pub fn pack(artwork: [Artwork], space: Size, choices: Choices = Choices {}) -> P
   require 1 <= artwork.size <= 65_535
   claim if succeeds { promises.are_kept(result.file, artwork, space) }
 
+  // A refusal asks for more space than was given, but no more than storing every block would take.
+  claim if fails too_small {
+    space < too_small.needed and is_modest(too_small.needed, artwork, choices)
+  }
+
   file = packed_file(artwork, space, choices)
 
   // The proof doesn't rest on these. They're a last defense, since flash is hard to take back.
@@ -60,6 +65,19 @@ pub fn pack(artwork: [Artwork], space: Size, choices: Choices = Choices {}) -> P
   var errors = List<Int>()
   redraw(file, (number, drawn) => errors.push(squared_error(artwork[number].picture, drawn)))
   Packed { file, errors }
+}
+
+spec fn is_modest(needed: Int, artwork: [Artwork], choices: Choices) -> Bool {
+  is_within_plain_size(needed, artwork, choices, 4)
+    and is_within_plain_size(needed, artwork, choices, 8)
+}
+
+// If this side is allowed, whether a file with an entry for every block has at least so many bytes.
+spec fn is_within_plain_size(bytes: Int, artwork: [Artwork], choices: Choices, side: Side) -> Bool {
+  pictures = artwork.map(art => art.dimensions())
+  count = meaning.first_place(pictures, side, pictures.size)
+  if (choices.side else side) != side or not 1 <= count <= 0xffff_ffff { return true }
+  bytes <= encoder.planned_size(Style { side }, count, pictures)
 }
 
 // Whatever is packed, the real decoder opens it and draws each picture, and every pixel of a logo's
@@ -89,22 +107,36 @@ pub proof fn logo_comes_back(
 
 fn packed_file(artwork: [Artwork], space: Size, choices: Choices) -> List<u8> fails TooSmall {
   claim if succeeds { promises.are_kept(result, artwork, space) }
+  claim if fails too_small {
+    space < too_small.needed and is_modest(too_small.needed, artwork, choices)
+  }
 
   pictures = artwork.map(art => art.dimensions())
   var drafts = List<Draft>(), needed = Int.max_value()
-  for side in [Side(4), Side(8)] {
+  for i, side in [Side(4), Side(8)] {
     invariant every each in drafts { each.is_good(artwork, space) }
+    invariant space < needed or not drafts.is_empty()
+    invariant if i >= 1 { is_within_plain_size(needed, artwork, choices, 4) }
+    invariant if i >= 2 { is_within_plain_size(needed, artwork, choices, 8) }
 
     if choices.side is some(chosen) and chosen != side { continue }
     all = blocks.cut(artwork, side)
     var plans = List<Plan>()
-    for (style, logo_entries) in take logo_covers(all.distinct, styles(side, choices)) {
+    spec earlier = needed
+    for tried, (style, logo_entries) in take logo_covers(all.distinct, styles(side, choices)) {
+      invariant needed <= earlier
+        and (space < needed or not drafts.is_empty() or not plans.is_empty())
+      invariant if tried > 0 { is_within_plain_size(needed, artwork, choices, side) }
       invariant every plan in plans {
         plan.style.side == side and plan.is_good(all.distinct, pictures, space)
       }
 
       fewest = max(logo_entries.size, 1)
       needed = min(needed, encoder.file_size(style, fewest, pictures))
+      proof if 1 <= all.order.size <= 0xffff_ffff {
+        encoder.fewer_entries_are_smaller(style, fewest, all.order.size, pictures)
+      }
+
       limit = encoder.most_entries(style, pictures, space) else continue
       if fewest <= limit { plans.push(Plan { style, logo_entries, limit }) }
     }
@@ -125,6 +157,7 @@ fn packed_file(artwork: [Artwork], space: Size, choices: Choices) -> List<u8> fa
 
 fn styles(side: Side, choices: Choices) -> List<Style> {
   claim every style in result { style.side == side }
+  claim result.first() == Style { side }
 
   var all = List<Style>()
   for has_flips in [false, true] {
@@ -142,7 +175,7 @@ fn styles(side: Side, choices: Choices) -> List<Style> {
 fn logo_covers(all: [Block], tried: [Style]) -> List<(Style, List<List<u8>>)> {
   claim result.size == tried.size
   claim every i, cover in result {
-    cover.0 == tried[i] and coding.can_draw_logo(cover.1, cover.0, all)
+    cover.0 == tried[i] and cover.1.size <= all.size and coding.can_draw_logo(cover.1, cover.0, all)
   }
 
   parallel.map(tried, style => {

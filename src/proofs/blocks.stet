@@ -12,10 +12,10 @@ spec fn are_numbers(numbers: Map<List<u8>, u32>, distinct: [Block]) -> Bool {
   }
 }
 
-// Whether blocks have only been added or marked.
+// Whether blocks have only been added, each at a new place, or marked.
 spec fn Blocks.extends(self, fewer: Blocks) -> Bool {
   fewer.order.is_prefix_of(@order)
-    and fewer.distinct.size <= @distinct.size
+    and 0 <= @distinct.size - fewer.distinct.size <= @order.size - fewer.order.size
     and every i, block in fewer.distinct {
       @distinct[i].patch() == block.patch() and (@distinct[i].is_logo or not block.is_logo)
     }
