@@ -10,6 +10,7 @@ import ./decoder
 import ./format { Side }
 import ./marks { Mark }
 import ./packer { Choices }
+import ./promises
 import ./report
 
 // Fits boot logos and setup backgrounds into spare flash, with one codebook of pixel blocks.
@@ -64,6 +65,14 @@ Space is FromText {
 type Failure = no_room(Text) | bad_input(Text) | write_failed(Text)
 
 fn pack(files: Pictures, options: Pack) {
+  // All that's written is one file, which keeps the promises for the artwork that was read.
+  claim before save(_, bytes) {
+    last read_artwork(_, _) returned given and promises.are_kept(bytes, given, options.space.bytes)
+  }
+
+  claim never uses files except [files.read, save]
+  claim if succeeds { save returned _ }
+
   artwork = read_artwork(files, options)
   choices = Choices {
     side: options.block,

@@ -47,8 +47,8 @@ type Plan { style: Style, logo_entries: List<List<u8>>, limit: EntryCount }
 
 type Draft { style: Style, coding: Coding, error: Int }
 
-pub fn pack(artwork: [Artwork], space: Size, choices: Choices = Choices {}) -> Packed
-    fails TooSmall {
+pub fn pack(artwork: [Artwork], space: Size, choices: Choices = Choices {}) -> Packed fails TooSmall
+    uses nothing {
   require 1 <= artwork.size <= 65_535
   claim if succeeds { promises.are_kept(result.file, artwork, space) }
 
