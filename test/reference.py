@@ -39,6 +39,11 @@ def error(wanted, drawn):
     return sum((a - b) ** 2 for row, other in zip(wanted, drawn) for a, b in zip(row, other))
 
 
+def touches_logo(left, top):
+    x, y, width, height = (int(field) for field in logo.split(","))
+    return x < left + side and left < x + width and y < top + side and top < y + height
+
+
 name, space, logo, *originals = sys.argv[1:]
 with open(name, "rb") as file:
     data = file.read()
@@ -69,11 +74,9 @@ for number, original_name in enumerate(originals):
         block, wanted = part(drawn, left, top, side, side), part(original, left, top, side, side)
         assert error(block, variant(entries[index], flip, shifts[field])) == 0
         if block != wanted:
+            assert not (number == 0 and touches_logo(left, top))
             inexact.append((wanted, block))
     at += (len(places) * bits + 7) // 8
-    if number == 0:
-        area = [int(field) for field in logo.split(",")]
-        assert part(drawn, *area) == part(original, *area)
 
 assert at + 4 == len(data)
 assert len(used) == count
