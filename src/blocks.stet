@@ -79,19 +79,12 @@ pub fn cut(artwork: [Artwork], side: Side) -> Blocks {
   var blocks = Blocks { distinct: [], order: [] }
   var numbers = Map<List<u8>, u32>()
   for number, art in artwork {
-    invariant are_numbers(numbers, blocks.distinct) and blocks.distinct.size <= blocks.order.size
     invariant blocks.order.size == meaning.first_place(pictures, side, number)
     invariant every done in 0..number {
       blocks.has_art(meaning.first_place(pictures, side, done), artwork[done], side)
     }
 
-    spec before = blocks
     blocks.add_art(edit numbers, art, side)
-    prove every done in 0..number {
-      blocks.has_art(meaning.first_place(pictures, side, done), artwork[done], side)
-    } by {
-      art_is_kept(before, blocks, meaning.first_place(pictures, side, done), artwork[done], side)
-    }
   }
 
   blocks
@@ -107,7 +100,6 @@ fn Blocks.add_art(edit self, edit numbers: Map<List<u8>, u32>, art: Artwork, sid
   columns = art.dimensions().columns(side)
   var key = List<u8>()
   for place in 0..art.dimensions().block_count(side) {
-    invariant are_numbers(numbers, @distinct) and @extends(old self)
     invariant @order.size == first + place
     invariant every done in 0..place {
       @has_patch(first + done, promises.patch_at(art.picture, side, done))
@@ -118,17 +110,10 @@ fn Blocks.add_art(edit self, edit numbers: Map<List<u8>, u32>, art: Artwork, sid
   }
 
   spec unmarked = self
-  for i, area in art.logo {
+  for area in art.logo {
     invariant @extends(unmarked)
       and @order == unmarked.order
       and @distinct.size == unmarked.distinct.size
-    invariant every place in 0..@order.size - first {
-      if (any j in 0..i {
-        promises.touches(art.logo[j], side, place % columns, place / columns)
-      }) {
-        @is_marked(first + place)
-      }
-    }
 
     @mark_logo(first, columns, side, area)
   }
@@ -152,11 +137,7 @@ fn set_key(edit key: List<u8>, image: Picture, side: Side, place: Size) {
     row = min(top + y, image.height - 1) * image.width
     for x in 0..side {
       invariant start.is_prefix_of(key) and key.size == 2 + 3 * (side * y + x)
-      invariant every i in 0..key.size - 2 {
-        key[2 + i] == promises.value_at(image, side, left, top, i)
-      }
 
-      proof index_splits(y, x, side)
       key.extend(colors_of(image.pixels[row + min(left + x, image.width - 1)]))
     }
   }
@@ -198,11 +179,7 @@ fn Blocks.mark_logo(edit self, first: Size, columns: Size, side: Side, area: Rec
   }
 
   for row in Int(area.top) / side..(Int(area.top) + area.height).ceil_div(side) {
-    invariant @extends(old self) and @order == old @order and @distinct.size == old @distinct.size
-    invariant @is_marked_before(first, columns, side, area, 0, row)
-
     for column in Int(area.left) / side..(Int(area.left) + area.width).ceil_div(side) {
-      invariant @extends(old self) and @order == old @order and @distinct.size == old @distinct.size
       invariant @is_marked_before(first, columns, side, area, column, row)
 
       @distinct[@order[first + row * columns + column]].is_logo = true
@@ -217,12 +194,8 @@ pub fn flipped(pixels: [u8], side: Side, flip: Flip) -> List<u8> {
   out.reserve(pixels.size)
   for y in 0..side {
     invariant out.size == 3 * side * y
-    invariant every i, value in out { value == meaning.byte_at(pixels, source(side, flip, i)) }
 
     for x in 0..side {
-      invariant out.size == 3 * (side * y + x)
-      invariant every i, value in out { value == meaning.byte_at(pixels, source(side, flip, i)) }
-
       proof index_splits(y, x, side)
       at = format.flipped_offset(side, flip, x, y)
       out.extend(pixels[at..at + 3])

@@ -25,6 +25,7 @@ pub fn of(bytes: [u8]) -> u32 {
 inline fn after_byte(register: u32) -> u32 {
   claim result == crc.Crc.shift_bits(register, polynomial, 8)
 
+  // The upper bytes only move down, which is why 256 remainders are enough.
   proof crc.shift_byte_splits(register, polynomial)
   (register >> 8) ^ remainders[register & 255]
 }

@@ -52,7 +52,6 @@ pub proof fn miss_is_within_error(
   claim square(miss(wanted, entry, style.side, flip, shift, i))
     <= error(wanted, entry, style, flip, steps)
 
-  unfold error(wanted, entry, style, flip, steps)
   sum_without(
     range_list(0, style.entry_size()),
     i,

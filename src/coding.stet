@@ -45,9 +45,6 @@ pub fn assign<rows>(all: Blocks, entries: [List<u8>], style: Style) -> (Coding, 
   index = search.index(entries.map(entry => folded.fold<rows>(entry)), style)
   prove index.codebook() == entries
   matches = parallel.map(all.distinct, block => closest(block, index, entries))
-  prove every i, block in all.distinct {
-    closeness.is_closest(block.patch(), entries, style, matches[i].code())
-  }
 
   codes = all.order.map(number => matches[number].code())
   coding = without_unused(entries, codes)
@@ -57,7 +54,6 @@ pub fn assign<rows>(all: Blocks, entries: [List<u8>], style: Style) -> (Coding, 
         and coding.suits_block(coding.codes[i], all.distinct[number], style)
     }
   } by {
-    prove closeness.is_closest(all.distinct[number].patch(), entries, style, codes[i])
     if all.distinct[number].is_logo {
       closest_is_exact(all.distinct[number].patch(), entries, style, codes[i])
     }
@@ -91,16 +87,6 @@ proof fn closest_is_exact(wanted: Patch, entries: [List<u8>], style: Style, code
         }
       }
     }
-  } by {
-    unfold closeness.error(wanted, entry, style, flip, steps)
-    sum_bounds(
-      range_list(0, style.entry_size()),
-      i => closeness.square(
-        closeness.miss(wanted, entry, style.side, flip, steps * style.shift_step, i)
-      ),
-      0,
-      0,
-    )
   }
 }
 

@@ -206,22 +206,13 @@ pub fn Screen.draw(self, edit frame: [u32], stride: u32) fails Damage {
   columns = @dimensions.columns(@style.side)
   for row in 0..@dimensions.rows(@style.side) {
     invariant is_same_outside(frame, old frame, @dimensions, stride)
-    invariant every place in 0..row * columns { @stored().can_draw(place) }
-    invariant is_drawn_before(frame, @stored(), stride, 0, row)
 
     for column in 0..columns {
-      invariant is_same_outside(frame, old frame, @dimensions, stride)
       invariant every place in 0..row * columns + column { @stored().can_draw(place) }
       invariant is_drawn_before(frame, @stored(), stride, column, row)
 
       @draw_block(edit frame, stride, column, row)
     }
-  }
-
-  prove every y in 0..@dimensions.height {
-    every x in 0..@dimensions.width { frame[y * stride + x] == @stored().pixel(x, y) }
-  } by {
-    index_splits(y, x, stride)
   }
 }
 

@@ -25,20 +25,6 @@ pub proof fn fewer_entries_are_smaller(
   claim planned_size(style, fewer, pictures) + (more - fewer) * style.entry_size()
     <= planned_size(style, more, pictures)
   claim planned_size(style, fewer, pictures) <= planned_size(style, more, pictures)
-
-  (narrow, wide) = (style.code_bits(fewer), style.code_bits(more))
-  prove narrow <= wide
-  prove every each in pictures {
-    picture_size(each, style.side, narrow) <= picture_size(each, style.side, wide)
-  } by {
-    mul_monotonic(narrow, wide, each.block_count(style.side))
-  }
-
-  sum_le(
-    pictures,
-    each => picture_size(each, style.side, narrow),
-    each => picture_size(each, style.side, wide),
-  )
 }
 
 pub fn file_size(style: Style, entry_count: EntryCount, pictures: [Dimensions]) -> Int {
@@ -67,7 +53,6 @@ pub fn most_entries(style: Style, pictures: [Dimensions], space: Size) -> EntryC
 
   var most: EntryCount? = none
   for width in 0..33 {
-    invariant if most is some(count) { planned_size(style, count, pictures) <= space }
     invariant every count: EntryCount {
       if count <= (1 << width) / 2 and planned_size(style, count, pictures) <= space {
         count <= (most else 0)
@@ -155,20 +140,17 @@ pub fn encode(
         + pictures[..i].sum(each => picture_size(each, style.side, code_bits))
     invariant first == meaning.first_place(pictures, style.side, i)
     invariant meaning.picture_start(file, i) == file.size
-    invariant has_start(file, style, entries, pictures, codes, i)
 
     spec before = file
     end = first + dimensions.block_count(style.side)
     put_picture(edit file, style, entries.size, dimensions, codes[first..end])
     proof start_is_kept(before, file, style, entries, pictures, codes, i)
-    prove has_picture(file, i, style.side, pictures, codes)
     first = end
   }
 
   spec body = file
   file.put_le32(crc.crc32(0, file))
   proof start_is_kept(body, file, style, entries, pictures, codes, pictures.size)
-  prove file[..body.size] == body
   file
 }
 

@@ -85,7 +85,6 @@ fn shape_of(block: Block, level: u8, style: Style) -> Shape {
   lowered = block.pixels.map(value => value - level)
   var pixels = copy lowered
   spec var chosen = 0
-  prove blocks.is_flipped(pixels, lowered, style.side, 0) by { cases style.side == 4 }
   for flip in 1..style.flip_count() {
     invariant 0 <= chosen < style.flip_count()
       and blocks.is_flipped(pixels, lowered, style.side, chosen)
@@ -121,12 +120,6 @@ fn add_entries(edit entries: List<List<u8>>, shape: Shape, levels: [u8], style: 
 
     entries.push(shape.pixels.map(value => value + level))
   }
-
-  prove every level in levels { has_entry(entries, shape, level, style) } by {
-    if stored.find_where(each => reaches(each, level, style)) is some(j) {
-      prove shape.is_raised(entries[(old entries).size + j], stored[j])
-    }
-  }
 }
 
 // Returns the fewest levels at which to store a shape so that shifts reach all the wanted ones.
@@ -141,7 +134,6 @@ fn entry_levels(wanted: [u8], highest_level: Int, style: Style) -> List<u8> {
   }
 
   levels = wanted.sorted()
-  proof permutation_has_same_items(levels, wanted)
   var chosen = List<u8>(), reached = -1
   for i, level in levels {
     invariant every j in 0..i {
@@ -162,8 +154,6 @@ fn entry_levels(wanted: [u8], highest_level: Int, style: Style) -> List<u8> {
     } by {
       level_is_reached(level, steps_up, levels[j], style)
     }
-
-    prove level <= reached and reaches(stored, level, style)
   }
 
   chosen

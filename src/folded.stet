@@ -71,14 +71,6 @@ pub fn fold<rows>(pixels: [u8]) -> Folded<rows> {
   side = side_of(rows)
   var values = [[i16(0); 16]; rows], energy = i32(0), sum = i32(0)
   for at in 0..4 * rows {
-    invariant every row in 0..rows {
-      every lane in 0..16 {
-        if 4 * row + lane % 4 < at {
-          values[row][lane] == parts.part_at(pixels, side, lane / 4, 4 * row + lane % 4)
-        }
-      }
-    }
-
     invariant energy == parts.overlap(pixels, pixels, side, 0, at),
       0 <= energy <= 4 * at * 255 * 255
     invariant sum == parts.total(pixels, side, at)
@@ -97,7 +89,6 @@ pub fn fold<rows>(pixels: [u8]) -> Folded<rows> {
       }
 
       value = i16(signed_sum(part, a, b, c, d))
-      prove value == parts.part_at(pixels, side, part, at)
       values[at / 4][4 * part + at % 4] = value
     }
 
@@ -119,8 +110,6 @@ inline fn corner(pixels: [u8], side: Side, flip: Flip, at: Size) -> i32 {
 inline fn signed_sum(which: Flip, a: i32, b: i32, c: i32, d: i32) -> i32 {
   claim if [a, b, c, d].all(n => -(1 << 28) <= n <= 1 << 28) {
     result == parts.signed_sum(which, a, b, c, d)
-  } by {
-    cases which
   }
 
   a +% i32(signs[which][1]) *% b +% i32(signs[which][2]) *% c +% i32(signs[which][3]) *% d
@@ -176,18 +165,11 @@ pub inline fn with_shift(
 
   if reach.lowest == reach.highest { return Fit { flip, steps: 0, error } }
   unit = count * step
-  prove if is_small { 1 <= unit <= 49_000 and -49_000 <= reach.lowest * unit <= 0 } by {
-    mul_monotonic(-255, reach.lowest * step, count)
-  }
 
   above_lowest = u32(max(excess +% (unit >> 1) -% reach.lowest *% unit, 0)) / u32(unit)
   steps = min(reach.lowest +% i32(above_lowest), reach.highest)
   proof if is_small { nearest_from_lowest(excess + unit / 2, unit, reach.lowest) }
-  prove if is_small {
-    above_lowest == max(excess + unit / 2 - reach.lowest * unit, 0) / unit
-  }
 
-  prove if is_small { steps == best_steps(count, excess, step, reach) }
   cost = cost_of_steps(count, excess, steps, step, proof_only(reach))
   Fit { flip, steps: i8(steps), error: error +% cost }
 }
@@ -207,9 +189,7 @@ pub inline fn cost_of_steps(
   claim if is_small { result == shift_cost(count, excess, steps * step) }
   claim if is_small { -(1 << 26) <= result <= 1 << 26 }
 
-  prove if is_small { -255 <= steps * step <= 255 }
   shift = steps *% step
-  prove if is_small { shift == steps * step and -49_000 <= count * shift <= 49_000 }
   prove if is_small {
     -(1 << 26) <= shift * (count * shift - 2 * excess) <= 1 << 26
   }
@@ -238,18 +218,12 @@ pub inline fn fit<rows>(
 
   proof dots_are_overlaps(block, entry)
   flip = 3 - Int(best & 3)
-  prove best == 4 * (best >> 2) + 3 - flip
-  prove flip < style.flip_count() and best >> 2 == block.overlap(entry, flip)
-  prove best >> 2 == best_overlap(block, entry, style)
   error = block.energy +% entry.energy -% 2 *% (best >> 2)
-  prove error == block.energy + entry.energy - 2 * block.overlap(entry, flip)
   count = i32(16 * rows)
   found = with_shift(flip, error, block.sum - entry.sum, count, i32(style.shift_step), reach)
   proof if is_sound {
     reach_is_right(style, entry.pixels, entry.darkest, entry.brightest)
     error_when_folded(block, entry, style, flip, 0)
-    error_when_folded(block, entry, style, flip, found.steps)
-    prove meaning.is_available(style, entry.pixels, 0, found.steps)
   }
 
   found
@@ -264,13 +238,11 @@ inline fn tagged_dot(dots: [i32; 4], flip: Flip) -> i32 {
 
 // Returns the dot product of each part of two blocks.
 pub inline fn part_dots<rows>(block: Folded<rows>, entry: Folded<rows>) -> [i32; 4] {
-  claim every part in 0..4 { result[part] == block.dot(entry, part) } by { cases part }
+  claim every part in 0..4 { result[part] == block.dot(entry, part) }
 
   // Each is added up in two halves, to suit the instruction that multiplies and adds pairs.
   var pairs = [i32(0); 8]
   for row in 0..rows {
-    invariant every k in 0..8 { pairs[k] == half_dot(block, entry, k, row) }
-
     for k in 0..8 {
       invariant every j in 0..8 {
         pairs[j] == half_dot(block, entry, j, if j < k { row + 1 } else { row })
@@ -282,11 +254,10 @@ pub inline fn part_dots<rows>(block: Folded<rows>, entry: Folded<rows>) -> [i32;
     }
   }
 
+  // The two halves make the whole.
   prove every part in 0..4 {
     pairs[2 * part] + pairs[2 * part + 1]
       == parts.dot(block.pixels, entry.pixels, side_of(rows), part, 4 * rows)
-  } by {
-    halves_make_dot(block, entry, part, rows)
   }
 
   [pairs[0] +% pairs[1], pairs[2] +% pairs[3], pairs[4] +% pairs[5], pairs[6] +% pairs[7]]

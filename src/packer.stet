@@ -115,7 +115,6 @@ fn packed_file(artwork: [Artwork], space: Size, choices: Choices) -> List<u8> fa
   var drafts = List<Draft>(), needed = Int.max_value()
   for i, side in [Side(4), Side(8)] {
     invariant every each in drafts { each.is_good(artwork, space) }
-    invariant space < needed or not drafts.is_empty()
     invariant if i >= 1 { is_within_plain_size(needed, artwork, choices, 4) }
     invariant if i >= 2 { is_within_plain_size(needed, artwork, choices, 8) }
 
@@ -127,9 +126,6 @@ fn packed_file(artwork: [Artwork], space: Size, choices: Choices) -> List<u8> fa
       invariant needed <= earlier
         and (space < needed or not drafts.is_empty() or not plans.is_empty())
       invariant if tried > 0 { is_within_plain_size(needed, artwork, choices, side) }
-      invariant every plan in plans {
-        plan.style.side == side and plan.is_good(all.distinct, pictures, space)
-      }
 
       fewest = max(logo_entries.size, 1)
       needed = min(needed, encoder.file_size(style, fewest, pictures))

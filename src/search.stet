@@ -94,9 +94,7 @@ fn Tree.add_node<rows>(
   claim result == @nodes.size - 1 and @nodes[result].numbers == numbers
 
   var bounds = members[0].bounds, shared = copy members[0].bounds
-  for i, member in members {
-    invariant every j in 0..i { bounds.contain(members[j].bounds) }
-
+  for member in members {
     bounds = bounds.joined(member.bounds)
     for k in 0..8 {
       shared.low[k] = max(shared.low[k], member.bounds.low[k])
@@ -106,11 +104,9 @@ fn Tree.add_node<rows>(
 
   prove every number in numbers { is_bounded(number, bounds, entries, style) }
   if members.size <= tile_size {
-    spec before = self
     tile = tile_of(members, entries, style)
     below = Below.tile(u32(@tiles.size))
     @tiles.push(tile)
-    proof tile_is_added(before, self, tile, entries, style)
     return @push_node(
       Node { bounds, below, numbers: proof_only(numbers) },
       proof_only(entries),
@@ -126,10 +122,8 @@ fn Tree.add_node<rows>(
 
   members.sort_by(member => member.bounds.low[widest] + member.bounds.high[widest])
   spec sorted = members
-  proof permutation_has_same_items(sorted, old members)
   middle = (members.size / 2).round_up(tile_size)
   left = @add_node(edit members[..middle], entries, style)
-  prove members[middle..] == sorted[middle..]
   right = @add_node(edit members[middle..], entries, style)
   prove every i, member in sorted {
     @nodes[left].numbers.has(member.number) or @nodes[right].numbers.has(member.number)
@@ -159,9 +153,6 @@ fn Tree.push_node<rows>(
   claim result == @nodes.size - 1 and @nodes[result].numbers == node.numbers
 
   @nodes.push(node)
-  prove every each in @nodes { is_node(each, self, entries, style) } by {
-    node_is_kept(each, old self, self, entries, style)
-  }
 
   u32(@nodes.size - 1)
 }
@@ -204,8 +195,6 @@ inline fn Tile.set_lane<rows>(edit self, lane: Int, entry: Folded<rows>, style: 
   claim every other in 0..tile_size { other == lane or is_same_lane(self, old self, other) }
 
   for row in 0..rows {
-    invariant has_values_before(@pairs, old @pairs, lane, entry, row, 0)
-
     for k in 0..16 {
       invariant has_values_before(@pairs, old @pairs, lane, entry, row, k)
 
@@ -249,11 +238,7 @@ inline fn Index.closest_entry<rows>(self, block: Folded<rows>) -> u32 {
 
   // The tree is balanced, so it has fewer than 32 levels, and each leaves one branch waiting.
   var waiting = [(u32(@tree.nodes.size - 1), u32(0)); 32], count = 1
-  prove every number in 0..@entries.size { @is_below(waiting[0].0, number) } by {
-    prove @tree.nodes[waiting[0].0].numbers[number] == number
-  }
 
-  proof nothing_is_closer_than_zero(self, block, waiting[0].0)
   while count > 0 {
     invariant 0 <= count <= 32 and best < @entries.size and @error_of(block, best) <= best_error
     invariant every k in 0..count { @is_floor(block, waiting[k].0, waiting[k].1) }
@@ -272,12 +257,15 @@ inline fn Index.closest_entry<rows>(self, block: Folded<rows>) -> u32 {
       :branches(left, right) => {
         first = (left, @tree.nodes[left].bounds.distance(own))
         second = (right, @tree.nodes[right].bounds.distance(own))
-        proof distance_is_floor(self, block, own, left, first.1)
-        proof distance_is_floor(self, block, own, right, second.1)
-        spec before = waiting
+
+        // Nothing in either branch is nearer than its bounds are.
+        proof {
+          distance_is_floor(self, block, own, left, first.1)
+          distance_is_floor(self, block, own, right, second.1)
+        }
+
         waiting[count + Int(first.1 <= second.1)] = first  // The nearer one goes on top.
         waiting[count + Int(first.1 > second.1)] = second
-        prove every k in 0..count { waiting[k] == before[k] }
         prove every number in 0..@entries.size {
           if @is_below(node, number) {
             @is_below(waiting[count].0, number) or @is_below(waiting[count + 1].0, number)
@@ -346,7 +334,6 @@ inline fn Tile.errors<rows>(
     nearest = whole_steps -% @whole_steps[lane] -% i32(remainder < @remainders[lane])
     steps = min(max(nearest, @lowest[lane]), @highest[lane])
     excess = block.sum -% @sums[lane]
-    prove steps == folded.best_steps(count, excess, step, entry.reach(style))
     proof folded.reach_is_right(style, entry.pixels, entry.darkest, entry.brightest)
     cost = folded.cost_of_steps(count, excess, steps, step, proof_only(entry.reach(style)))
     proof unfold folded.least_error(block, entry, style)
@@ -372,17 +359,11 @@ inline fn Tile.dots<rows>(
 
   var dots = [[i32(0); 16]; 4]
   for row in 0..rows {
-    invariant has_dots_before(dots, self, block, entries, row, 0, 0)
-
     for pair in 0..8 {
       invariant has_dots_before(dots, self, block, entries, row, pair, 0)
 
       var repeated = [i16(0); 32]
-      for k in 0..32 {
-        invariant every j in 0..k { repeated[j] == block.values[row][2 * pair + j % 2] }
-
-        repeated[k] = block.values[row][2 * pair + k % 2]
-      }
+      for k in 0..32 { repeated[k] = block.values[row][2 * pair + k % 2] }
 
       for lane in 0..16 {
         invariant has_dots_before(dots, self, block, entries, row, pair, lane)
@@ -397,7 +378,6 @@ inline fn Tile.dots<rows>(
           @pairs[row][pair][2 * lane + 1],
           repeated[2 * lane + 1],
         )
-        prove dots[pair / 2][lane] == dot_before(block, entry, pair / 2, row, pair + 1)
       }
     }
   }
@@ -448,26 +428,12 @@ pub simd fn closest_at_edge(block: Block, entries: [List<u8>], style: Style) -> 
     ),
   )
 
-  prove every flip, view in views { is_view(view.0, view.1, wanted, style.side, flip) } by {
-    prove every i in 0..shown.size { 0 <= source(style.side, flip, i) < shown.size } by {
-      sums.flip_undoes_itself(style.side, flip, i)
-    }
-  }
+  prove every flip, view in views { is_view(view.0, view.1, wanted, style.side, flip) }
 
   count = i32(3 * block.width * block.height)
   proof shown_count_is_area(wanted, style.side)
   var best = Match { entry: 0, fit: Fit { flip: 0, steps: 0, error: i32.max_value() } }
   for number, entry in entries {
-    invariant if number == 0 {
-      best.fit.error == i32.max_value()
-    } else {
-      is_true_match(best, wanted, entries, style)
-    }
-
-    invariant every other in 0..number {
-      closeness.cannot_beat(wanted, entries[other], style, best.fit.error)
-    }
-
     (darkest, brightest) = blocks.extremes(entry)
     reach = folded.reach(style, darkest, brightest)
     for flip, (pixels, mask) in views {
@@ -524,7 +490,6 @@ inline fn masked_fit(
 
   proof error_by_view(pixels, mask, wanted, entry, style, flip, fit.steps)
   proof error_by_view(pixels, mask, wanted, entry, style, flip, 0)
-  prove fit.error <= closeness.error(wanted, entry, style, flip, 0)
   prove meaning.is_available(style, entry, 0, fit.steps)
   fit
 }

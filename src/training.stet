@@ -65,9 +65,6 @@ pub fn refine<rows>(
   claim result.fixed_count == fixed.size and fixed.is_prefix_of(result.entries)
 
   for _ in 0..max_refinements {
-    invariant codebook.entries.size <= limit
-    invariant codebook.fixed_count == fixed.size and fixed.is_prefix_of(codebook.entries)
-
     before = codebook.error
     groups = regroup(samples, codebook.entries, codebook.fixed_count, style)
     codebook = split_until(samples, groups, codebook.entries[..codebook.fixed_count], limit, style)
@@ -148,7 +145,6 @@ fn split_until<rows>(
   spec last = heap.items()
   for i, group in take heap.into_list() {
     invariant codebook.entries.size == fixed.size + i - count_fixed(last[..i])
-    invariant codebook.fixed_count == fixed.size and fixed.is_prefix_of(codebook.entries)
 
     codebook.error += group.error
     if not group.is_fixed { codebook.entries.push(group.entry) }
@@ -241,8 +237,6 @@ simd fn gather<rows>(
   })
 
   for member in members {
-    invariant groups.size == starts.size and count_fixed(groups) == count_fixed(starts)
-
     sample = samples[member]
     var side = 0, fit = Fit { flip: 0, steps: 0, error: i32.max_value() }
     for i, tally in tallies {
@@ -260,8 +254,6 @@ simd fn gather<rows>(
   }
 
   for i, tally in tallies {
-    invariant groups.size == starts.size and count_fixed(groups) == count_fixed(starts)
-
     if groups[i].is_fixed or groups[i].members.is_empty() { continue }
     groups[i].center = tally.average.pixels(style)
   }

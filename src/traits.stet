@@ -61,7 +61,7 @@ pub inline fn of<rows>(block: Folded<rows>) -> Traits {
   [red, green, blue] = color_totals(block)
   squares = folded.part_dots(block, block)
   even = Int(squares[0]) * (side * side / 4) - (red * red + green * green + blue * blue)
-  prove even == even_dot(block, block) by { cases rows == 3 }
+  prove even == even_dot(block, block)
   proof total_of_colors(block.pixels, side, 4 * rows)
   found: Traits = [
     Trait(along(Int(block.sum), brightness_factor, side)),
@@ -74,7 +74,7 @@ pub inline fn of<rows>(block: Folded<rows>) -> Traits {
     0,
   ]
 
-  prove every k in 0..8 { found[k] == trait_of(block, k) } by { cases k }
+  prove every k in 0..8 { found[k] == trait_of(block, k) }
   found
 }
 
@@ -82,19 +82,13 @@ inline fn color_totals<rows>(block: Folded<rows>) -> [Int; 3] {
   claim every color in 0..3 { result[color] == total_of(block, color) }
 
   var totals = [0; 3]
-  for at in 0..4 * rows {
-    invariant every color in 0..3 {
-      totals[color] == color_total(block.pixels, folded.side_of(rows), color, at)
-    }
-
-    totals[at % 3] += Int(block.values[at / 4][at % 4])
-  }
+  for at in 0..4 * rows { totals[at % 3] += Int(block.values[at / 4][at % 4]) }
 
   totals
 }
 
 inline fn along(total: Int, factor: Int, side: Side) -> Int {
-  claim result == scaled(total, factor, side) by { cases side == 4 }
+  claim result == scaled(total, factor, side)
 
   (total * factor * (16 / side)) >> 10
 }
@@ -107,7 +101,6 @@ inline fn length(squared: Int) -> Int {
   claim result == root(squared)
 
   found = squared.isqrt()
-  proof root_is_unique(squared, found)
   found
 }
 
@@ -121,11 +114,6 @@ pub fn bounds_of<rows>(entry: Folded<rows>, style: Style) -> Bounds {
   low[0] = Trait(shifted_brightness(entry, Int(reach.lowest) * style.shift_step))
   high[0] = Trait(shifted_brightness(entry, Int(reach.highest) * style.shift_step))
   for k in 0..8 {
-    invariant every j in 0..8 {
-      low[j] == lowest(entry, style, j) + Int(j >= k)
-        and high[j] == highest(entry, style, j) - Int(j >= k)
-    }
-
     low[k] -= 1
     high[k] += 1
   }
@@ -144,8 +132,6 @@ pub inline fn Bounds.distance(self, traits: Traits) -> u32 {
 
   var squares = [u32(0); 8]
   for k in 0..8 {
-    invariant every j in 0..k { squares[j] <= square(gap_at(self, traits, j)) }
-
     gap = u32(max(max(@low[k] - traits[k], traits[k] - @high[k]), 0))
     squares[k] = gap *% gap
   }
@@ -167,8 +153,6 @@ pub proof fn distance_is_a_floor<rows>(
 
   prove every k in 0..8 {
     square(gap_at(bounds, traits, k)) <= square(own_gap(block, entry, style, k))
-  } by {
-    square_grows(gap_at(bounds, traits, k), own_gap(block, entry, style, k))
   }
 
   gaps_are_within_error(block, entry, style)

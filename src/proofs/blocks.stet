@@ -21,11 +21,6 @@ spec fn Blocks.extends(self, fewer: Blocks) -> Bool {
     }
 }
 
-proof fn art_is_kept(fewer: Blocks, more: Blocks, first: Int, art: Artwork, side: Side) {
-  require more.extends(fewer), fewer.has_art(first, art, side)
-  claim more.has_art(first, art, side)
-}
-
 spec fn Blocks.is_marked_before(
   self,
   first: Int,

@@ -56,11 +56,6 @@ proof fn row_is_added(
   require every x in 0..width { frame[start + x] == stored.pixel(left + x, top + y) }
 
   claim has_new_rows(frame, first, stored, stride, column, row, y + 1)
-
-  row_is_inside(top + y, left, width, stride)
-  prove every i in start..start + width { frame[i] == stored.pixel(i % stride, i / stride) } by {
-    prove frame[start + (i - start)] == stored.pixel(left + (i - start), top + y)
-  }
 }
 
 proof fn pixel_in_block(stored: Stored, column: Int, row: Int, x: Int, y: Int) {
@@ -77,7 +72,6 @@ proof fn pixel_in_block(stored: Stored, column: Int, row: Int, x: Int, y: Int) {
 
   index_splits(column, x, side)
   index_splits(row, y, side)
-  unfold stored.pixel(column * side + x, row * side + y)
 }
 
 spec fn shifted_pixel(entry: [u8], at: Int, shift: Int) -> Int {
@@ -85,11 +79,4 @@ spec fn shifted_pixel(entry: [u8], at: Int, shift: Int) -> Int {
     + 0x1_00 * meaning.byte_at(entry, at + 1)
     + meaning.byte_at(entry, at + 2)
     + 0x01_01_01 * shift
-}
-
-proof fn row_is_inside(y: Int, left: Int, width: Int, stride: Int) {
-  require y >= 0, left >= 0, stride > 0, left + width <= stride
-  claim every i in y * stride + left..y * stride + left + width {
-    i / stride == y and i % stride == i - y * stride
-  }
 }

@@ -80,14 +80,11 @@ proof fn error_by_view(
   prove every i in 0..n {
     masked(pixels, entry, mask, shift, i)
       == closeness.miss(wanted, entry, side, flip, shift, source(side, flip, i))
-  } by {
-    sums.flip_undoes_itself(side, flip, i)
   }
 
   sums.sum_of_flipped(side, flip, i => square(closeness.miss(wanted, entry, side, flip, shift, i)))
   prove closeness.error(wanted, entry, style, flip, steps)
       == masked_squares(pixels, entry, mask, shift, n) by {
-    unfold closeness.error(wanted, entry, style, flip, steps)
     sum_same(
       all,
       i => square(masked(pixels, entry, mask, shift, i)),

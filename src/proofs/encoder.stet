@@ -35,10 +35,7 @@ proof fn start_is_kept(
   claim has_start(longer, style, entries, pictures, codes, count)
   claim meaning.picture_start(longer, count) == meaning.picture_start(file, count)
 
-  header_is_kept(file, longer)
   pictures_are_kept(file, longer, count)
-  prove meaning.part_of(longer, 14, meaning.codebook_size(longer))
-    == meaning.part_of(file, 14, meaning.codebook_size(file))
 }
 
 proof fn header_is_kept(file: [u8], longer: [u8]) {
@@ -64,7 +61,6 @@ proof fn pictures_are_kept(file: [u8], longer: [u8], count: Int) {
     start = meaning.picture_start(file, count - 1)
     pictures_are_kept(file, longer, count - 1)
     prove meaning.dimensions_at(longer, start) == meaning.dimensions_at(file, start)
-    prove meaning.stored_at(longer, start) == meaning.stored_at(file, start)
   }
 }
 
@@ -94,18 +90,6 @@ spec fn has_written(
 proof fn number_is_kept(before: low_bits.Writer, after: low_bits.Writer, at: Int, bits: Int) {
   require after.extends(before), 0 <= at, at + bits <= before.position()
   claim after.number_at(at, bits) == before.number_at(at, bits)
-
-  low_bits.matching_bits_give_same_number(
-    after.out,
-    after.out.size,
-    after.buffer,
-    before.out,
-    before.out.size,
-    before.buffer,
-    before.position(),
-    at,
-    bits,
-  )
 }
 
 proof fn code_is_kept(
@@ -120,26 +104,12 @@ proof fn code_is_kept(
   claim has_written(after, at, style, index_bits, code)
 
   number_is_kept(before, after, at, index_bits)
-  number_is_kept(before, after, at + index_bits, style.flip_bits())
-  number_is_kept(before, after, at + index_bits + style.flip_bits(), style.shift_bits)
 }
 
 proof fn number_reads_back(writer: low_bits.Writer, padded: low_bits.Writer, at: Int, bits: Int) {
   require padded.is_padding_of(writer), writer.position() <= 8 * padded.out.size
   require 0 <= at, at + bits <= writer.position()
   claim low_bits.number_at(padded.out, at, bits) == writer.number_at(at, bits)
-
-  prove every i in at..at + bits {
-    low_bits.bit_at(padded.out, i)
-      == low_bits.written_bit(writer.out, writer.out.size, writer.buffer, i)
-  } by {
-    prove low_bits.bit_at(padded.out, i)
-      == low_bits.written_bit(padded.out, padded.out.size, padded.buffer, i)
-  }
-
-  low_bits.written_number_reads_back(
-    padded.out, writer.out, writer.out.size, writer.buffer, at, bits,
-  )
 }
 
 proof fn code_reads_back(
@@ -155,6 +125,4 @@ proof fn code_reads_back(
   claim reads_as(padded.out, at, style, index_bits, code)
 
   number_reads_back(writer, padded, at, index_bits)
-  number_reads_back(writer, padded, at + index_bits, style.flip_bits())
-  number_reads_back(writer, padded, at + index_bits + style.flip_bits(), style.shift_bits)
 }

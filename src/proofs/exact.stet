@@ -51,10 +51,6 @@ proof fn level_is_reached(darkest: Int, steps_up: Int, level: Int, style: Style)
 
   steps = level / step - darkest / step - steps_up
   prove level == stored + steps * step
-  scaling_keeps_order(steps, (level - stored).floor_div(step), step)
-  scaling_keeps_order(steps, style.highest_steps(), step)
-  scaling_keeps_order(steps + steps_up, 0, step)
-  unfold reaches(stored, level, style)
 }
 
 proof fn entry_draws_block(
@@ -80,11 +76,6 @@ proof fn entry_draws_block(
     }
   } by {
     steps = (level - stored).floor_div(style.shift_step)
-    unfold reaches(stored, level, style)
-    prove -128 <= steps < 128
-    prove every i in 0..style.entry_size() { 0 <= source(style.side, flip, i) < entry.size } by {
-      sums.flip_undoes_itself(style.side, flip, i)
-    }
 
     prove closeness.draws(entry, style, flip, steps, values)
   }

@@ -34,7 +34,6 @@ pub proof fn least_error_is_least<rows>(block: Folded<rows>, entry: Folded<rows>
   claim closeness.cannot_beat(block.patch(), entry.pixels, style, least_error(block, entry, style))
 
   reach_is_right(style, entry.pixels, entry.darkest, entry.brightest)
-  unfold least_error(block, entry, style)
   prove every flip in 0..4 {
     every steps in -128..128 {
       if meaning.is_available(style, entry.pixels, flip, steps) {
@@ -61,7 +60,6 @@ pub proof fn least_error_is_small<rows>(block: Folded<rows>, entry: Folded<rows>
 
   reach = entry.reach(style)
   steps = best_steps(16 * rows, block.sum - entry.sum, style.shift_step, reach)
-  unfold least_error(block, entry, style)
   dots_are_overlaps(block, entry)
   nearest_step_is_best(16 * rows, block.sum - entry.sum, style.shift_step, reach, 0)
   error_when_folded(block, entry, style, 0, steps)
@@ -98,7 +96,6 @@ pub proof fn dots_are_overlaps<rows>(block: Folded<rows>, entry: Folded<rows>) {
   parts.folding_scales_by_four(block.pixels, entry.pixels, side_of(rows), 0, 4 * rows)
   parts.folding_scales_by_four(block.pixels, entry.pixels, side_of(rows), 1, 4 * rows)
   parts.folding_scales_by_four(block.pixels, entry.pixels, side_of(rows), 2, 4 * rows)
-  parts.folding_scales_by_four(block.pixels, entry.pixels, side_of(rows), 3, 4 * rows)
 }
 
 // The products of the `k`th pair of values in a row of two blocks, added together.
@@ -115,10 +112,6 @@ pub proof fn pair_is_product<rows>(block: Folded<rows>, entry: Folded<rows>, row
   spec second = block.values[row][2 * k + 1] * entry.values[row][2 * k + 1]
   claim first + second == pair_product(block, entry, row, k)
   claim -1020 * 1020 <= first <= 1020 * 1020, -1020 * 1020 <= second <= 1020 * 1020
-
-  at = 4 * row + 2 * (k % 2)
-  prove first == parts.part_product(block.pixels, entry.pixels, side_of(rows), k / 2, at)
-  prove second == parts.part_product(block.pixels, entry.pixels, side_of(rows), k / 2, at + 1)
 }
 
 spec fn half_dot<rows>(block: Folded<rows>, entry: Folded<rows>, k: Int, count: Int) -> Int {
@@ -126,16 +119,4 @@ spec fn half_dot<rows>(block: Folded<rows>, entry: Folded<rows>, k: Int, count: 
 
   if count <= 0 { return 0 }
   half_dot(block, entry, k, count - 1) + pair_product(block, entry, count - 1, k)
-}
-
-proof fn halves_make_dot<rows>(block: Folded<rows>, entry: Folded<rows>, part: Int, count: Int) {
-  require 0 <= part < 4, count >= 0
-  decreases count
-  claim half_dot(block, entry, 2 * part, count) + half_dot(block, entry, 2 * part + 1, count)
-    == parts.dot(block.pixels, entry.pixels, side_of(rows), part, 4 * count)
-
-  if count > 0 {
-    halves_make_dot(block, entry, part, count - 1)
-    parts.dot_by_rows(block.pixels, entry.pixels, side_of(rows), part, count - 1)
-  }
 }

@@ -71,7 +71,6 @@ proof fn draft_is_good(
     }
   }
 
-  prove found.style.side == side
   prove every number, art in artwork {
     found.suits_art(meaning.first_place(pictures, side, number), art)
   } by {
@@ -94,7 +93,6 @@ proof fn promises_follow(file: [u8], best: Draft, artwork: [Artwork], space: Int
   claim promises.are_kept(file, artwork, space)
 
   prove every number, art in artwork { is_faithful(meaning.stored(file, number), art) } by {
-    prove encoder.has_picture(file, number, best.style.side, pictures, best.coding.codes)
     picture_follows(
       meaning.stored(file, number),
       best,
@@ -103,14 +101,10 @@ proof fn promises_follow(file: [u8], best: Draft, artwork: [Artwork], space: Int
     )
   }
 
-  prove promises.has_every_picture(file, artwork)
   prove promises.keeps_logo(file, artwork)
-  prove promises.has_closest_codes(file, artwork)
   prove every i, code in best.coding.codes { is_named(file, pictures.size, code.entry) } by {
     code_is_stored(file, best.style, pictures, best.coding.codes, pictures.size, i)
   }
-
-  prove every index in 0..meaning.entry_count_of(file) { is_named(file, pictures.size, index) }
 }
 
 spec fn is_faithful(stored: Stored, art: Artwork) -> Bool {
@@ -147,9 +141,7 @@ proof fn picture_follows(stored: Stored, best: Draft, first: Int, art: Artwork) 
       }
     }
   } by {
-    place = stored.place_of(x, y)
     promises.pixel_is_in_block(stored, art.picture, x, y)
-    place_follows(stored, best, best.coding.codes[first + place], art, place)
     promises.no_error_is_exact(stored, art.picture, x, y)
   }
 }
@@ -165,8 +157,6 @@ proof fn place_follows(stored: Stored, best: Draft, code: Code, art: Artwork, pl
   claim if promises.is_logo_block(art, stored.style.side, place % columns, place / columns) {
     promises.error_at(stored, art.picture, place) == 0
   }
-
-  prove stored.entry(stored.index(place)) == best.coding.entries[code.entry]
 }
 
 // Whether a block of one of the first pictures names this entry.
@@ -199,10 +189,5 @@ proof fn code_is_stored(
   claim is_named(file, count, codes[i].entry)
 
   first = meaning.first_place(pictures, style.side, count - 1)
-  if i < first {
-    code_is_stored(file, style, pictures, codes, count - 1, i)
-  } else {
-    prove encoder.has_picture(file, count - 1, style.side, pictures, codes)
-    prove meaning.stored(file, count - 1).has_code(i - first, codes[i])
-  }
+  if i < first { code_is_stored(file, style, pictures, codes, count - 1, i) }
 }

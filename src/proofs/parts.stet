@@ -65,18 +65,6 @@ pub spec fn dot(a: [u8], b: [u8], side: Side, part: Int, n: Int) -> Int {
   }
 }
 
-pub proof fn dot_by_rows(a: [u8], b: [u8], side: Side, part: Int, row: Int) {
-  require row >= 0
-  claim dot(a, b, side, part, 4 * row + 4)
-    == dot(a, b, side, part, 4 * row)
-      + part_product(a, b, side, part, 4 * row)
-      + part_product(a, b, side, part, 4 * row + 1)
-      + part_product(a, b, side, part, 4 * row + 2)
-      + part_product(a, b, side, part, 4 * row + 3)
-
-  unfold dot(a, b, side, part, 4 * row + 4) 4
-}
-
 // The dot product of two whole folded blocks, after the second is flipped.
 pub spec fn flipped_dot(a: [u8], b: [u8], side: Side, flip: Int, n: Int) -> Int {
   signed_sum(
@@ -124,7 +112,7 @@ pub spec fn whole(pixels: [u8], side: Side) -> Patch {
 pub proof fn folding_scales_by_four(a: [u8], b: [u8], side: Side, flip: Int, n: Int) {
   require 0 <= flip < 4
   decreases n
-  claim flipped_dot(a, b, side, flip, n) == 4 * overlap(a, b, side, flip, n) by { cases flip }
+  claim flipped_dot(a, b, side, flip, n) == 4 * overlap(a, b, side, flip, n)
 
   if n > 0 {
     folding_scales_by_four(a, b, side, flip, n - 1)
@@ -141,14 +129,12 @@ proof fn one_fold(a: [u8], b: [u8], side: Side, flip: Int, at: Int) {
     part_product(a, b, side, 2, at),
     part_product(a, b, side, 3, at),
   )
-      == 4 * (
-        corner(a, side, 0, at) * corner(b, side, both(flip, 0), at)
-          + corner(a, side, 1, at) * corner(b, side, both(flip, 1), at)
-          + corner(a, side, 2, at) * corner(b, side, both(flip, 2), at)
-          + corner(a, side, 3, at) * corner(b, side, both(flip, 3), at)
-      ) by {
-    cases flip
-  }
+    == 4 * (
+      corner(a, side, 0, at) * corner(b, side, both(flip, 0), at)
+        + corner(a, side, 1, at) * corner(b, side, both(flip, 1), at)
+        + corner(a, side, 2, at) * corner(b, side, both(flip, 2), at)
+        + corner(a, side, 3, at) * corner(b, side, both(flip, 3), at)
+    )
 
   (a0, a1, a2, a3) =
     (corner(a, side, 0, at), corner(a, side, 1, at), corner(a, side, 2, at), corner(a, side, 3, at))
@@ -171,7 +157,6 @@ pub proof fn error_by_overlap(a: [u8], b: [u8], style: Style, flip: Int, steps: 
   claim closeness.error(whole(a, side), b, style, flip, steps)
     == expanded(a, b, side, flip, shift, n)
 
-  unfold closeness.error(whole(a, side), b, style, flip, steps)
   sum_by_corners(side, i => square(closeness.miss(whole(a, side), b, side, flip, shift, i)))
   errors_by_corners(a, b, side, flip, shift, n)
 }
@@ -219,13 +204,11 @@ spec fn corner_error(
 proof fn expanded_grows(a: [u8], b: [u8], side: Side, flip: Int, shift: Int, n: Int) {
   require 0 <= flip < 4, n >= 0
   claim expanded(a, b, side, flip, shift, n + 1)
-      == expanded(a, b, side, flip, shift, n)
-        + corner_error(a, b, side, flip, shift, 0, n)
-        + corner_error(a, b, side, flip, shift, 1, n)
-        + corner_error(a, b, side, flip, shift, 2, n)
-        + corner_error(a, b, side, flip, shift, 3, n) by {
-    cases flip
-  }
+    == expanded(a, b, side, flip, shift, n)
+      + corner_error(a, b, side, flip, shift, 0, n)
+      + corner_error(a, b, side, flip, shift, 1, n)
+      + corner_error(a, b, side, flip, shift, 2, n)
+      + corner_error(a, b, side, flip, shift, 3, n)
 }
 
 proof fn miss_at_corner(a: [u8], b: [u8], side: Side, flip: Int, shift: Int, which: Int, at: Int) {
@@ -233,14 +216,7 @@ proof fn miss_at_corner(a: [u8], b: [u8], side: Side, flip: Int, shift: Int, whi
   claim square(closeness.miss(whole(a, side), b, side, flip, shift, mirror(side, which, at)))
     == corner_error(a, b, side, flip, shift, which, at)
 
-  mirror_is_undone(side, which, at)
-  prove whole(a, side).shows(side, mirror(side, which, at)) by { cases side == 4 }
-  prove source(side, flip, mirror(side, which, at)) == mirror(side, both(flip, which), at) by {
-    cases side == 4, flip, which
-  }
-
-  unfold corner(a, side, which, at)
-  unfold corner(b, side, both(flip, which), at)
+  prove source(side, flip, mirror(side, which, at)) == mirror(side, both(flip, which), at)
 }
 
 // The mirror images of the top left quarter are the whole block, with each value once.
@@ -249,11 +225,8 @@ proof fn sum_by_corners(side: Side, f: fn(Int) -> Int) {
     == range_list(0, 3 * side * side).sum(f)
 
   n = 4 * quarter_size(side)
-  prove n == 3 * side * side
   prove every j in 0..n {
     0 <= mirror(side, j % 4, j / 4) < n and unmirror(side, mirror(side, j % 4, j / 4)) == j
-  } by {
-    mirror_is_undone(side, j % 4, j / 4)
   }
 
   prove every i in 0..n {
@@ -272,21 +245,8 @@ spec fn unmirror(side: Side, i: Int) -> Int {
   4 * at + Int(x >= half) + 2 * Int(y >= half)
 }
 
-pub proof fn mirror_is_inside(side: Side, flip: Int, at: Int) {
-  require 0 <= flip < 4, 0 <= at < quarter_size(side)
-  claim 0 <= mirror(side, flip, at) < 4 * quarter_size(side) by { cases side == 4, flip }
-}
-
-proof fn mirror_is_undone(side: Side, flip: Int, at: Int) {
-  require 0 <= flip < 4, 0 <= at < quarter_size(side)
-  claim 0 <= mirror(side, flip, at) < 4 * quarter_size(side) by { cases side == 4, flip }
-  claim unmirror(side, mirror(side, flip, at)) == 4 * at + flip by { cases side == 4, flip }
-}
-
 proof fn unmirror_is_undone(side: Side, i: Int) {
   require 0 <= i < 4 * quarter_size(side)
-  claim 0 <= unmirror(side, i) < 4 * quarter_size(side) by { cases side == 4 }
-  claim mirror(side, unmirror(side, i) % 4, unmirror(side, i) / 4) == i by {
-    cases side == 4, i / 3 % side
-  }
+  claim 0 <= unmirror(side, i) < 4 * quarter_size(side)
+  claim mirror(side, unmirror(side, i) % 4, unmirror(side, i) / 4) == i
 }

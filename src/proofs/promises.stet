@@ -12,12 +12,7 @@ pub proof fn pixel_is_in_block(stored: Stored, image: Picture, x: Int, y: Int) {
   claim 0 <= place < stored.dimensions.block_count(side)
   claim place % columns_of(image, side) == x / side, place / columns_of(image, side) == y / side
 
-  prove x / side < columns_of(image, side) and y / side < stored.dimensions.rows(side) by {
-    cases side == 4
-  }
-
   index_splits(y / side, x / side, columns_of(image, side))
-  scaling_keeps_order(y / side, stored.dimensions.rows(side), columns_of(image, side))
 }
 
 // What a color of a pixel adds to its block's error is how far it's drawn from the original.
@@ -29,23 +24,14 @@ pub proof fn miss_is_what_is_drawn(stored: Stored, image: Picture, x: Int, y: In
   require stored.dimensions.width == image.width, stored.dimensions.height == image.height
   require 0 <= x < image.width, 0 <= y < image.height, 0 <= color < 3
 
-  claim 0 <= i < stored.style.entry_size() by { cases side == 4 }
+  claim 0 <= i < stored.style.entry_size()
   claim miss_at(stored, image, place, i)
     == color_of(pixel_of(image, x, y), color) - stored.color(x, y, color)
 
   pixel_is_in_block(stored, image, x, y)
-  prove 0 <= i < 3 * side * side by { cases side == 4 }
-  prove i % 3 == color and i / 3 % side == x % side and i / 3 / side == y % side by {
-    cases side == 4
-  }
 
-  prove patch_at(image, side, place).shows(side, i) by { cases side == 4 }
   prove patch_at(image, side, place).values[i]
     == value_at(image, side, x / side * side, y / side * side, i)
-  prove value_at(image, side, x / side * side, y / side * side, i)
-      == color_of(pixel_of(image, x, y), color) by {
-    cases side == 4
-  }
 }
 
 pub spec fn miss_at(stored: Stored, image: Picture, place: Int, i: Int) -> Int {
@@ -77,12 +63,6 @@ pub proof fn no_error_is_exact(stored: Stored, image: Picture, x: Int, y: Int) {
       3 * (y % side * side + x % side) + color,
     )
   }
-
-  prove pixel_of(image, x, y)
-    == 0x1_00_00 * color_of(pixel_of(image, x, y), 0)
-      + 0x1_00 * color_of(pixel_of(image, x, y), 1)
-      + color_of(pixel_of(image, x, y), 2)
-  unfold stored.pixel(x, y)
 }
 
 proof fn no_error_has_no_miss(stored: Stored, image: Picture, place: Int, i: Int) {

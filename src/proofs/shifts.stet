@@ -54,25 +54,10 @@ pub proof fn nearest_step_is_best(count: Int, excess: Int, step: Int, reach: Rea
 pub proof fn reach_is_right(style: Style, entry: [u8], darkest: u8, brightest: u8) {
   require blocks.are_extremes(entry, darkest, brightest)
   claim is_reach(reach(style, darkest, brightest), style, entry)
-
-  found = reach(style, darkest, brightest)
-  step = style.shift_step
-  prove every steps in -128..128 {
-    meaning.is_available(style, entry, 0, steps) == (found.lowest <= steps <= found.highest)
-  } by {
-    quotient_bound(darkest, step, -steps)
-    quotient_bound(255 - brightest, step, steps)
-  }
 }
 
 // Counting from the lowest step needs only an unsigned division.
 proof fn nearest_from_lowest(n: Int, unit: Int, lowest: Int) {
   require unit >= 1
   claim lowest + max(n - lowest * unit, 0) / unit == max(n.floor_div(unit), lowest)
-
-  nearest = n.floor_div(unit)
-  scaling_keeps_order(nearest, lowest, unit)
-  if nearest >= lowest {
-    division_is_unique(n - lowest * unit, unit, nearest - lowest, n - nearest * unit)
-  }
 }

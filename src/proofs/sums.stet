@@ -39,19 +39,13 @@ proof fn one_term(n: Int, at: Int, value: Int, f: fn(Int) -> Int) {
 pub proof fn flip_undoes_itself(side: Side, flip: Int, i: Int) {
   require 0 <= flip < 4, 0 <= i < 3 * side * side
   claim 0 <= source(side, flip, i) < 3 * side * side
-  claim source(side, flip, source(side, flip, i)) == i by { cases side == 4, flip }
+  claim source(side, flip, source(side, flip, i)) == i
 }
 
 pub proof fn sum_of_flipped(side: Side, flip: Int, f: fn(Int) -> Int) {
   require 0 <= flip < 4
   claim range_list(0, 3 * side * side).sum(i => f(source(side, flip, i)))
     == range_list(0, 3 * side * side).sum(f)
-
-  prove every i in 0..3 * side * side {
-    0 <= source(side, flip, i) < 3 * side * side and source(side, flip, source(side, flip, i)) == i
-  } by {
-    flip_undoes_itself(side, flip, i)
-  }
 
   reordered(3 * side * side, i => source(side, flip, i), i => source(side, flip, i), f)
 }

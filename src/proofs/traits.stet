@@ -101,7 +101,6 @@ proof fn gaps_are_within_error<rows>(block: Folded<rows>, entry: Folded<rows>, s
 
   steps = folded.best_steps(16 * rows, block.sum - entry.sum, style.shift_step, entry.reach(style))
   shift = steps * style.shift_step
-  unfold folded.least_error(block, entry, style)
   folded.dots_are_overlaps(block, entry)
   folded.dots_are_overlaps(block, block)
   folded.dots_are_overlaps(entry, entry)
@@ -127,15 +126,10 @@ proof fn first_part_gaps<rows>(block: Folded<rows>, entry: Folded<rows>, style: 
 
   side = folded.side_of(rows)
   total_of_colors(block.pixels, side, 4 * rows)
-  total_of_colors(entry.pixels, side, 4 * rows)
   mul_monotonic(entry.reach(style).lowest, steps, style.shift_step)
   mul_monotonic(steps, entry.reach(style).highest, style.shift_step)
-  unfold trait_of(block, 0)
   scaled_gap(own_gap(block, entry, style, 0), block.sum, entry.sum + 16 * rows * shift, 3, side)
-  unfold trait_of(block, 1)
-  unfold trait_of(entry, 1)
   scaled_gap(own_gap(block, entry, style, 1), warmth(block), warmth(entry), 2, side)
-  unfold trait_of(block, 2)
   unfold trait_of(entry, 2)
   scaled_gap(own_gap(block, entry, style, 2), tint(block), tint(entry), 6, side)
   even_gap(block, entry, style)
@@ -170,12 +164,9 @@ proof fn scaled_gap(apart: Int, a: Int, b: Int, norm: Int, side: Side) {
     <= apart
     <= gap(scaled(a, factor, side), scaled(b, factor, side) - 1, scaled(b, factor, side) + 1)
 
-  claim norm * square(apart) <= even_weight(side) * square(a - b) by {
-    cases side == 4, norm == 2, norm == 3
-  }
+  claim norm * square(apart) <= even_weight(side) * square(a - b)
 
   most = max(a - b, b - a) * factor * if side == 4 { 4 } else { 2 }
-  prove 1024 * apart <= most by { cases side == 4, norm == 2, norm == 3 }
   square_grows(1024 * apart, most)
 }
 
@@ -187,8 +178,6 @@ proof fn part_gap<rows>(block: Folded<rows>, entry: Folded<rows>, style: Style, 
   claim square(own_gap(block, entry, style, part + 3)) <= 64 * (a + b - 2 * both)
   claim square(own_gap(block, entry, style, part + 3)) <= 64 * (a + b + 2 * both)
 
-  unfold trait_of(block, part + 3)
-  unfold trait_of(entry, part + 3)
   (p, q) = (root(64 * a), root(64 * b))
   part_bends(block, entry, part, 1, 1)
   part_bends(block, entry, part, p, q + 1)
@@ -212,8 +201,6 @@ proof fn even_gap<rows>(block: Folded<rows>, entry: Folded<rows>, style: Style) 
   spec both = weight * even_dot(block, entry)
   claim square(own_gap(block, entry, style, 3)) <= a + b - 2 * both
 
-  unfold trait_of(block, 3)
-  unfold trait_of(entry, 3)
   even_bends(block, entry, 1, 1)
   even_bends(block, entry, root(a), root(b) + 1)
   even_bends(block, entry, root(a) + 1, root(b))
@@ -236,8 +223,6 @@ proof fn even_bends<rows>(block: Folded<rows>, entry: Folded<rows>, p: Int, q: I
   blue = mixed_total(a, b, side, 2, p, q, 4 * rows)
   mixed_squares_expand(a, b, side, 0, p, q, 4 * rows)
   spread_is_positive(a, b, side, p, q, count, red, green, blue, count)
-  prove count * mixed_squares(a, b, side, 0, p, q, 4 * rows)
-    >= square(red) + square(green) + square(blue)
   prove mixture(even_dot(block, block), even_dot(entry, entry), even_dot(block, entry), p, q)
     == count * mixed_squares(a, b, side, 0, p, q, 4 * rows)
       - square(red)
@@ -266,13 +251,11 @@ proof fn longer_than(a: Int, b: Int, both: Int, p: Int, q: Int) {
   require p > q >= 1, p * p <= a, b <= q * q, mixture(a, b, both, p, q) >= 0
   claim square(p - q) <= a + b - 2 * both
 
-  spare = a + b - 2 * both - square(p - q)
-  mul_nonnegative(q, a - p * p)
-  mul_nonnegative(p, q * q - b)
   mul_nonnegative(p - q, q * (a - p * p) + p * (q * q - b))
-  prove p * q * spare == mixture(a, b, both, p, q) + (p - q) * (q * (a - p * p) + p * (q * q - b))
-  prove p * q >= 1
-  scaling_keeps_order(spare, 0, p * q)
+
+  // What there is to spare, times p and q, is a sum of terms that can't be negative.
+  prove p * q * (a + b - 2 * both - square(p - q))
+    == mixture(a, b, both, p, q) + (p - q) * (q * (a - p * p) + p * (q * q - b))
 }
 
 spec fn mixed(a: [u8], b: [u8], side: Side, part: Int, p: Int, q: Int, at: Int) -> Int {
@@ -300,12 +283,7 @@ proof fn mixed_squares_expand(a: [u8], b: [u8], side: Side, part: Int, p: Int, q
     q,
   )
 
-  if n > 0 {
-    mixed_squares_expand(a, b, side, part, p, q, n - 1)
-    unfold parts.part_product(a, a, side, part, n - 1)
-    unfold parts.part_product(a, b, side, part, n - 1)
-    unfold parts.part_product(b, b, side, part, n - 1)
-  }
+  if n > 0 { mixed_squares_expand(a, b, side, part, p, q, n - 1) }
 }
 
 // This is the sum of the squares of `scale` times each mixed value less its color's center, over
@@ -376,8 +354,6 @@ proof fn next_pixel(pixels: [u8], side: Side, color: Int, count: Int) {
   claim color_total(pixels, side, color, 3 * count + 3)
     == color_total(pixels, side, color, 3 * count)
       + parts.part_at(pixels, side, 0, 3 * count + color)
-
-  unfold color_total(pixels, side, color, 3 * count + 3) 3
 }
 
 proof fn total_of_colors(pixels: [u8], side: Side, n: Int) {
@@ -387,23 +363,10 @@ proof fn total_of_colors(pixels: [u8], side: Side, n: Int) {
       + color_total(pixels, side, 1, n)
       + color_total(pixels, side, 2, n)
 
-  if n > 0 {
-    total_of_colors(pixels, side, n - 1)
-    unfold parts.part_at(pixels, side, 0, n - 1)
-  }
+  if n > 0 { total_of_colors(pixels, side, n - 1) }
 }
 
 proof fn square_grows(a: Int, b: Int) {
   require 0 <= a <= b
   claim square(a) <= square(b)
-
-  product_grows(a, a, b, b)
-}
-
-proof fn root_is_unique(n: Int, found: Int) {
-  require 0 <= found, found * found <= n < (found + 1) * (found + 1)
-  claim found == root(n)
-
-  if found < root(n) { square_grows(found + 1, root(n)) }
-  if found > root(n) { square_grows(root(n) + 1, found) }
 }

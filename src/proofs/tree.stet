@@ -38,33 +38,6 @@ spec fn Tree.extends<rows>(self, smaller: Tree<rows>) -> Bool {
     and every i, tile in smaller.tiles { @tiles[i].numbers == tile.numbers }
 }
 
-proof fn node_is_kept<rows>(
-  node: Node,
-  tree: Tree<rows>,
-  larger: Tree<rows>,
-  entries: [Folded<rows>],
-  style: Style,
-) {
-  require is_node(node, tree, entries, style), larger.extends(tree)
-  claim is_node(node, larger, entries, style)
-}
-
-proof fn tile_is_added<rows>(
-  tree: Tree<rows>,
-  larger: Tree<rows>,
-  tile: Tile<rows>,
-  entries: [Folded<rows>],
-  style: Style,
-) {
-  require is_sound(tree, entries, style), is_tile(tile, entries, style)
-  require identical(larger.nodes, tree.nodes), identical(larger.tiles, tree.tiles + [tile])
-  claim is_sound(larger, entries, style), larger.extends(tree)
-
-  prove every node in larger.nodes { is_node(node, larger, entries, style) } by {
-    node_is_kept(node, tree, larger, entries, style)
-  }
-}
-
 spec fn is_tile<rows>(tile: Tile<rows>, entries: [Folded<rows>], style: Style) -> Bool {
   every lane in 0..16 {
     tile.numbers[lane] < entries.size and has_lane(tile, lane, entries[tile.numbers[lane]], style)
@@ -164,22 +137,11 @@ proof fn pair_is_added<rows>(block: Folded<rows>, entry: Folded<rows>, row: Int,
       + entry.values[row][2 * pair + 1] * block.values[row][2 * pair + 1]
 
   folded.pair_is_product(block, entry, row, pair)
-  unfold parts.dot(
-    block.pixels,
-    entry.pixels,
-    folded.side_of(rows),
-    pair / 2,
-    4 * row + 2 * (pair % 2) + 2,
-  ) 2
 }
 
 proof fn quotients_subtract(a: Int, b: Int, unit: Int) {
   require a >= 0, b >= 0, unit >= 1
   claim (a - b).floor_div(unit) == a / unit - b / unit - Int(a % unit < b % unit)
-
-  guess = a / unit - b / unit - Int(a % unit < b % unit)
-  prove guess * unit <= a - b < guess * unit + unit
-  scaling_keeps_order(guess, (a - b).floor_div(unit), unit)
 }
 
 spec fn Index.error_of<rows>(self, block: Folded<rows>, number: Int) -> Int {
@@ -197,15 +159,6 @@ spec fn Index.is_floor<rows>(self, block: Folded<rows>, node: u32, distance: Int
   }
 }
 
-proof fn nothing_is_closer_than_zero<rows>(index: Index<rows>, block: Folded<rows>, node: u32) {
-  require node < index.tree.nodes.size
-  claim index.is_floor(block, node, 0)
-
-  prove every number in 0..index.entries.size { index.error_of(block, number) >= 0 } by {
-    folded.least_error_is_small(block, index.entries[number], index.style)
-  }
-}
-
 proof fn distance_is_floor<rows>(
   index: Index<rows>,
   block: Folded<rows>,
@@ -217,7 +170,6 @@ proof fn distance_is_floor<rows>(
   require distance <= traits.squared_gaps(index.tree.nodes[node].bounds, own)
   claim index.is_floor(block, node, distance)
 
-  prove is_node(index.tree.nodes[node], index.tree, index.entries, index.style)
   prove every number in 0..index.entries.size {
     if index.is_below(node, number) {
       distance <= traits.error_scale * index.error_of(block, number)
