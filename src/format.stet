@@ -69,9 +69,17 @@ pub fn index_bits(entry_count: EntryCount) -> IndexBits {
   u32(entry_count - 1).bit_width()
 }
 
-pub fn Dimensions.columns(self, side: Side) -> Size { @width.ceil_div(side) }
+pub fn Dimensions.columns(self, side: Side) -> Size {
+  claim (result - 1) * side < @width <= result * side
 
-pub fn Dimensions.rows(self, side: Side) -> Size { @height.ceil_div(side) }
+  @width.ceil_div(side)
+}
+
+pub fn Dimensions.rows(self, side: Side) -> Size {
+  claim (result - 1) * side < @height <= result * side
+
+  @height.ceil_div(side)
+}
 
 pub fn Dimensions.block_count(self, side: Side) -> Size {
   claim 1 <= result <= 1 << 28
@@ -82,6 +90,7 @@ pub fn Dimensions.block_count(self, side: Side) -> Size {
 // Returns the bytes that one picture's codes take.
 pub fn Dimensions.codes_size(self, side: Side, code_bits: CodeBits) -> Size {
   claim result <= 1 << 31
+  claim 0 <= 8 * result - @block_count(side) * code_bits < 8
 
   (@block_count(side) * code_bits).ceil_div(8)
 }
