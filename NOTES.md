@@ -5,10 +5,11 @@
 - **Who decides on the "optional" flips and shifts?** They cost bits in every block, so the command leaves them out of a file where those bits do more good as a wider index. A flip or a shift is "available" only if the file has bits for it.
 - **May a brightness shift clip?** Taken as no. A shift that would take any value of an entry below 0 or above 255 isn't available for that entry, so a shift never changes a hue.
 - **How is the logo marked?** By rectangles on the command line. Every block that a rectangle touches is a logo block.
+- **How little is "almost no working memory"?** Taken as no heap, and at most 1,024 bytes of stack.
 
 ## Rules that must always hold
 1. The packed file, with its codebook, indices and headers, is never larger than the space I gave.
-2. My logo comes back pixel for pixel. If it can't, I'm told so and nothing is written.
+2. My logo comes back pixel for pixel, with the rest of each block that it touches. If it can't, I'm told so and nothing is written.
 3. Every other block gets the closest entry, flip and shift that the file has.
 4. No flash is spent on an entry that no block uses.
 5. The decoder needs no heap and no buffer, writes only inside its picture's part of the frame buffer, and can't be crashed or hung by damaged flash.
@@ -17,6 +18,7 @@
 ## Other rules
 - A picture's width and height, and the number of pictures, are at most 65,535, since the file has 16 bits for each.
 - A BMP may have 1, 4, 8, 24 or 32 bits a pixel. One that declares an alpha channel is refused unless every pixel is opaque.
+- If two entries are equally close to a block, it may get either, and another version of the program may choose the other.
 - A logo rectangle has to lie wholly inside its picture.
 - If there's room to keep everything exact, the smallest such file that's found is written, and the rest of the space is left alone. The file is never padded.
 - Bytes after the end of a packed file, such as erased flash, are ignored. A file with a wrong checksum is refused.
