@@ -47,6 +47,11 @@ test "a fourth byte is ignored, unless it's declared as alpha" {
   expect read(file_of(1, 1, 32, [1, 2, 3, 9], masks_with_alpha, 3, 56)) fails :transparent
 }
 
+test "a long header can declare alpha for plain colors too" {
+  header = concat([masks_with_alpha, List.filled(68, u8(0))])
+  expect read(file_of(1, 1, 32, [255, 0, 255, 0], header, 0, 124)) fails :transparent
+}
+
 test "what can't be read is refused with its reason" {
   expect read("P6 1 1 255 abc") fails :not_bmp
   expect read(file_of(1, 1, 16, [0, 0, 0, 0])) fails :unsupported
