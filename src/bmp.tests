@@ -52,6 +52,21 @@ test "a long header can declare alpha for plain colors too" {
   expect read(file_of(1, 1, 32, [255, 0, 255, 0], header, 0, 124)) fails :transparent
 }
 
+test "under any header, a pixel is read unless it's declared to be see-through" {
+  (info_size, compression) = (each(40, 52, 56, 108, 124), each(0, 3))
+  depth = if compression == 0 { each(24, 32) } else { 32 }
+  (alpha_mask, fourth) = (each(0, 255), each(0, 254, 255))
+
+  // The masks are where a long header has them. After a short one, they're just a gap.
+  extra = concat([masks_with_alpha[..15], [u8(alpha_mask)], List.filled(68, u8(0))])
+  file = file_of(1, 1, u16(depth), [1, 2, 3, u8(fourth)], extra, u32(compression), u32(info_size))
+  if depth == 32 and info_size >= 56 and alpha_mask != 0 and fourth != 255 {
+    expect read(file) fails :transparent
+  } else {
+    expect read(file).pixels == [0x030201]
+  }
+}
+
 test "what can't be read is refused with its reason" {
   expect read("P6 1 1 255 abc") fails :not_bmp
   expect read(file_of(1, 1, 16, [0, 0, 0, 0])) fails :unsupported
