@@ -59,17 +59,21 @@ fn read_colors(file: [u8]) -> Colors fails Problem {
   if info_size < info_header_size { fail :unsupported }
 
   if compression == masked_colors and depth == 32 {
-    masks = file.slice(headers_size, headers_size + 16) else fail :truncated
+    masks = file.slice(headers_size, headers_size + 12) else fail :truncated
     if masks.load_le32(0) != 0xff0000
         or masks.load_le32(4) != 0xff00
         or masks.load_le32(8) != 0xff {
       fail :unsupported
     }
-
-    return Colors { depth, has_alpha: info_size >= 56 and masks.load_le32(12) != 0 }
+  } else if compression != plain_colors {
+    fail :unsupported
   }
 
-  if compression != plain_colors { fail :unsupported }
+  // Unlike the masks of the colors, the alpha mask counts whatever the compression field says.
+  if depth == 32 and info_size >= 56 {
+    return Colors { depth, has_alpha: (file.le32(headers_size + 12) else fail :truncated) != 0 }
+  }
+
   if depth > 8 { return Colors { depth } }
 
   listed = Int(file.load_le32(46))
