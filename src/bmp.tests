@@ -76,6 +76,18 @@ test "what can't be read is refused with its reason" {
   expect read(file_of(65_535, 65_535, 24, [0, 0, 0, 0])) fails :truncated
 }
 
+test "a color is never taken from past the end of a short palette" {
+  var file = file_of(4, 300, 8, List.filled(1200, u8(5)), red_and_blue)
+  file.store_le32(46, 0)  // This says that the palette is full, though the rows follow two colors.
+  expect read(file) fails :bad_color
+}
+
+test "the header is never read as pixels" {
+  var file = file_of(1, 1, 24, [1, 2, 3, 0])
+  file.store_le32(10, 0)
+  expect read(file) fails _
+}
+
 test "a file that's cut short anywhere is refused" {
   file = file_of(3, 1, 8, [1, 0, 1, 0], red_and_blue)
   for size in 2..file.size { expect read(file[..size]) fails :truncated }
