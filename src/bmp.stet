@@ -28,6 +28,9 @@ type Depth = Int where it == 1 or it == 4 or it == 8 or it == 24 or it == 32
 type Colors { depth: Depth, palette: [u8] = [], has_alpha: Bool = false }
 
 pub fn read(file: [u8]) -> Picture fails Problem {
+  // The rows begin after the headers, whatever size those say that they are.
+  claim if succeeds { file.load_le32(10) >= file_header_size + file.load_le32(14) }
+
   if not file.starts_with("BM") { fail :not_bmp }
   if file.size < headers_size { fail :truncated }
   colors = read_colors(file)

@@ -88,6 +88,23 @@ test "the header is never read as pixels" {
   expect read(file) fails _
 }
 
+test "wherever the header puts the palette and the rows, no color is made up" {
+  (listed, start, index) = (each(0..4), each(0..64), each(0..3))
+
+  // There are two colors, and so many rows that any palette would end inside the file.
+  var file = file_of(4, 300, 8, List.filled(1204, u8(index)), red_and_blue)
+  file.store_le32(46, u32(listed))
+  file.store_le32(10, u32(start))
+
+  // A palette whose size isn't listed ends where the rows begin.
+  count = if listed == 0 { (start - 54) / 4 } else { listed }
+  if index >= count or start < 54 + 4 * count {
+    expect read(file) fails _
+  } else if start >= 62 {
+    expect read(file).pixels == List.filled(1200, [u32(0xff0000), 0x0000ff][index])
+  }
+}
+
 test "a file that's cut short anywhere is refused" {
   file = file_of(3, 1, 8, [1, 0, 1, 0], red_and_blue)
   for size in 2..file.size { expect read(file[..size]) fails :truncated }
