@@ -15,6 +15,7 @@ const masked_colors = 3
 pub table Problem | message: LogLine {
   not_bmp         | "it isn't a BMP picture"
   truncated       | "the picture is cut short"
+  overlapping     | "its pixels begin inside its header or palette, so it's damaged"
   unsupported     | "only uncompressed BMP with 1, 4, 8, 24 or 32 bits a pixel can be read"
   bad_size        | "the width and height must be from 1 to 65,535"
   bad_color       | "a pixel's color isn't in the palette"
@@ -33,14 +34,15 @@ pub fn read(file: [u8]) -> Picture fails Problem {
 
   if not file.starts_with("BM") { fail :not_bmp }
   if file.size < headers_size { fail :truncated }
-  colors = read_colors(file)
+  start = Int(file.load_le32(10))
+  if start < headers_size { fail :overlapping }
+  colors = read_colors(file.slice(0, start) else fail :truncated)
 
   // A negative height means that the top row comes first.
   signed_height = Int(i32.wrap(file.load_le32(22)))
   width = Length.of(file.load_le32(18)) else fail :bad_size
   height = Length.of(signed_height.abs()) else fail :bad_size
   row_size = padded_row_size(width, colors.depth)
-  start = Int(file.load_le32(10))
   rows = file.slice(start, start + row_size * height) else fail :truncated
 
   var pixels = List.filled(width * height, u32(0))
@@ -53,16 +55,18 @@ pub fn read(file: [u8]) -> Picture fails Problem {
   Picture { width, height, pixels }
 }
 
-fn read_colors(file: [u8]) -> Colors fails Problem {
-  require file.size >= headers_size
+// `headers` is all that comes before the rows, so no pixel can be taken for a mask or a color.
+fn read_colors(headers: [u8]) -> Colors fails Problem {
+  require headers.size >= headers_size
 
-  info_size = Int(file.load_le32(14))
-  depth = Depth.of(file.load_le16(28)) else fail :unsupported
-  compression = file.load_le32(30)
+  info_size = Int(headers.load_le32(14))
+  depth = Depth.of(headers.load_le16(28)) else fail :unsupported
+  compression = headers.load_le32(30)
   if info_size < info_header_size { fail :unsupported }
+  rest = headers.slice(file_header_size + info_size, headers.size) else fail :overlapping
 
   if compression == masked_colors and depth == 32 {
-    masks = file.slice(headers_size, headers_size + 12) else fail :truncated
+    masks = headers.slice(headers_size, headers_size + 12) else fail :overlapping
     if masks.load_le32(0) != 0xff0000
         or masks.load_le32(4) != 0xff00
         or masks.load_le32(8) != 0xff {
@@ -74,15 +78,15 @@ fn read_colors(file: [u8]) -> Colors fails Problem {
 
   // Unlike the masks of the colors, the alpha mask counts whatever the compression field says.
   if depth == 32 and info_size >= 56 {
-    return Colors { depth, has_alpha: (file.le32(headers_size + 12) else fail :truncated) != 0 }
+    return Colors { depth, has_alpha: headers.load_le32(headers_size + 12) != 0 }
   }
 
   if depth > 8 { return Colors { depth } }
 
-  listed = Int(file.load_le32(46))
-  count = if listed == 0 { 1 << depth } else { listed }
-  start = file_header_size + info_size
-  Colors { depth, palette: file.slice(start, start + 4 * count) else fail :truncated }
+  // Some programs write a short palette without listing its size.
+  listed = Int(headers.load_le32(46))
+  count = if listed == 0 { rest.size / 4 } else { listed }
+  Colors { depth, palette: rest.slice(0, 4 * count) else fail :overlapping }
 }
 
 inline fn Colors.pixel_at(self, row: [u8], x: Int) -> u32 fails Problem {

@@ -85,7 +85,7 @@ test "a color is never taken from past the end of a short palette" {
 test "the header is never read as pixels" {
   var file = file_of(1, 1, 24, [1, 2, 3, 0])
   file.store_le32(10, 0)
-  expect read(file) fails _
+  expect read(file) fails :overlapping
 }
 
 test "wherever the header puts the palette and the rows, no color is made up" {
