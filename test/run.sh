@@ -23,3 +23,10 @@ code=0
 test $code = 1
 test ! -e small
 grep -q 'needs at least' err
+
+# Output that can't be written has its own exit code, whichever command it's from.
+for command in "info rom" "draw rom 0 --out /dev/stdout" "pack splash.bmp --space 24K --out /dev/stdout"; do
+  code=0
+  "$PROGRAM" $command > /dev/full || code=$?
+  test $code = 3
+done
