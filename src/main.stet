@@ -130,7 +130,7 @@ fn draw_bmp(screen: decoder.Screen) -> List<u8> {
 fn info(file: cli.File) {
   bytes = read(file)
   text = report.describe(bytes) catch damage { fail bad_file(file, damage.message) }
-  Console.print(text)
+  io.with_stdout(add => add("{text}\n")) catch e { fail Failure.write_failed("{e.unquoted()}") }
 }
 
 fn bad_file(file: cli.File, message: Str) -> Failure { :bad_input("{file.text()}: {message}") }
