@@ -12,6 +12,10 @@ import ./search
 const rounds_per_split = 3
 const max_refinements = 12
 
+// A split has to take a 64th of the members off any group that has more than a few.
+const few_members = 256
+const least_part = 64
+
 pub data Sample<rows> { block: Folded<rows>, uses: Size }
 
 // The error is the sum of squared differences over every use of every block.
@@ -158,6 +162,13 @@ fn is_worse(first: Group, second: Group) -> Bool { first.error > second.error }
 // Returns one or two groups with the same members and less error.
 fn split<rows>(samples: [Sample<rows>], group: Group, style: Style) -> List<Group> {
   claim result.size <= 2 and count_fixed(result) == Int(group.is_fixed)
+
+  // A split goes through every member. If it could peel off just a few, growing a codebook would
+  // take as many passes over the artwork as it has entries.
+  spec count = group.members.size
+  claim every part in result {
+    part.members.size <= max(few_members, count - count / least_part)
+  }
 
   // Starting from the worst member and its reflection in the entry cuts the group through its
   // middle. The worst member and the entry itself would often peel off just that member.
