@@ -28,7 +28,7 @@ pub data Codebook {
 // An entry, and the samples that it serves.
 type Group {
   entry: List<u8>,
-  is_fixed: Bool,
+  is_fixed: Bool,  // The entry is the logo's or is shared, so this group doesn't own or move it.
   members: List<u32> = [],
   error: Int = 0,
   worst: u32 = 0,         // This is the member that adds most to the error.
@@ -105,6 +105,8 @@ fn regroup<rows>(
 
 spec fn count_fixed(groups: [Group]) -> Int { groups.count(group => group.is_fixed) }
 
+spec fn count_free(groups: [Group]) -> Int { groups.size - count_fixed(groups) }
+
 proof fn flattening_keeps_counts(lists: [List<Group>], fixed_count: Int) {
   require fixed_count >= 0
   require every i, list in lists { list.size <= 1 and count_fixed(list) == Int(i < fixed_count) }
@@ -128,27 +130,31 @@ fn split_until<rows>(
   claim result.entries.size <= limit
   claim result.fixed_count == fixed.size and fixed.is_prefix_of(result.entries)
 
-  // Each split lowers the error, so this ends even when a split leaves only one group.
+  var size = fixed.size + groups.count(group => not group.is_fixed)
   var heap = Heap.of(groups, is_worse)
-  while heap.size < limit {
-    invariant heap.size <= limit and count_fixed(heap.items()) == fixed.size
+
+  // Each split lowers the error, so this ends even when a split adds no entry.
+  while size < limit {
+    invariant size == fixed.size + count_free(heap.items()) and size <= limit
 
     if (heap.peek()?.error else 0) == 0 { break }
     worst = heap.pop(is_worse) else panic("it was just seen")
-    halves = split(samples, worst, style)
-    spec (others, all) = (heap.items(), halves)
-    for i, half in take halves {
-      invariant heap.size == others.size + i
-      invariant count_fixed(heap.items()) == count_fixed(others) + count_fixed(all[..i])
+    if not worst.is_fixed { size -= 1 }
+    parts = split(samples, worst, style)
+    spec (others, all) = (heap.items(), parts)
+    for i, part in take parts {
+      invariant size == fixed.size + count_free(heap.items())
+      invariant count_free(heap.items()) == count_free(others) + count_free(all[..i])
 
-      heap.push(half, is_worse)
+      if not part.is_fixed { size += 1 }
+      heap.push(part, is_worse)
     }
   }
 
   var codebook = Codebook { entries: copy fixed, fixed_count: fixed.size, error: 0 }
   spec last = heap.items()
   for i, group in take heap.into_list() {
-    invariant codebook.entries.size == fixed.size + i - count_fixed(last[..i])
+    invariant codebook.entries.size == fixed.size + count_free(last[..i])
 
     codebook.error += group.error
     if not group.is_fixed { codebook.entries.push(group.entry) }
@@ -159,16 +165,59 @@ fn split_until<rows>(
 
 fn is_worse(first: Group, second: Group) -> Bool { first.error > second.error }
 
-// Returns one or two groups with the same members and less error.
+// Returns groups with the same members, less error, and at most one more entry.
 fn split<rows>(samples: [Sample<rows>], group: Group, style: Style) -> List<Group> {
-  claim result.size <= 2 and count_fixed(result) == Int(group.is_fixed)
+  claim count_free(result) <= 1 + Int(not group.is_fixed)
 
   // A split goes through every member. If it could peel off just a few, growing a codebook would
   // take as many passes over the artwork as it has entries.
   spec count = group.members.size
-  claim every part in result {
-    part.members.size <= max(few_members, count - count / least_part)
+  claim has_at_most(result, max(few_members, count - count / least_part))
+
+  halves = cut(samples, group, style)
+  var parts = List<Group>()
+  spec all = halves
+  for i, half in take halves {
+    invariant count_free(parts) == count_free(all[..i])
+    invariant has_at_most(parts, most_after_split(group.members.size))
+
+    if half.members.size <= most_after_split(group.members.size) {
+      parts.push(half)
+    } else {
+      parts.append(share(samples, half, style))
+    }
   }
+
+  parts
+}
+
+fn most_after_split(members: Size) -> Size { max(few_members, members - members / least_part) }
+
+spec fn has_at_most(groups: [Group], members: Int) -> Bool {
+  every group in groups { group.members.size <= members }
+}
+
+// Puts the nearer and the further half of the members in two groups, which share the entry and so
+// can't move it. If it was free, a third group with no members keeps it in the codebook.
+fn share<rows>(samples: [Sample<rows>], group: Group, style: Style) -> List<Group> {
+  claim count_free(result) == Int(not group.is_fixed)
+  claim has_at_most(result, (group.members.size + 1) / 2)
+
+  entry = folded.fold<rows>(group.entry)
+  reach = entry.reach(style)
+  var members = copy group.members
+  members.sort_by_int(member => folded.fit(samples[member].block, entry, reach, style).error)
+  middle = members.size / 2
+  shared = [Group { entry: group.entry, is_fixed: true }]
+  nearer = gather(samples, members[..middle], shared, style)
+  further = gather(samples, members[middle..], shared, style)
+  if group.is_fixed { nearer + further } else { nearer + further + [free(group.entry)] }
+}
+
+// Returns one or two groups with the same members and less error.
+fn cut<rows>(samples: [Sample<rows>], group: Group, style: Style) -> List<Group> {
+  claim result.size <= 2 and count_fixed(result) == Int(group.is_fixed)
+  claim has_at_most(result, group.members.size)
 
   // Starting from the worst member and its reflection in the entry cuts the group through its
   // middle. The worst member and the entry itself would often peel off just that member.
@@ -204,10 +253,12 @@ fn settle<rows>(
   style: Style,
 ) -> List<Group> {
   claim result.size <= starts.size and count_fixed(result) == count_fixed(starts)
+  claim if has_at_most(starts, 0) { has_at_most(result, members.size) }
 
   var best = gather(samples, members, starts, style)
   for _ in 1..rounds {
     invariant best.size <= starts.size and count_fixed(best) == count_fixed(starts)
+    invariant if has_at_most(starts, 0) { has_at_most(best, members.size) }
 
     if best.all(group => group.is_fixed or group.center == group.entry) { break }
     moved = best.map(group => Group {
@@ -239,6 +290,7 @@ simd fn gather<rows>(
   style: Style,
 ) -> List<Group> {
   claim result.size <= starts.size and count_fixed(result) == count_fixed(starts)
+  claim if has_at_most(starts, 0) { has_at_most(result, members.size) }
 
   var groups = copy starts
   var tallies = starts.map(group => {
@@ -247,7 +299,9 @@ simd fn gather<rows>(
     Tally { entry, reach, average: folded.empty_average<rows>() }
   })
 
-  for member in members {
+  for done, member in members {
+    invariant if has_at_most(starts, 0) { has_at_most(groups, done) }
+
     sample = samples[member]
     var side = 0, fit = Fit { flip: 0, steps: 0, error: i32.max_value() }
     for i, tally in tallies {

@@ -77,3 +77,21 @@ test "the limit is kept and used, and the error is honest" (
   choices = model.drawable(refined.entries, style)
   expect all.sum(block => model.least_error(block, choices, 4)) <= refined.error
 }
+
+test "groups that share an entry lose no block, and the entry is stored once" {
+  // Each block is black with one bright value, so a new entry only ever suits a few of them.
+  all = List.filled_by(600, i => {
+    model.whole_block(List.filled_by(48, at => if at == i % 48 { u8(200 + i / 48) } else { 0 }), 4)
+  })
+
+  fixed: List<List<u8>> = if each(false, true) { [gray(0)] } else { [] }
+  samples = samples_of<3>(all)
+  group = regroup(samples, [gray(0)], fixed.size, plain)[0]
+  parts = share(samples, group, plain)
+  expect parts.flat_map(part => part.members).sorted() == group.members
+  expect total_error(parts) == group.error
+
+  codebook = refine(samples, grow(samples, fixed, 60, plain), 60, plain)
+  expect Set.of(codebook.entries).size == 60
+  expect all.sum(block => model.least_error(block, codebook.entries, 4)) <= codebook.error
+}
