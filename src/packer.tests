@@ -149,6 +149,15 @@ test "a mirrored, brightened logo is stored once" {
   expect least_space(artwork, Choices { may_shift: false }) == 22 + 2 * 48 + 1
 }
 
+test "a pattern that's cut off by the picture's edges is stored once" {
+  pixels = List.filled_by(81, i => u32(0x3c0000 * (i % 9 % 4) + 0x3c00 * (i / 9 % 4)))
+  image = Picture { width: 9, height: 9, pixels }
+  marked = Artwork { picture: image, logo: [Rectangle { left: 0, top: 0, width: 9, height: 9 }] }
+  expect pack([marked], 1000).file.size == 22 + 48
+  expect least_space([marked]) == 22 + 48
+  expect unpack(pack([Artwork { picture: image }], 22 + 48).file, 0) == image
+}
+
 test "the last check notices one wrong pixel in a block of the logo, and no other" {
   original = Picture { width: 11, height: 7, pixels: List.filled(77, u32(0)) }
   var changed = copy original
