@@ -1,5 +1,5 @@
 import random
-import ./model
+import ./model { SmallStyle }
 
 type Extent = Int where 1 <= it <= 18
 data Sketch { width: Extent, height: Extent, has_logo: Bool }
@@ -156,6 +156,54 @@ test "a pattern that's cut off by the picture's edges is stored once" {
   expect pack([marked], 1000).file.size == 22 + 48
   expect least_space([marked]) == 22 + 48
   expect unpack(pack([Artwork { picture: image }], 22 + 48).file, 0) == image
+}
+
+// The picture is made from a known codebook, so a file of that size exists. Its top row has every
+// entry whole, at the lowest shift, and its other blocks are cut off wherever the edges fall.
+test "wherever the edges fall, what a few entries can draw needs no more space than they do" (
+  small: SmallStyle,
+  extra_width: Extent,
+  extra_height: Extent,
+  seed: u32,
+) {
+  set_time_limit(120s)
+  (shift_bits, shift_step) = if small.shift_bits < 2 { (0, 1) } else { (2, 2) }
+  style = Style { ..small.style(), shift_bits, shift_step }
+  side = style.side
+  var rng = random.new(seed), entries = List<List<u8>>()
+  for _ in 0..1 + rng.below(3) { entries.push(model.random_pixels(edit rng, side)) }
+  choices = model.drawable(entries, style)
+
+  (width, height) = (side * entries.size + extra_width, side + extra_height)
+  var pixels = List.filled(width * height, u32(0))
+  for top in 0..height by side {
+    for left in 0..width by side {
+      block = if top == 0 and entries.get(left / side) is some(entry) {
+        model.drawable([entry], style)[0]
+      } else {
+        choices[rng.below(choices.size)]
+      }
+
+      for i, color in block.chunks(3) {
+        (x, y) = (left + i % side, top + i / side)
+        if x < width and y < height {
+          pixels[y * width + x] = picture.pixel(color[0], color[1], color[2])
+        }
+      }
+    }
+  }
+
+  image = Picture { width, height, pixels }
+  space = encoder.file_size(style, entries.size, [Dimensions { width, height }])
+  logo: List<Rectangle> = if seed % 2 == 0 {
+    [Rectangle { left: 0, top: 0, width, height }]
+  } else {
+    []
+  }
+
+  artwork = [Artwork { picture: image, logo }]
+  expect least_space(artwork) <= space
+  expect unpack(pack(artwork, space).file, 0) == image
 }
 
 test "the last check notices one wrong pixel in a block of the logo, and no other" {
