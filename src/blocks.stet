@@ -36,6 +36,8 @@ pub fn Block.has_side(self, side: Side) -> Bool {
   @pixels.size == 3 * side * side and 1 <= @width <= side and 1 <= @height <= side
 }
 
+pub fn Block.is_whole(self, side: Side) -> Bool { @width == side and @height == side }
+
 pub fn Rectangle.is_inside(self, image: Picture) -> Bool {
   Int(@left) + @width <= image.width and Int(@top) + @height <= image.height
 }

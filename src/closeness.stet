@@ -98,3 +98,18 @@ pub spec fn can_draw(entries: [List<u8>], style: Style, values: [u8]) -> Bool {
     }
   }
 }
+
+// As `draws` and `can_draw`, but only for the values that are inside the picture.
+pub spec fn shows(entry: [u8], style: Style, flip: Int, steps: Int, wanted: Patch) -> Bool {
+  is_available(style, entry, flip, steps) and every i in 0..style.entry_size() {
+    miss(wanted, entry, style.side, flip, steps * style.shift_step, i) == 0
+  }
+}
+
+pub spec fn can_show(entries: [List<u8>], style: Style, wanted: Patch) -> Bool {
+  any entry in entries {
+    any flip in 0..4 {
+      any steps in -128..128 { shows(entry, style, flip, steps, wanted) }
+    }
+  }
+}

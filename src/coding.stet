@@ -32,7 +32,7 @@ pub spec fn Coding.suits_block(self, code: Code, block: Block, style: Style) -> 
 
 pub spec fn can_draw_logo(entries: [List<u8>], style: Style, distinct: [Block]) -> Bool {
   every block in distinct {
-    if block.is_logo { closeness.can_draw(entries, style, block.pixels) }
+    if block.is_logo { closeness.can_show(entries, style, block.patch()) }
   }
 }
 
@@ -67,7 +67,7 @@ fn closest<rows>(block: Block, index: Index<rows>, entries: [List<u8>]) -> Match
     closeness.is_closest(block.patch(), entries, index.style, result.code())
   }
 
-  if block.width == index.style.side and block.height == index.style.side {
+  if block.is_whole(index.style.side) {
     index.closest(folded.fold<rows>(block.pixels))
   } else {
     search.closest_at_edge(block, entries, index.style)
@@ -76,13 +76,13 @@ fn closest<rows>(block: Block, index: Index<rows>, entries: [List<u8>]) -> Match
 
 proof fn closest_is_exact(wanted: Patch, entries: [List<u8>], style: Style, code: Code) {
   require closeness.is_closest(wanted, entries, style, code),
-    closeness.can_draw(entries, style, wanted.values)
+    closeness.can_show(entries, style, wanted)
   claim closeness.error(wanted, entries[code.entry], style, code.flip, code.steps) == 0
 
   prove every entry in entries {
     every flip in 0..4 {
       every steps in -128..128 {
-        if closeness.draws(entry, style, flip, steps, wanted.values) {
+        if closeness.shows(entry, style, flip, steps, wanted) {
           closeness.error(wanted, entry, style, flip, steps) == 0
         }
       }

@@ -9,14 +9,47 @@ import ./blocks { Block }
 import ./closeness { source }
 import ./format { Style }
 import ./meaning { byte_at }
+import ./overhang
 import ./proofs/sums
 
 // A block's pixels with its darkest value taken away, in whichever flip sorts first, and what's
 // left over when that darkest value is divided into steps.
 type Shape { pixels: List<u8>, remainder: u8 }
 
-// Returns entries that can draw each wanted block exactly, or none if that takes more than `limit`.
+// Returns entries that can draw all that shows of each wanted block exactly, or none if that takes
+// more than `limit`.
 pub fn cover(
+  all: [Block],
+  style: Style,
+  limit: Size,
+  is_wanted: fn(Block) -> Bool,
+) -> List<List<u8>>? {
+  require all.all(block => block.has_side(style.side))
+  claim if result is some(entries) { entries.size <= limit }
+  claim if result is some(entries) {
+    every block in all {
+      if is_wanted(block) { closeness.can_show(entries, style, block.patch()) }
+    }
+  }
+
+  for_whole =
+    try cover_fully(all, style, limit, block => is_wanted(block) and block.is_whole(style.side))
+  edges = all.filter(block => is_wanted(block) and not block.is_whole(style.side))
+  if edges.is_empty() { return for_whole }
+
+  whole = all.filter(block => is_wanted(block) and block.is_whole(style.side))
+  spec first_edge = whole.size
+  wanted = whole + overhang.fill(edges, for_whole, style)
+  entries = try cover_fully(wanted, style, limit, _ => true)
+  prove every i, block in edges { closeness.can_show(entries, style, block.patch()) } by {
+    prove closeness.can_draw(entries, style, wanted[first_edge + i].pixels)
+  }
+
+  entries
+}
+
+// As `cover`, but the entries draw the blocks' hidden pixels too.
+fn cover_fully(
   all: [Block],
   style: Style,
   limit: Size,

@@ -35,3 +35,18 @@ test "a ramp takes as few entries as its shifts allow, and the limit is exact" {
   expect cover_all(ramp, style, limit: 31) is none
   expect cover(ramp, style, 0, _ => false) == []
 }
+
+test "an entry is moved to reach an edge that's darker than any whole block" {
+  slope = List.filled_by(48, i => u8(100 + i))
+  darker = List.filled_by(48, i => if i % 12 < 6 { slope[i] - 4 } else { 0 })
+  all = [model.whole_block(slope, 4), Block { pixels: darker, width: 2, height: 4 }]
+  expect cover_all(all, Style { side: 4, shift_bits: 2, shift_step: 2 }, limit: 1) == [slope]
+  expect cover_all(all, Style { side: 4 })?.size == 2
+}
+
+test "a small edge shares the entry of a larger one, whichever comes first" {
+  slope = List.filled_by(48, i => u8(100 + i))
+  corner = Block { pixels: slope[..3] + List.filled(45, u8(0)), width: 1, height: 1 }
+  side = Block { pixels: slope, width: 2, height: 4 }
+  expect cover_all(each([corner, side], [side, corner]), Style { side: 4 })?.size == 1
+}
