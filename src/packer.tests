@@ -158,6 +158,18 @@ test "a pattern that's cut off by the picture's edges is stored once" {
   expect unpack(pack([Artwork { picture: image }], 22 + 48).file, 0) == image
 }
 
+test "a logo that lies only on the edges can share an entry with the rest of the picture" {
+  pixels = List.filled_by(25, i => u32(0x3c0000 * (i % 5 % 4) + 0x3c00 * (i / 5 % 4)))
+  logo: List<Rectangle> = [
+    Rectangle { left: 4, top: 0, width: 1, height: 4 },
+    Rectangle { left: 0, top: 4, width: 4, height: 1 },
+  ]
+
+  artwork = [Artwork { picture: Picture { width: 5, height: 5, pixels }, logo }]
+  expect pack(artwork, 1000).file.size == 22 + 48
+  expect least_space(artwork) == 22 + 48
+}
+
 // The picture is made from a known codebook, so a file of that size exists. Its top row has every
 // entry whole, at the lowest shift, and its other blocks are cut off wherever the edges fall.
 test "wherever the edges fall, what a few entries can draw needs no more space than they do" (
