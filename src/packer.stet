@@ -175,8 +175,12 @@ fn logo_covers(all: [Block], tried: [Style]) -> List<(Style, List<List<u8>>)> {
   }
 
   parallel.map(tried, style => {
-    entries = exact.cover(all, style, all.size, block => block.is_logo)
-    (style, entries else panic("a block never needs more than one entry"))
+    for_logo = exact.cover(all, style, all.size, block => block.is_logo)
+      else panic("a block never needs more than one entry")
+
+    // One block outside the logo may draw several of the logo's that hang over an edge.
+    for_all = exact.cover(all, style, max(for_logo.size - 1, 0), _ => true)
+    (style, for_all else for_logo)
   })
 }
 
