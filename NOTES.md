@@ -17,7 +17,7 @@
 
 ## Other rules
 - A picture's width and height, and the number of pictures, are at most 65,535, since the file has 16 bits for each.
-- A BMP may have 1, 4, 8, 24 or 32 bits a pixel. One that declares an alpha channel is refused unless every pixel is opaque.
+- A BMP may have 1, 4, 8, 24 or 32 bits a pixel. It needs a Windows header, and its colors in the usual order. One that declares an alpha channel is refused unless every pixel is opaque.
 - A BMP whose rows begin inside its header or its palette is refused. A palette whose size isn't listed ends where the rows begin.
 - If two entries are equally close to a block, it may get either, and another version of the program may choose the other.
 - A logo rectangle has to lie wholly inside its picture.

@@ -16,7 +16,7 @@ pub table Problem | message: LogLine {
   not_bmp         | "it isn't a BMP picture"
   truncated       | "the picture is cut short"
   overlapping     | "its pixels begin inside its header or palette, so it's damaged"
-  unsupported     | "only uncompressed BMP with 1, 4, 8, 24 or 32 bits a pixel can be read"
+  unsupported     | "this kind of BMP can't be read, so save it uncompressed, with 24 bits a pixel"
   bad_size        | "the width and height must be from 1 to 65,535"
   bad_color       | "a pixel's color isn't in the palette"
   transparent     | "it has transparent pixels, so flatten it onto its background first"
