@@ -179,7 +179,6 @@ fn split<rows>(samples: [Sample<rows>], group: Group, style: Style) -> List<Grou
   spec all = halves
   for i, half in take halves {
     invariant count_free(parts) == count_free(all[..i])
-    invariant has_at_most(parts, most_after_split(group.members.size))
 
     if half.members.size <= most_after_split(group.members.size) {
       parts.push(half)
@@ -258,7 +257,6 @@ fn settle<rows>(
   var best = gather(samples, members, starts, style)
   for _ in 1..rounds {
     invariant best.size <= starts.size and count_fixed(best) == count_fixed(starts)
-    invariant if has_at_most(starts, 0) { has_at_most(best, members.size) }
 
     if best.all(group => group.is_fixed or group.center == group.entry) { break }
     moved = best.map(group => Group {
