@@ -105,6 +105,41 @@ test "sizes count in powers of two" {
   expect Space.read("96K")?.bytes == 98_304 and Space.read("1M")?.bytes == 1 << 20
 }
 
+test "a space that may be in bits is refused, and nothing is written" with scenarios {
+  refused = refusal(
+    2,
+    "--space must be a size in bytes, such as 98304, 96K or 96KB. "
+      + "A small b may mean bits: for a megabit, write 128K (see --help)",
+  )
+  with_tool(() => {
+    write_file("rom", "old")
+    for space in ["1Mb", "1mb", "96kb", "96Kib", "1.5Mb", "1.5Mib", "1 Mb", "4096b", "70b"] {
+      expect run_command("pack a.bmp --space '{space}' --out rom {plain_blocks}") == refused
+      expect read_file_bytes("rom") == "old".bytes
+      expect run_command("pack a.bmp -s '{space}' -o new") == refused
+      expect read_file_bytes("new") is none
+    }
+  })
+}
+
+test "a space in bytes may have a unit" with scenarios {
+  layout = """
+    bytes: 70 (48 codebook, 0 indices, 22 headers)
+    entries: 1 of 4x4 pixels
+    bits a block: 0 (0 index, 0 flip, 0 shift)
+    """
+  with_tool(() => {
+    for space in ["1kB", "70B"] {
+      expect run_command("pack b.bmp -s {space} -o rom {plain_blocks}")
+        == CommandResult { stderr: "{layout}\npicture 0: 4x4, exact\n" }
+      expect run_command("info rom") == CommandResult { stdout: "{layout}\npicture 0: 4x4\n" }
+    }
+
+    expect run_command("pack b.bmp -s 0.0625KiB -o rom {plain_blocks}")
+      == refusal(1, "this needs at least 70 bytes, but the space is 64")
+  })
+}
+
 test "whatever fails, the packed file is the old one or the new one" with scenarios {
   with_tool(() => {
     expect run_command("pack b.bmp -s 1K -o rom {plain_blocks}").exit_code == 0
