@@ -57,6 +57,9 @@ Space is FromText {
   misfit = "must be a size, such as 98304 or 96K"
 
   fn read(text: Str) -> Space? {
+    // A small b may stand for bits, as in Mb or Mbit, so no size that has one is taken as bytes.
+    claim if result is not none { not text.has('b') }
+
     Space { bytes: try Size.of(try settings.SizeBase.binary.parse_size(text)) }
   }
 }
