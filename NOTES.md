@@ -6,7 +6,6 @@
 - **May a brightness shift clip?** Taken as no. A shift that would take any value of an entry below 0 or above 255 isn't available for that entry, so a shift never changes a hue.
 - **How is the logo marked?** By rectangles on the command line. Every block that a rectangle touches is a logo block.
 - **How little is "almost no working memory"?** Taken as no heap, and at most 1,024 bytes of stack.
-- **Should `--space 1Mb` be refused?** Flash is often sold in megabits, but `1Mb` is read as `1M`, which is 1,048,576 bytes. Someone who meant megabits would get a file up to eight times too large. The alternative is to refuse a unit that ends in a small b.
 - **Does a refusal have to ask for the least possible space?** Taken as no. It asks for the least that `pack` accepts. A block at an edge shares an entry that matches the part which shows, but not every way of sharing is tried, so the file can come out a little smaller than was asked for. Finding the true least would take a far longer search.
 
 ## Rules that must always hold
@@ -16,6 +15,7 @@
 4. No flash is spent on an entry that no block uses.
 5. The decoder needs no heap and no buffer, writes only inside its picture's part of the frame buffer, and can't be crashed or hung by damaged flash.
 6. The same pictures and options always give the same bytes.
+7. A size that may mean bits, which is one that ends in a small `b`, is never taken as bytes.
 
 ## Other rules
 - A picture's width and height, and the number of pictures, are at most 65,535, since the file has 16 bits for each.

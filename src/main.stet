@@ -54,12 +54,14 @@ Space is Shown {
 }
 
 Space is FromText {
-  misfit = "must be a size, such as 98304 or 96K"
+  misfit = "must be a size in bytes, such as 98304, 96K or 96KB. "
+    + "A small b may mean bits: for a megabit, write 128K"
 
   fn read(text: Str) -> Space? {
     // A small b may stand for bits, as in Mb or Mbit, so no size that has one is taken as bytes.
     claim if result is not none { not text.has('b') }
 
+    if text.ends_with("b") { return none }  // `parse_size` would read it as B.
     Space { bytes: try Size.of(try settings.SizeBase.binary.parse_size(text)) }
   }
 }
