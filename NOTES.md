@@ -1,23 +1,23 @@
 # Notes
 
 ## Open questions about the spec
-- **What does "closest" mean?** Taken as the least sum of squared differences in red, green and blue, over the pixels of the block that are inside its picture, with the best available shift.
-- **Who decides on the "optional" flips and shifts?** They cost bits in every block, so the command leaves them out of a file where those bits do more good as a wider index. A flip or a shift is "available" only if the file has bits for it.
-- **May a brightness shift clip?** Taken as no. A shift that would take any value of an entry below 0 or above 255 isn't available for that entry, so a shift never changes a hue.
-- **How is the logo marked?** By rectangles on the command line. Every block that a rectangle touches is a logo block.
-- **How little is "almost no working memory"?** Taken as no heap, and at most 1,024 bytes of stack.
-- **Does a refusal have to ask for the least possible space?** Taken as no. It asks for the least that `pack` accepts. A block at an edge shares an entry that matches the part which shows, but not every way of sharing is tried, so the file can come out a little smaller than was asked for. Finding the true least would take a far longer search.
+None.
 
 ## Rules that must always hold
 1. The packed file, with its codebook, indices and headers, is never larger than the space I gave.
 2. My logo comes back pixel for pixel, with the rest of each block that it touches. If it can't, I'm told so and nothing is written.
-3. Every other block gets the closest entry, flip and shift that the file has.
+3. Every other block gets the closest entry, flip and shift that the file has. "Closest" is the least sum of squared differences in red, green and blue, over the pixels that show.
 4. No flash is spent on an entry that no block uses.
-5. The decoder needs no heap and no buffer, writes only inside its picture's part of the frame buffer, and can't be crashed or hung by damaged flash.
+5. The decoder needs no heap, no buffer, and at most 1,024 bytes of stack. It writes only inside its picture's part of the frame buffer, and can't be crashed or hung by damaged flash.
 6. The same pictures and options always give the same bytes.
 7. A size that may mean bits, which is one that ends in a small `b`, is never taken as bytes.
 
 ## Other rules
+- The packer decides whether a file has flips and shifts. They cost bits in every block, so it leaves them out where those bits do more good as a wider index. A flip or a shift is available only if the file has bits for it.
+- A shift never clips. One that would take any value of an entry below 0 or above 255 isn't available for that entry, so a shift never changes a hue.
+- Rectangles on the command line mark the logo, and every block that one touches is exact.
+- A refusal asks for the least space that `pack` accepts, which needn't be the least that any file could take. Not every way for a block at an edge to share an entry is tried, so the file can come out a little smaller than was asked for.
+- If `--space` is given more than once, only the last is read.
 - A picture's width and height, and the number of pictures, are at most 65,535, since the file has 16 bits for each.
 - A BMP may have 1, 4, 8, 24 or 32 bits a pixel. It needs a Windows header, and its colors in the usual order. One that declares an alpha channel is refused unless every pixel is opaque.
 - A BMP whose rows begin inside its header or its palette is refused. A palette whose size isn't listed ends where the rows begin.
