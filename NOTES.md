@@ -8,15 +8,18 @@ None.
 2. My logo comes back pixel for pixel, with the rest of each block that it touches. If it can't, I'm told so and nothing is written.
 3. Every other block gets the closest entry, flip and shift that the file has. "Closest" is the least sum of squared differences in red, green and blue, over the pixels that show.
 4. No flash is spent on an entry that no block uses.
-5. The decoder needs no heap, no buffer, and at most 1,024 bytes of stack. It writes only inside its picture's part of the frame buffer, and can't be crashed or hung by damaged flash.
+5. The decoder needs no heap, no buffer, and at most 1,024 bytes of stack. It writes only inside its picture's part of the frame buffer, and can't be crashed or hung by damaged flash, which includes damaged runs.
 6. The same pictures and options always give the same bytes.
 7. A size that may mean bits, which is one that ends in a small `b`, is never taken as bytes.
+8. `--runs` never makes things worse. Any space that's accepted without it is accepted with it, and the sum of squared differences over all the pictures is no larger. If that sum is equal, the file is no larger. Rules 1 to 4 hold with it too, so a block never gets a worse code to lengthen a run.
+9. A refusal asks for the least space that the same command accepts, and every larger space is accepted too.
+10. Boards that have shipped are safe. Without `--runs`, the bytes are what they were before there were runs. A file in which no picture is stored as runs has that same layout, and a decoder from before runs refuses any other.
 
 ## Other rules
 - The packer decides whether a file has flips and shifts. They cost bits in every block, so it leaves them out where those bits do more good as a wider index. A flip or a shift is available only if the file has bits for it.
 - A shift never clips. One that would take any value of an entry below 0 or above 255 isn't available for that entry, so a shift never changes a hue.
 - Rectangles on the command line mark the logo, and every block that one touches is exact.
-- A refusal asks for the least space that `pack` accepts, which needn't be the least that any file could take. Not every way for a block at an edge to share an entry is tried, so the file can come out a little smaller than was asked for.
+- The space that a refusal asks for needn't be the least that any file could take. Not every way for a block at an edge to share an entry is tried, nor every codebook that might give longer runs, so the file can come out smaller than was asked for.
 - If `--space` is given more than once, only the last is read.
 - A picture's width and height, and the number of pictures, are at most 65,535, since the file has 16 bits for each.
 - A BMP may have 1, 4, 8, 24 or 32 bits a pixel. It needs a Windows header, and its colors in the usual order. One that declares an alpha channel is refused unless every pixel is opaque.
@@ -26,5 +29,9 @@ None.
 - If there's room to keep everything exact, the smallest such file that's found is written, and the rest of the space is left alone. The file is never padded.
 - Bytes after the end of a packed file, such as erased flash, are ignored. A file with a wrong checksum is refused.
 - A block with an impossible index or shift stops the drawing there. The `draw` command then writes nothing.
+- A run is a longest stretch of one picture's blocks with the same entry, flip and shift. It carries on past a row's end, and may be a single block. A report counts it once, even if a file stores it in pieces.
+- With `--runs`, a picture is stored as runs only if that makes it smaller, counting its longer header. The bytes saved go to more entries.
+- A report counts the bytes of runs as indices, and the rest of such a picture's bytes as headers.
+- Runs that cover more or fewer blocks than their picture has are damage, even under a good checksum. None of that picture is drawn, and `draw` and `info` exit with 2. The file's other pictures can still be drawn.
 - `draw` writes 24-bit BMP, and refuses a picture that would pass that format's limit of 4 GB.
 - `--out` may not name one of the inputs. An existing output is replaced whole or not at all.
