@@ -19,6 +19,7 @@ pub table Damage | message: LogLine {
   bad_checksum   | "the checksum doesn't match, so the file is damaged"
   bad_index      | "a block names an entry that the codebook doesn't have"
   bad_shift      | "a block's shift takes a color out of range"
+  bad_runs       | "a picture's runs cover more or fewer blocks than it has"
 }
 
 // A packed file whose headers and checksum are in order.
@@ -37,13 +38,19 @@ pub type Archive {
 // One picture of an archive, ready to be drawn.
 pub type Screen {
   pub readonly dimensions: Dimensions,
+  pub readonly has_runs: Bool,
   style: Style,
   entry_count: EntryCount,
   codebook: [u8],
-  codes: [u8],
+  pub readonly codes: [u8],
 }
   where codebook.size == entry_count * style.entry_size(),
-    codes.size == dimensions.codes_size(style.side, style.code_bits(entry_count))
+    has_runs or codes.size == dimensions.codes_size(style.side, style.code_bits(entry_count))
+
+// The bits where a run and the next one start, and the number of the block after its last. The
+// default comes before a picture's first run.
+pub data Run { first_bit: Size = 0, next_bit: Size = 0, end: Size = 0 }
+  where next_bit <= 101 * end  // No run takes more bits than that, so a position can't overflow.
 
 pub spec fn Screen.stored(self) -> Stored {
   Stored {
@@ -51,8 +58,14 @@ pub spec fn Screen.stored(self) -> Stored {
     entry_count: @entry_count,
     codebook: @codebook,
     dimensions: @dimensions,
+    has_runs: @has_runs,
     codes: @codes,
   }
+}
+
+// The bytes that the picture takes in its file.
+fn Screen.size(self) -> Int {
+  Int(@has_runs) * format.runs_header_size + format.picture_header_size + @codes.size
 }
 
 pub fn open(flash: [u8]) -> Archive fails Damage {
@@ -102,7 +115,7 @@ pub fn Archive.screens(self) -> List<Screen> fails Damage {
     invariant offset == meaning.picture_start(@flash, number)
 
     screen = read_screen(@flash, @style, @entry_count, offset)
-    offset += format.picture_header_size + screen.codes.size
+    offset += screen.size()
     screens.push(screen)
   }
 
@@ -123,7 +136,7 @@ fn picture_offset(flash: [u8], style: Style, entry_count: EntryCount, number: u1
   for skipped in 0..Int(number) {
     invariant offset == meaning.picture_start(flash, skipped)
 
-    offset += format.picture_header_size + read_screen(flash, style, entry_count, offset).codes.size
+    offset += read_screen(flash, style, entry_count, offset).size()
   }
 
   offset
@@ -136,32 +149,103 @@ fn read_screen(flash: [u8], style: Style, entry_count: EntryCount, offset: Size)
   claim succeeds == meaning.has_picture_at(flash, offset)
   claim if succeeds { result.stored() == meaning.stored_at(flash, offset) }
   claim if succeeds { result.codes.size == meaning.codes_size_at(flash, offset) }
-  claim if succeeds {
-    offset + format.picture_header_size + result.codes.size <= flash.size
-  }
+  claim if succeeds { offset + result.size() <= flash.size }
 
   codebook_end = format.header_size + entry_count * style.entry_size()
   codebook = flash.slice(format.header_size, codebook_end) else fail :truncated
-  start = offset + format.picture_header_size
+  has_runs = (flash.le32(offset) else fail :truncated) == 0
+  header = if has_runs { offset + format.runs_header_size } else { offset }
+  start = header + format.picture_header_size
   if start > flash.size { fail :truncated }
   dimensions = Dimensions {
-    width: Length.of(flash.load_le16(offset)) else fail :bad_header,
-    height: Length.of(flash.load_le16(offset + 2)) else fail :bad_header,
+    width: Length.of(flash.load_le16(header)) else fail :bad_header,
+    height: Length.of(flash.load_le16(header + 2)) else fail :bad_header,
   }
 
-  size = dimensions.codes_size(style.side, style.code_bits(entry_count))
+  size = if has_runs {
+    Int(flash.load_le32(offset + 4))
+  } else {
+    dimensions.codes_size(style.side, style.code_bits(entry_count))
+  }
+
   codes = flash.slice(start, start + size) else fail :truncated
-  Screen { dimensions, style, entry_count, codebook, codes }
+  Screen { dimensions, has_runs, style, entry_count, codebook, codes }
 }
 
-// Returns the code of a block. Blocks are numbered row by row from the top left.
-pub fn Screen.code(self, block: Size) -> Code {
+// Counts the runs, and fails unless they cover exactly the picture's blocks. Neighbors that have
+// the same code count as one.
+pub fn Screen.count_runs(self) -> Size fails Damage {
+  require @has_runs
+  claim terminates
+  claim succeeds == @stored().runs_cover_picture()
+
+  block_count = @dimensions.block_count(@style.side)
+  var run = Run {}, count: Size = 0, previous: Code? = none
+  while run.end < block_count {
+    invariant @is_run_of(run.end - 1, run) and count <= run.end
+    invariant run.end <= block_count
+    decreases block_count - run.end
+
+    spec first = run.end
+    run = @run_after(run)
+    proof @stored().run_goes_on(first, min(run.end, block_count) - 1)
+    if run.end > block_count { fail :bad_runs }
+    code = @code_at(run.first_bit)
+    if previous != code { count += 1 }
+    previous = code
+  }
+
+  padding = 8 * @codes.size - run.next_bit
+  if not 0 <= padding < 8 or @number_at(run.next_bit, padding) != 0 { fail :bad_runs }
+  count
+}
+
+// Bits past the end are zeros, so a run that's missing is read as longer than any picture.
+fn Screen.run_after(self, before: Run) -> Run {
+  require before.end < 1 << 28
+  claim result.stored() == @stored().run_after(before.stored())
+  claim result.end > before.end
+
+  at = before.next_bit + @style.code_bits(@entry_count)
+  var zeros = 0
+  while zeros < format.too_many_zeros and @number_at(at + zeros, 1) == 0 {
+    invariant meaning.zeros_at(@codes, at, 29)
+      == zeros + meaning.zeros_at(@codes, at + zeros, 29 - zeros)
+
+    zeros += 1
+  }
+
+  length = (1 << zeros) + @number_at(at + zeros + 1, zeros)
+  Run { first_bit: before.next_bit, next_bit: at + 2 * zeros + 1, end: before.end + length }
+}
+
+inline fn Screen.number_at(self, first_bit: Size, bits: Int) -> Int {
+  require 0 <= bits <= 32
+  claim result == low_bits.number_at(@codes, first_bit, bits), 0 <= result < 1 << bits
+
+  word = low_bits.peek_at(@codes, first_bit)
+  proof low_bits.field_is_number(word, @codes, first_bit, 0, bits)
+  field(word, 0, bits)
+}
+
+// Returns the code of a block. Blocks are numbered row by row from the top left, and have to be
+// read in that order, with one `run` to keep the position.
+pub inline fn Screen.code(self, block: Size, edit run: Run) -> Code {
   require block < @dimensions.block_count(@style.side)
+  proved require @is_run_of(block - 1, run)
+  claim @is_run_of(block, run)
   claim result.entry == @stored().index(block)
   claim result.flip == @stored().flip(block)
   claim result.steps == @stored().steps(block)
 
-  first_bit = block * @style.code_bits(@entry_count)
+  if not @has_runs { return @code_at(block * @style.code_bits(@entry_count)) }
+  if block == run.end { run = @run_after(run) }
+  @code_at(run.first_bit)
+}
+
+fn Screen.code_at(self, first_bit: Size) -> Code {
+  claim meaning.is_code_at(@codes, first_bit, @style, format.index_bits(@entry_count), result)
+
   word = low_bits.peek_at(@codes, first_bit)
   index_bits = format.index_bits(@entry_count)
   flip_bits = @style.flip_bits()
@@ -185,7 +269,8 @@ inline fn field(word: u64, start: Int, bits: Int) -> Int {
 
 // Draws the picture with its top left pixel at frame[0], and its rows `stride` pixels apart. To put
 // it elsewhere, pass the part of the frame buffer that starts there. Pixels are 0x00RRGGBB. A block
-// that can't be drawn stops the drawing, and leaves what came before it.
+// that can't be drawn stops the drawing, and leaves what came before it. Runs that don't cover the
+// picture stop it before it starts.
 pub fn Screen.draw(self, edit frame: [u32], stride: u32) fails Damage {
   require stride >= @dimensions.width
   require (@dimensions.height - 1) * Int(stride) + @dimensions.width <= frame.size
@@ -195,7 +280,7 @@ pub fn Screen.draw(self, edit frame: [u32], stride: u32) fails Damage {
   // Whether or not it fails, nothing beside or below the picture is touched.
   claim is_same_outside(frame, old frame, @dimensions, stride)
 
-  // It only fails at a code that can't be drawn, and otherwise every pixel is what the file says.
+  // It only fails for those two reasons, and otherwise every pixel is what the file says.
   claim succeeds == @stored().can_draw_all()
   claim if succeeds {
     every y in 0..@dimensions.height {
@@ -203,24 +288,30 @@ pub fn Screen.draw(self, edit frame: [u32], stride: u32) fails Damage {
     }
   }
 
+  if @has_runs { _ = @count_runs() }
   columns = @dimensions.columns(@style.side)
+  var run = Run {}
   for row in 0..@dimensions.rows(@style.side) {
+    invariant @is_run_of(row * columns - 1, run)
     invariant is_same_outside(frame, old frame, @dimensions, stride)
 
     for column in 0..columns {
       invariant every place in 0..row * columns + column { @stored().can_draw(place) }
       invariant is_drawn_before(frame, @stored(), stride, column, row)
+      invariant @is_run_of(row * columns + column - 1, run)
 
-      @draw_block(edit frame, stride, column, row)
+      code = @code(row * columns + column, edit run)
+      @draw_block(edit frame, stride, column, row, code)
     }
   }
 }
 
-inline fn Screen.draw_block(self, edit frame: [u32], stride: u32, column: Int, row: Int)
+inline fn Screen.draw_block(self, edit frame: [u32], stride: u32, column: Int, row: Int, code: Code)
     fails Damage {
   require 0 <= column < @dimensions.columns(@style.side), 0 <= row < @dimensions.rows(@style.side)
   require stride >= @dimensions.width
   require (@dimensions.height - 1) * Int(stride) + @dimensions.width <= frame.size
+  proved require @stored().has_code(row * @dimensions.columns(@style.side) + column, code)
   claim succeeds == @stored().can_draw(row * @dimensions.columns(@style.side) + column)
   claim if fails { frame == old frame }
   claim if succeeds {
@@ -228,7 +319,6 @@ inline fn Screen.draw_block(self, edit frame: [u32], stride: u32, column: Int, r
   }
 
   side = @style.side
-  code = @code(row * @dimensions.columns(side) + column)
   if code.entry >= @entry_count { fail :bad_index }
   entry_start = Int(code.entry) * @style.entry_size()
   entry = @codebook[entry_start..entry_start + @style.entry_size()]

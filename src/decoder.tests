@@ -74,3 +74,71 @@ test "an impossible header is refused even with a good checksum" {
   body[at] = u8(value)
   expect open(sealed(body)) fails :bad_header
 }
+
+// As `file_with`, for a picture that's stored as runs.
+fn file_with_runs(width: u16, height: u16, runs: [u8]) -> List<u8> {
+  sizes = concat([u32(runs.size).le_bytes(), width.le_bytes(), height.le_bytes()])
+  sealed(concat([file_with(1, 1, [])[..158], [0, 0, 0, 0], sizes, runs]))
+}
+
+// Packs ones and zeros that are given in the order of the stream.
+fn stream(bits: Str) -> List<u8> {
+  digits = bits.bytes.filter(digit => digit != ' ')
+  var bytes = List.filled(digits.size.ceil_div(8), u8(0))
+  for i, digit in digits { bytes[i / 8] |= (digit - '0') << (i % 8) }
+  bytes
+}
+
+fn runs_in(file: [u8]) -> Size? { (try open(file).screen(0)).count_runs() }
+
+// The codes of entries 1 and 2, with no flip or shift.
+const entry_1 = "10 00 01"
+const entry_2 = "01 00 01"
+
+test "a run carries on past a row's end, worked by hand" {
+  changed = "10 10 11"
+  file = file_with_runs(9, 9, stream("{entry_1} 001 10 {changed} 1 {entry_2} 01 1"))
+  expect drawn(file)
+    == drawn(file_with(9, 9, stream(entry_1.repeat(5) + changed + entry_2.repeat(3))))
+  expect runs_in(file) == 3
+  expect open(concat([file, [0xff]])).size == file.size
+}
+
+test "a run counts once, however it's stored" {
+  expect runs_in(file_with_runs(16, 1, stream("{entry_1} 1 {entry_1} 01 0 {entry_2} 1"))) == 2
+
+  zeros = "0".repeat(28)
+  expect runs_in(file_with_runs(65_535, 65_535, stream("{entry_1} {zeros} 1 {zeros}"))) == 1
+}
+
+test "runs that cover more or fewer than a picture's three blocks are refused, and none is drawn" {
+  bits: Text = each(
+    "",
+    "{entry_1}",
+    "{entry_1} 01 0",
+    "{entry_1} 001 00",
+    "{entry_1} 01 0 {entry_2} 01 0",
+    "{entry_1} 01 1 {entry_2} 1",  // The extra run is where the padding should be.
+    "{entry_1} 01 1 00000000",
+    "{entry_1} 1 {entry_2} 1 10",
+    "{entry_1} {"0".repeat(64)} 1 11{"0".repeat(62)}",  // This would wrap around to 3.
+  )
+  file = file_with_runs(12, 1, stream(bits))
+  screen = open(file).screen(0) else panic("it has a picture")
+  var frame = List.filled(12, u32(1))
+  expect screen.draw(edit frame, 12) fails :bad_runs
+  expect frame == List.filled(12, u32(1))
+}
+
+test "a run whose code can't be drawn is refused" {
+  expect drawn(file_with_runs(8, 1, stream("11 00 01 01 0"))) fails :bad_index
+  expect drawn(file_with_runs(8, 1, stream("00 00 10 01 0"))) fails :bad_shift
+}
+
+test "the header of runs is refused if it's cut short or impossible" {
+  runs = stream("{entry_1} 1")
+  file = file_with_runs(1, 1, runs)
+  for size in 4..file.size { expect open(file[..size]) fails :truncated }
+  expect open(file_with_runs(0, 1, runs)) fails :bad_header
+  expect open(file_with_runs(1, 0, runs)) fails :bad_header
+}

@@ -211,7 +211,7 @@ fn packed_codes(style: Style, entry_count: EntryCount, codes: [Code]) -> List<u8
   spec code_bits = style.code_bits(entry_count)
   claim result.size == (codes.size * code_bits).ceil_div(8)
   claim every place, code in codes {
-    reads_as(result, place * code_bits, style, format.index_bits(entry_count), code)
+    meaning.is_code_at(result, place * code_bits, style, format.index_bits(entry_count), code)
   }
 
   index_bits = format.index_bits(entry_count)
@@ -234,7 +234,7 @@ fn packed_codes(style: Style, entry_count: EntryCount, codes: [Code]) -> List<u8
   spec written = writer
   writer.align()
   prove every place, code in codes {
-    reads_as(writer.out, place * code_bits, style, index_bits, code)
+    meaning.is_code_at(writer.out, place * code_bits, style, index_bits, code)
   } by {
     code_reads_back(written, writer, place * code_bits, style, index_bits, code)
   }

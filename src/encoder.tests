@@ -43,7 +43,8 @@ test "the decoder reads back every code, and the size was foretold" (
   for number, dimensions in pictures {
     screen = archive.screen(u16(number)) else panic("each picture was written")
     expect screen.dimensions == dimensions
-    for block in 0..dimensions.block_count(style.side) { found.push(screen.code(block)) }
+    var run = decoder.Run {}
+    for block in 0..dimensions.block_count(style.side) { found.push(screen.code(block, edit run)) }
   }
 
   expect archive.style == style and found == codes

@@ -16,6 +16,18 @@
 // bit swaps top and bottom. The shift counts steps up from the lowest that its bits allow, so three
 // bits stand for -4 to 3 steps. A picture's codes are packed lowest bit first, and padded with
 // zeros to a whole byte. Blocks may hang over a picture's right and bottom edges.
+//
+// Any picture may be stored as runs instead. It then starts with what would be an impossible size,
+// so a decoder from before there were runs refuses the whole file.
+//
+//   4 bytes   zero
+//   4 bytes   the number of bytes that the runs take
+//   2 bytes of width, 2 of height, and the runs, which are packed and padded as codes are
+//
+// A run is a code, and then the number of blocks that have it, which go on past a row's end. A
+// length from 2^n up to 2^(n + 1) - 1 is stored as n zero bits, a one, and then the length's lowest
+// n bits, so a single block costs one bit more than its code. The runs have to cover exactly the
+// picture's blocks, and only the padding may follow them.
 
 must not panic
 
@@ -24,7 +36,11 @@ import ./picture { Length }
 pub const magic = "BSCB"
 pub const header_size = 14
 pub const picture_header_size = 4
+pub const runs_header_size = 8  // This comes before the picture's usual header.
 pub const checksum_size = 4
+
+// A length that starts with this many zeros is more than any picture's blocks.
+pub const too_many_zeros = 29
 
 pub type Side = Int where it == 4 or it == 8
 pub type ShiftBits = Int where 0 <= it <= 8

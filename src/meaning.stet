@@ -64,20 +64,30 @@ pub spec fn picture_start(file: [u8], number: Int) -> Int {
 
   if number <= 0 { return 14 + codebook_size(file) }
   start = picture_start(file, number - 1)
-  start + 4 + codes_size_at(file, start)
+  codes_start(file, start) + codes_size_at(file, start)
+}
+
+pub spec fn has_runs_at(file: [u8], start: Int) -> Bool { u32_at(file, start) == 0 }
+
+// Where a picture's codes or runs are. Its width and height come just before.
+pub spec fn codes_start(file: [u8], start: Int) -> Int {
+  start + if has_runs_at(file, start) { 12 } else { 4 }
 }
 
 pub spec fn has_picture_at(file: [u8], start: Int) -> Bool {
-  u16_at(file, start) >= 1
-    and u16_at(file, start + 2) >= 1
-    and start + 4 + codes_size_at(file, start) <= file.size
+  codes = codes_start(file, start)
+  u16_at(file, codes - 4) >= 1
+    and u16_at(file, codes - 2) >= 1
+    and codes + codes_size_at(file, start) <= file.size
 }
 
 pub spec fn dimensions_at(file: [u8], start: Int) -> Dimensions {
-  Dimensions { width: max(u16_at(file, start), 1), height: max(u16_at(file, start + 2), 1) }
+  codes = codes_start(file, start)
+  Dimensions { width: max(u16_at(file, codes - 4), 1), height: max(u16_at(file, codes - 2), 1) }
 }
 
 pub spec fn codes_size_at(file: [u8], start: Int) -> Int {
+  if has_runs_at(file, start) { return u32_at(file, start + 4) }
   style = style_of(file)
   dimensions_at(file, start).codes_size(style.side, style.code_bits(entry_count_of(file)))
 }
@@ -88,6 +98,7 @@ pub spec data Stored {
   entry_count: EntryCount,
   codebook: List<u8>,
   dimensions: Dimensions,
+  has_runs: Bool,
   codes: List<u8>,
 }
 
@@ -101,28 +112,87 @@ pub spec fn stored_at(file: [u8], start: Int) -> Stored {
     entry_count: entry_count_of(file),
     codebook: part_of(file, 14, codebook_size(file)),
     dimensions: dimensions_at(file, start),
-    codes: part_of(file, start + 4, codes_size_at(file, start)),
+    has_runs: has_runs_at(file, start),
+    codes: part_of(file, codes_start(file, start), codes_size_at(file, start)),
   }
 }
 
-// The three fields of a block's code. Places are numbered row by row from the top left.
+// The bits where a run and the next one start, and the place after its last block. Places are
+// numbered row by row from the top left.
+pub spec data Run { first_bit: Int, next_bit: Int, end: Int }
+
+// How many zero bits there are from `at` on, counting no further than `most`.
+pub spec fn zeros_at(bytes: [u8], at: Int, most: Int) -> Int {
+  decreases most
+  claim 0 <= result <= max(most, 0)
+
+  if most <= 0 or number_at(bytes, at, 1) == 1 { 0 } else { 1 + zeros_at(bytes, at + 1, most - 1) }
+}
+
+pub spec fn Stored.run_after(self, before: Run) -> Run {
+  claim result.end > before.end
+
+  at = before.next_bit + @style.code_bits(@entry_count)
+  zeros = zeros_at(@codes, at, 29)
+  length = pow2(zeros) + number_at(@codes, at + zeros + 1, zeros)
+  Run { first_bit: before.next_bit, next_bit: at + 2 * zeros + 1, end: before.end + length }
+}
+
+// The run that a place is in.
+pub spec fn Stored.run_of(self, place: Int) -> Run {
+  decreases place + 1
+  claim place < result.end
+
+  if place < 0 { return Run { first_bit: 0, next_bit: 0, end: 0 } }
+  before = @run_of(place - 1)
+  if place < before.end { before } else { @run_after(before) }
+}
+
+pub proof fn Stored.run_goes_on(self, place: Int, later: Int) {
+  require place <= later < @run_of(place).end
+  decreases later - place
+  claim @run_of(later) == @run_of(place)
+
+  if place < later { @run_goes_on(place, later - 1) }
+}
+
+// Whether the last block ends a run, and only padding comes after that.
+pub spec fn Stored.runs_cover_picture(self) -> Bool {
+  count = @dimensions.block_count(@style.side)
+  last = @run_of(count - 1)
+  padding = 8 * @codes.size - last.next_bit
+  last.end == count and 0 <= padding < 8 and number_at(@codes, last.next_bit, padding) == 0
+}
+
+// Where a block's code starts.
+pub spec fn Stored.first_bit(self, place: Int) -> Int {
+  if @has_runs { @run_of(place).first_bit } else { place * @style.code_bits(@entry_count) }
+}
+
+// The three fields of a block's code.
 pub spec fn Stored.index(self, place: Int) -> Int {
-  number_at(@codes, place * @style.code_bits(@entry_count), format.index_bits(@entry_count))
+  number_at(@codes, @first_bit(place), format.index_bits(@entry_count))
 }
 
 pub spec fn Stored.flip(self, place: Int) -> Int {
-  first_bit = place * @style.code_bits(@entry_count) + format.index_bits(@entry_count)
+  first_bit = @first_bit(place) + format.index_bits(@entry_count)
   number_at(@codes, first_bit, @style.flip_bits())
 }
 
 pub spec fn Stored.steps(self, place: Int) -> Int {
-  first_bit =
-    place * @style.code_bits(@entry_count) + format.index_bits(@entry_count) + @style.flip_bits()
+  first_bit = @first_bit(place) + format.index_bits(@entry_count) + @style.flip_bits()
   number_at(@codes, first_bit, @style.shift_bits) - (1 << @style.shift_bits) / 2
 }
 
 pub spec fn Stored.has_code(self, place: Int, code: Code) -> Bool {
   @index(place) == code.entry and @flip(place) == code.flip and @steps(place) == code.steps
+}
+
+pub spec fn is_code_at(bytes: [u8], at: Int, style: Style, index_bits: Int, code: Code) -> Bool {
+  number_at(bytes, at, index_bits) == code.entry
+    and number_at(bytes, at + index_bits, style.flip_bits()) == code.flip
+    and number_at(bytes, at + index_bits + style.flip_bits(), style.shift_bits)
+      == code.steps - style.lowest_steps()
 }
 
 pub spec fn Stored.entry(self, index: Int) -> [u8] {
@@ -136,7 +206,8 @@ pub spec fn Stored.can_draw(self, place: Int) -> Bool {
 }
 
 pub spec fn Stored.can_draw_all(self) -> Bool {
-  every place in 0..@dimensions.block_count(@style.side) { @can_draw(place) }
+  (not @has_runs or @runs_cover_picture())
+    and every place in 0..@dimensions.block_count(@style.side) { @can_draw(place) }
 }
 
 // The block that the pixel at (x, y) is in.

@@ -82,14 +82,14 @@ fn check_promises(artwork: [Artwork], space: Size, packed: Packed) {
     drawn = unpack(packed.file, u16(number)) else panic("a picture is missing")
     expect drawn.width == art.picture.width and drawn.height == art.picture.height
 
-    var place = 0, total = 0
+    var place = 0, total = 0, run = decoder.Run {}
     for top in 0..drawn.height by side {
       for left in 0..drawn.width by side {
         wanted = block_at(art.picture, left, top, side)
         error = model.error(wanted, block_at(drawn, left, top, side).pixels, side)
         expect error == model.least_error(wanted, choices, side)
         if art.logo.any(area => touches(area, left, top, side)) { expect error == 0 }
-        used.add(screen.code(place).entry)
+        used.add(screen.code(place, edit run).entry)
         place += 1
         total += error
       }

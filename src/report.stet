@@ -12,8 +12,9 @@ pub fn describe(file: [u8], errors: [Int] = []) -> Text fails decoder.Damage {
   var pictures = List<Text>(), codes_size = 0
   for number, screen in archive.screens() {
     dimensions = screen.dimensions
-    codes_size += dimensions.codes_size(style.side, code_bits)
+    codes_size += screen.codes.size
     var line = "picture {number}: {dimensions.width}x{dimensions.height}"
+    if screen.has_runs { line += ", {runs(screen.count_runs())}" }
     if errors.get(number) is some(error) { line += ", {quality(error, dimensions)}" }
     pictures.push(line)
   }
@@ -27,6 +28,10 @@ pub fn describe(file: [u8], errors: [Int] = []) -> Text fails decoder.Damage {
   ]
 
   (lines + pictures).join("\n")
+}
+
+fn runs(count: Size) -> Text {
+  if count == 1 { "1 run" } else { "{count} runs" }
 }
 
 fn shifts(style: Style) -> Text {

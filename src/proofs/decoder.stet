@@ -80,3 +80,11 @@ spec fn shifted_pixel(entry: [u8], at: Int, shift: Int) -> Int {
     + meaning.byte_at(entry, at + 2)
     + 0x01_01_01 * shift
 }
+
+spec fn Run.stored(self) -> meaning.Run {
+  meaning.Run { first_bit: @first_bit, next_bit: @next_bit, end: @end }
+}
+
+spec fn Screen.is_run_of(self, place: Int, run: Run) -> Bool {
+  if @has_runs { run.stored() == @stored().run_of(place) }
+}

@@ -64,13 +64,6 @@ proof fn pictures_are_kept(file: [u8], longer: [u8], count: Int) {
   }
 }
 
-spec fn reads_as(bytes: [u8], at: Int, style: Style, index_bits: Int, code: Code) -> Bool {
-  low_bits.number_at(bytes, at, index_bits) == code.entry
-    and low_bits.number_at(bytes, at + index_bits, style.flip_bits()) == code.flip
-    and low_bits.number_at(bytes, at + index_bits + style.flip_bits(), style.shift_bits)
-      == code.steps - style.lowest_steps()
-}
-
 spec fn has_written(
   writer: low_bits.Writer,
   at: Int,
@@ -122,7 +115,7 @@ proof fn code_reads_back(
 ) {
   require padded.is_padding_of(writer), writer.position() <= 8 * padded.out.size
   require has_written(writer, at, style, index_bits, code)
-  claim reads_as(padded.out, at, style, index_bits, code)
+  claim meaning.is_code_at(padded.out, at, style, index_bits, code)
 
   number_reads_back(writer, padded, at, index_bits)
 }
