@@ -1,4 +1,4 @@
-// Writes a packed file, and says beforehand how large it will be.
+// Writes a packed file, and says beforehand how large it will be without runs.
 
 part proofs/encoder
 
@@ -7,7 +7,9 @@ import cursor/low_bits
 import ./format { Code, CodeBits, Dimensions, EntryCount, IndexBits, Side, Style }
 import ./meaning { Stored }
 
-// The size of a whole file, with its headers and checksum.
+type RunLength = Int where 1 <= it <= 1 << 28  // No picture has more blocks.
+
+// The size of a whole file that has no runs, with its headers and checksum.
 pub spec fn planned_size(style: Style, entry_count: EntryCount, pictures: [Dimensions]) -> Int {
   format.header_size
     + entry_count * style.entry_size()
@@ -114,27 +116,33 @@ pub spec fn has_picture(
 pub spec fn has_codes(stored: Stored, codes: [Code], first: Int) -> Bool {
   count = stored.dimensions.block_count(stored.style.side)
   0 <= first <= codes.size - count
+    and (not stored.has_runs or stored.runs_cover_picture())
     and every place in 0..count { stored.has_code(place, codes[first + place]) }
 }
 
-// `codes` has the codes of all the pictures, one picture after another.
+// `codes` has the codes of all the pictures, one picture after another. If runs are allowed, each
+// picture is stored in whichever way is smaller.
 pub fn encode(
   style: Style,
   entries: [List<u8>],
   pictures: [Dimensions],
   codes: [Code],
+  may_use_runs: Bool = false,
 ) -> List<u8> {
   require 1 <= entries.size <= 0xffff_ffff, pictures.size <= 65_535
   require entries.all(entry => entry.size == style.entry_size())
   require codes.size == pictures.sum(dimensions => dimensions.block_count(style.side))
-  claim result.size == planned_size(style, entries.size, pictures)
+  claim result.size <= planned_size(style, entries.size, pictures)
+  claim may_use_runs or result.size == planned_size(style, entries.size, pictures)
   claim holds(result, style, entries, pictures, codes)
 
   var file = header_and_codebook(style, entries, u16(pictures.size))
   spec code_bits = style.code_bits(entries.size)
+  spec var saved = 0
   var first = 0
   for i, dimensions in pictures {
-    invariant file.size
+    invariant saved >= 0 and (may_use_runs or saved == 0)
+    invariant file.size + saved
       == format.header_size
         + entries.size * style.entry_size()
         + pictures[..i].sum(each => picture_size(each, style.side, code_bits))
@@ -143,7 +151,8 @@ pub fn encode(
 
     spec before = file
     end = first + dimensions.block_count(style.side)
-    put_picture(edit file, style, entries.size, dimensions, codes[first..end])
+    put_picture(edit file, style, entries.size, dimensions, codes[first..end], may_use_runs)
+    spec saved += before.size + picture_size(dimensions, style.side, code_bits) - file.size
     proof start_is_kept(before, file, style, entries, pictures, codes, i)
     first = end
   }
@@ -186,21 +195,37 @@ fn put_picture(
   entry_count: EntryCount,
   dimensions: Dimensions,
   codes: [Code],
+  may_use_runs: Bool,
 ) {
   spec start = (old file).size
   proved require meaning.has_header(file), codes.size == dimensions.block_count(style.side)
   proved require meaning.style_of(file) == style, meaning.entry_count_of(file) == entry_count
   claim (old file).is_prefix_of(file)
-  claim file.size == start + picture_size(dimensions, style.side, style.code_bits(entry_count))
-  claim file.size == start + 4 + meaning.codes_size_at(file, start)
+  spec plain_end = start + picture_size(dimensions, style.side, style.code_bits(entry_count))
+  claim if meaning.has_runs_at(file, start) {
+    may_use_runs and file.size < plain_end
+  } else {
+    file.size == plain_end
+  }
+
+  claim file.size == meaning.codes_start(file, start) + meaning.codes_size_at(file, start)
   claim meaning.has_picture_at(file, start) and meaning.dimensions_at(file, start) == dimensions
   claim has_codes(meaning.stored_at(file, start), codes, 0)
 
-  bytes = packed_codes(style, entry_count, codes)
+  runs = if may_use_runs { packed_runs(style, entry_count, codes) } else { List<u8>() }
+  plain_size = dimensions.codes_size(style.side, style.code_bits(entry_count))
+  has_runs = may_use_runs and format.runs_header_size + runs.size < plain_size
+  if has_runs {
+    file.put_le32(0)
+    file.put_le32(u32(runs.size))
+  }
+
+  bytes = if has_runs { runs } else { packed_codes(style, entry_count, codes) }
   file.put_le16(u16(dimensions.width))
   file.put_le16(u16(dimensions.height))
   file.extend(bytes)
   proof header_is_kept(old file, file)
+  prove meaning.has_runs_at(file, start) == has_runs
   prove meaning.dimensions_at(file, start) == dimensions
   prove meaning.stored_at(file, start).codes == bytes
 }
@@ -240,6 +265,89 @@ fn packed_codes(style: Style, entry_count: EntryCount, codes: [Code]) -> List<u8
   }
 
   writer.finish()
+}
+
+fn packed_runs(style: Style, entry_count: EntryCount, codes: [Code]) -> List<u8> {
+  require codes.size <= 1 << 28
+  require codes.all(code => code.entry < entry_count and code.flip < style.flip_count())
+  require codes.all(code => style.lowest_steps() <= code.steps <= style.highest_steps())
+  claim every stored: Stored {
+    if is_runs_of(stored, style, entry_count)
+        and stored.codes == result
+        and stored.dimensions.block_count(style.side) == codes.size {
+      has_codes(stored, codes, 0)
+    }
+  }
+
+  index_bits = format.index_bits(entry_count)
+  var writer = low_bits.Writer.new(), first = 0
+  while first < codes.size {
+    invariant 0 <= first <= codes.size
+    invariant every stored: Stored {
+      if is_runs_of(stored, style, entry_count) and has_bits(stored.codes, writer) {
+        has_first_runs(stored, codes, first, writer.position())
+      }
+    }
+
+    var end = first + 1
+    while end < codes.size and codes[end] == codes[first] {
+      invariant first < end <= codes.size
+        and every place in first..end { codes[place] == codes[first] }
+
+      end += 1
+    }
+
+    spec before = writer
+    put_run(edit writer, style, index_bits, codes[first], end - first)
+    prove every stored: Stored {
+      if is_runs_of(stored, style, entry_count) and has_bits(stored.codes, writer) {
+        has_first_runs(stored, codes, end, writer.position())
+      }
+    } by {
+      prove has_bits(stored.codes, before)
+      run_is_added(stored, writer, codes, first, end, before.position())
+    }
+
+    first = end
+  }
+
+  spec written = writer
+  writer.align()
+  proof padding_is_zero(written, writer, written.position())
+  prove has_bits(writer.out, written)
+  writer.finish()
+}
+
+fn put_run(
+  edit writer: low_bits.Writer,
+  style: Style,
+  index_bits: IndexBits,
+  code: Code,
+  length: RunLength,
+) {
+  proved require code.entry < 1 << index_bits, code.flip < style.flip_count()
+  proved require style.lowest_steps() <= code.steps <= style.highest_steps()
+  spec start = (old writer).position()
+  claim writer.extends(old writer) and has_written(writer, start, style, index_bits, code)
+  claim ends_with_length(writer, start + index_bits + style.flip_bits() + style.shift_bits, length)
+
+  put_code(edit writer, style, index_bits, code)
+  spec with_code = writer
+  zeros = zeros_for(length)
+  writer.put(0, zeros)
+  spec with_zeros = writer
+  writer.put(1, 1)
+  spec with_one = writer
+  writer.put(length - (1 << zeros), zeros)
+  proof code_is_kept(with_code, writer, start, style, index_bits, code)
+  proof number_is_kept(with_zeros, writer, with_code.position(), zeros)
+  proof number_is_kept(with_one, writer, with_zeros.position(), 1)
+}
+
+fn zeros_for(length: RunLength) -> Size {
+  claim result < format.too_many_zeros, 1 << result <= length < 2 * (1 << result)
+
+  u32(length).bit_width() - 1
 }
 
 fn put_code(edit writer: low_bits.Writer, style: Style, index_bits: IndexBits, code: Code) {

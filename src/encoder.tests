@@ -65,3 +65,66 @@ test "a wider index is only taken once there's room for it" {
   expect most_entries(style, pictures, 22 + 5000 + 17 * 48 - 1) == 16
   expect most_entries(style, pictures, 22 + 5000 + 17 * 48) == 17
 }
+
+test "runs, worked by hand, are only used once they save a byte" {
+  (style, entries) = (Style { side: 4 }, gray_entries(Style { side: 4 }, 2))
+  count = each(88, 89)
+  pictures = [Dimensions { width: 4 * count, height: 1 }]
+  codes = List.filled_by(count, place => Code { entry: u32(place >= 5) })
+  (plain, file) = (
+    encode(style, entries, pictures, codes),
+    encode(style, entries, pictures, codes, may_use_runs: true),
+  )
+  if count == 88 {
+    expect file == plain
+  } else {
+    // From the lowest bit, these are 0 001 10 for five of entry 0, and 1 0000001 001010 for 84.
+    expect file[110..125]
+      == [0, 0, 0, 0, 3, 0, 0, 0, 100, 1, 1, 0, 0b0_1_01_100_0, 0b00_100000, 0b0101]
+    expect file[..110] == plain[..110] and file.size == plain.size - 1
+  }
+}
+
+test "the decoder reads back every run, in a file that has both kinds of picture" (
+  style: Style,
+  extra_entries: u8,
+  sizes: List<(Small, Small)>,
+  seed: u32,
+) {
+  entries = gray_entries(style, Int(extra_entries) + 1)
+  pictures = sizes.map(((width, height)) => Dimensions { width: 5 * width, height })
+  var rng = random.new(seed), codes = List<List<Code>>(), code = Code { entry: 0 }
+  for dimensions in pictures {
+    usual_length = [1, 3, 100][rng.below(3)]
+    var own = List<Code>()
+    for _ in 0..dimensions.block_count(style.side) {
+      match rng.below(3 * usual_length) {
+        0 => code.entry = u32(rng.below(entries.size))
+        1 => code.flip = rng.below(style.flip_count())
+        2 => code.steps = i8(style.lowest_steps() + rng.below(1 << style.shift_bits))
+        else => {}
+      }
+
+      own.push(code)
+    }
+
+    codes.push(own)
+  }
+
+  file = encode(style, entries, pictures, codes.flatten(), may_use_runs: true)
+  screens = decoder.open(file).screens()
+  expect screens.map(screen => screen.dimensions) == pictures
+
+  code_bits = style.code_bits(entries.size)
+  for number, screen in screens {
+    var run = decoder.Run {}
+    for block, written in codes[number] { expect screen.code(block, edit run) == written }
+
+    lengths = codes[number].chunks_by(each => each).map(chunk => u32(chunk.size))
+    runs_size = lengths.sum(length => code_bits + 2 * length.bit_width() - 1).ceil_div(8)
+    expect screen.has_runs == (8 + runs_size < (codes[number].size * code_bits).ceil_div(8))
+    if screen.has_runs {
+      expect screen.count_runs() == lengths.size and screen.codes.size == runs_size
+    }
+  }
+}

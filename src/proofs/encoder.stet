@@ -60,6 +60,7 @@ proof fn pictures_are_kept(file: [u8], longer: [u8], count: Int) {
   if count > 0 {
     start = meaning.picture_start(file, count - 1)
     pictures_are_kept(file, longer, count - 1)
+    prove meaning.has_runs_at(longer, start) == meaning.has_runs_at(file, start)
     prove meaning.dimensions_at(longer, start) == meaning.dimensions_at(file, start)
   }
 }
@@ -118,4 +119,95 @@ proof fn code_reads_back(
   claim meaning.is_code_at(padded.out, at, style, index_bits, code)
 
   number_reads_back(writer, padded, at, index_bits)
+}
+
+spec fn is_runs_of(stored: Stored, style: Style, entry_count: EntryCount) -> Bool {
+  stored.has_runs and stored.style == style and stored.entry_count == entry_count
+}
+
+// Whether these bytes start with all that's been written so far.
+spec fn has_bits(bytes: [u8], writer: low_bits.Writer) -> Bool {
+  every i in 0..writer.position() {
+    low_bits.bit_at(bytes, i) == low_bits.written_bit(writer.out, writer.out.size, writer.buffer, i)
+  }
+}
+
+// Whether the runs before `next_bit` give just the first `count` codes.
+spec fn has_first_runs(stored: Stored, codes: [Code], count: Int, next_bit: Int) -> Bool {
+  0 <= count <= codes.size
+    and stored.run_of(count - 1).end == count
+    and stored.run_of(count - 1).next_bit == next_bit
+    and every place in 0..count { stored.has_code(place, codes[place]) }
+}
+
+spec fn ends_with_length(writer: low_bits.Writer, at: Int, length: RunLength) -> Bool {
+  zeros = zeros_for(length)
+  writer.position() == at + 2 * zeros + 1
+    and writer.number_at(at, zeros) == 0
+    and writer.number_at(at + zeros, 1) == 1
+    and writer.number_at(at + zeros + 1, zeros) == length - pow2(zeros)
+}
+
+proof fn run_is_added(
+  stored: Stored,
+  writer: low_bits.Writer,
+  codes: [Code],
+  first: Int,
+  end: Int,
+  at: Int,
+) {
+  spec style = stored.style
+  spec index_bits = format.index_bits(stored.entry_count)
+  spec length_at = at + style.code_bits(stored.entry_count)
+
+  require stored.has_runs, has_bits(stored.codes, writer), 0 <= first < end <= codes.size <= 1 << 28
+  require has_first_runs(stored, codes, first, at)
+  require every place in first..end { codes[place] == codes[first] }
+  require has_written(writer, at, style, index_bits, codes[first])
+  require ends_with_length(writer, length_at, end - first)
+
+  claim has_first_runs(stored, codes, end, writer.position())
+
+  zeros = zeros_for(end - first)
+  number_is_read(stored.codes, writer, at, index_bits)
+  number_is_read(stored.codes, writer, at + index_bits, style.flip_bits())
+  number_is_read(stored.codes, writer, at + index_bits + style.flip_bits(), style.shift_bits)
+  number_is_read(stored.codes, writer, length_at, zeros)
+  number_is_read(stored.codes, writer, length_at + zeros, 1)
+  number_is_read(stored.codes, writer, length_at + zeros + 1, zeros)
+  zeros_are_counted(stored.codes, length_at, zeros, 29)
+  prove stored.run_of(first) == meaning.Run { first_bit: at, next_bit: writer.position(), end }
+  prove every place in first..end { stored.has_code(place, codes[place]) } by {
+    stored.run_goes_on(first, place)
+  }
+
+  stored.run_goes_on(first, end - 1)
+}
+
+proof fn number_is_read(bytes: [u8], writer: low_bits.Writer, at: Int, bits: Int) {
+  require has_bits(bytes, writer), 0 <= at, at + bits <= writer.position()
+  claim low_bits.number_at(bytes, at, bits) == writer.number_at(at, bits)
+
+  low_bits.written_number_reads_back(bytes, writer.out, writer.out.size, writer.buffer, at, bits)
+}
+
+proof fn zeros_are_counted(bytes: [u8], at: Int, zeros: Int, most: Int) {
+  require 0 <= zeros <= most
+  require low_bits.number_at(bytes, at, zeros) == 0, low_bits.number_at(bytes, at + zeros, 1) == 1
+  decreases zeros
+  claim meaning.zeros_at(bytes, at, most) == zeros
+
+  if zeros > 0 { zeros_are_counted(bytes, at + 1, zeros - 1, most - 1) }
+}
+
+proof fn padding_is_zero(writer: low_bits.Writer, padded: low_bits.Writer, at: Int) {
+  require padded.is_padding_of(writer),
+    writer.position() <= at <= 8 * padded.out.size < writer.position() + 8
+  decreases 8 * padded.out.size - at
+  claim low_bits.number_at(padded.out, at, 8 * padded.out.size - at) == 0
+
+  if at < 8 * padded.out.size {
+    low_bits.unwritten_bit_is_zero(writer.out, writer.out.size, writer.buffer, writer.pending, at)
+    padding_is_zero(writer, padded, at + 1)
+  }
 }
