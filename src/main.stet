@@ -30,6 +30,7 @@ data Pack {
   block: Side?,      // use only blocks of this side, 4 or 8
   no_flips: Bool,    // never flip an entry
   no_shifts: Bool,   // never shift an entry's brightness
+  runs: Bool,        // store a run of identical blocks once, which needs the new decoder
 }
 
 data Draw {
@@ -83,6 +84,7 @@ fn pack(files: Pictures, options: Pack) {
     side: options.block,
     may_flip: not options.no_flips,
     may_shift: not options.no_shifts,
+    may_use_runs: options.runs,
   }
 
   space = options.space.bytes

@@ -173,3 +173,118 @@ test "two commands at once act as if one ran after the other" with scenarios {
     check_concurrent("pack a.bmp -s 1K -o rom {plain_blocks}", other)
   })
 }
+
+// Returns a square BMP in two grays, with one bit for each pixel.
+fn two_tone(side: u32, rows: Str) -> List<u8> {
+  var file = copy "BM".bytes
+  for field in [u32(62 + rows.size), 0, 62, 40, side, side, 0x1_0001, 0, 0, 0, 0, 0, 0] {
+    file.put_le32(field)
+  }
+
+  concat([file, [32, 32, 32, 0, 120, 120, 120, 0], rows])
+}
+
+// Returns a BMP one pixel high, with runs of 100, 1, 75 and 81 blocks.
+fn strip() -> List<u8> {
+  levels = "A".repeat(400) + "BBBB" + "A".repeat(300) + "a".repeat(322)
+  pixels = levels.bytes.map(level => u32(level) * 0x010101)
+  bmp.write(Picture { width: 1026, height: 1, pixels }) catch _ { panic("it's small") }
+}
+
+// halves.bmp has two runs of 2,048 blocks, and jumble.bmp has 190 runs in 256 blocks.
+fn with_runs(scene: fn()) {
+  jumble = "cEDEeSCS VFc3Vf4V 3eCS5S6d D56d4Ef3 cT6E4ffC 6cdEVVEV C5TDeE56 ddFf4fFF "
+    + "FC34CdS5 TVE56EU6 3SU5UF5F EeE3ECTV U36VTCde FSSUFefD 5CUDUSVD E6d36SET"
+  with_tool(() => {
+    write_file("halves.bmp", two_tone(256, "3".repeat(4096) + "U".repeat(4096)))
+    write_file("jumble.bmp", two_tone(64, jumble.split(' ').map(row => row.repeat(4)).join("")))
+    write_file("strip.bmp", strip())
+    scene()
+  })
+}
+
+test "runs fit a logo into a space that's refused without them" with scenarios {
+  layout = """
+    bytes: 132 (96 codebook, 6 indices, 30 headers)
+    entries: 2 of 4x4 pixels
+    bits a block: 1 (1 index, 0 flip, 0 shift)
+    picture 0: 256x256, 2 runs
+    """
+  command = "pack halves.bmp --logo 0 -o rom {plain_blocks}"
+  with_runs(() => {
+    expect run_command("{command} -s 160")
+      == refusal(1, "this needs at least 630 bytes, but the space is 160")
+    for space in [100, 131] {
+      expect run_command("{command} --runs -s {space}")
+        == refusal(1, "this needs at least 132 bytes, but the space is {space}")
+    }
+
+    expect read_file_bytes("rom") is none
+    for space in [132, 160] {
+      expect run_command("{command} --runs -s {space}")
+        == CommandResult { stderr: "{layout}, exact\n" }
+      expect run_command("info rom") == CommandResult { stdout: "{layout}\n" }
+    }
+  })
+}
+
+test "one file has both kinds of picture" with scenarios {
+  summary = """
+    bytes: 297 (192 codebook, 71 indices, 34 headers)
+    entries: 4 of 4x4 pixels
+    bits a block: 2 (2 index, 0 flip, 0 shift)
+    picture 0: 256x256, 2 runs, exact
+    picture 1: 64x64, exact
+    """
+  with_runs(() => {
+    expect run_command(
+      "pack halves.bmp jumble.bmp --logo 0 --logo 1 -s 330 --runs -o rom {plain_blocks}"
+    ) == CommandResult { stderr: "{summary}\n" }
+  })
+}
+
+test "where runs don't pay, the file is the one that shipped boards read" with scenarios {
+  layout = """
+    bytes: 278 (192 codebook, 64 indices, 22 headers)
+    entries: 4 of 4x4 pixels
+    bits a block: 2 (2 index, 0 flip, 0 shift)
+    picture 0: 64x64
+    """
+  with_runs(() => {
+    for options in ["-o plain", "--runs -o rom"] {
+      expect run_command("pack jumble.bmp -s 1K {options} {plain_blocks}")
+        == CommandResult { stderr: "{layout}, exact\n" }
+    }
+
+    expect run_command("info rom") == CommandResult { stdout: "{layout}\n" }
+    expect read_file_bytes("rom") == read_file_bytes("plain")
+  })
+}
+
+test "runs of blocks at an edge are drawn exactly, and one run is singular" with scenarios {
+  with_runs(() => {
+    packed = run_command("pack strip.bmp -s 200 --runs -o rom {plain_blocks}")
+    expect packed.exit_code == 0 and packed.stderr.ends_with("picture 0: 1026x1, 4 runs, exact\n")
+    expect run_command("draw rom 0 -o out.bmp") == CommandResult {}
+    expect read_file_bytes("out.bmp") == strip()
+
+    write_file("flat.bmp", grays(List.filled(100, u8(10))))
+    expect run_command("pack a.bmp flat.bmp -s 1K --runs -o rom {plain_blocks}").exit_code == 0
+    expect run_command("info rom").stdout.ends_with("picture 0: 8x4\npicture 1: 400x4, 1 run\n")
+  })
+}
+
+test "runs that don't cover their picture are damage, even under a good checksum" with scenarios {
+  damage = refusal(2, "rom: a picture's runs cover more or fewer blocks than it has")
+  width = each(1024, 1029)
+  with_runs(() => {
+    expect run_command("pack strip.bmp -s 200 --runs -o rom {plain_blocks}").exit_code == 0
+    var body = read_file_bytes("rom") else panic("it was just packed")
+    body.truncate(body.size - 4)
+    body.store_le16(14 + 3 * 48 + 8, u16(width))
+    write_file("rom", concat([body, crc.crc32(0, body).le_bytes()]))
+    expect run_command("draw rom 0 -o out.bmp") == damage
+    expect read_file_bytes("out.bmp") is none
+    expect run_command("info rom") == damage
+  })
+}

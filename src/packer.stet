@@ -1,7 +1,7 @@
 // Fits artwork into a given space: chooses a style, trains a codebook for it, and checks the
 // result.
 
-part proofs/packer
+part runs, proofs/packer
 
 import parallel
 import ./blocks { Artwork, Block, Rectangle }
@@ -32,7 +32,12 @@ const shift_ladders = [
 ]
 
 // What the packer may choose among.
-pub data Choices { side: Side? = none, may_flip: Bool = true, may_shift: Bool = true }
+pub data Choices {
+  side: Side? = none,
+  may_flip: Bool = true,
+  may_shift: Bool = true,
+  may_use_runs: Bool = false,
+}
 
 pub data TooSmall { needed: Int }
 
@@ -47,6 +52,9 @@ type Plan { style: Style, logo_entries: List<List<u8>>, limit: EntryCount }
 
 type Draft { style: Style, coding: Coding, error: Int }
 
+// A finished file, and its sum of squared differences over all the pictures.
+type Candidate { file: List<u8>, error: Int }
+
 pub fn pack(artwork: [Artwork], space: Size, choices: Choices = Choices {}) -> Packed fails TooSmall
     uses nothing {
   require 1 <= artwork.size <= 65_535
@@ -57,7 +65,7 @@ pub fn pack(artwork: [Artwork], space: Size, choices: Choices = Choices {}) -> P
     space < too_small.needed and is_modest(too_small.needed, artwork, choices)
   }
 
-  file = packed_file(artwork, space, choices)
+  file = best_candidate(artwork, space, choices).file
 
   // The proof doesn't rest on these. They're a last defense, since flash is hard to take back.
   if file.size > space { panic("the packed file is larger than was planned") }
@@ -105,8 +113,19 @@ pub proof fn logo_comes_back(
   prove promises.is_logo_block(artwork[number], 8, x / 8, y / 8)
 }
 
-fn packed_file(artwork: [Artwork], space: Size, choices: Choices) -> List<u8> fails TooSmall {
-  claim if succeeds { promises.are_kept(result, artwork, space) }
+fn best_candidate(artwork: [Artwork], space: Size, choices: Choices) -> Candidate fails TooSmall {
+  claim if succeeds { promises.are_kept(result.file, artwork, space) }
+  claim if fails too_small {
+    space < too_small.needed and is_modest(too_small.needed, artwork, choices)
+  }
+
+  if choices.may_use_runs { return best_with_runs(artwork, space, choices) }
+  best_draft(artwork, space, choices).encoded(artwork, may_use_runs: false)
+}
+
+// Returns the best draft that fits without runs.
+fn best_draft(artwork: [Artwork], space: Size, choices: Choices) -> Draft fails TooSmall {
+  claim if succeeds { result.is_good(artwork, space) }
   claim if fails too_small {
     space < too_small.needed and is_modest(too_small.needed, artwork, choices)
   }
@@ -143,12 +162,19 @@ fn packed_file(artwork: [Artwork], space: Size, choices: Choices) -> List<u8> fa
     drafts.push(found)
   }
 
-  best = drafts.min_by(
+  drafts.min_by(
     each => (each.error, encoder.file_size(each.style, each.coding.entries.size, pictures))
   ) else fail TooSmall { needed }
-  file = encoder.encode(best.style, best.coding.entries, pictures, best.coding.codes)
-  proof promises_follow(file, best, artwork, space)
-  file
+}
+
+fn Draft.encoded(self, artwork: [Artwork], may_use_runs: Bool) -> Candidate {
+  proved require @suits(artwork)
+  claim promises.are_kept(result.file, artwork, result.file.size)
+
+  pictures = artwork.map(art => art.dimensions())
+  file = encoder.encode(@style, @coding.entries, pictures, @coding.codes, may_use_runs)
+  proof promises_follow(file, self, artwork)
+  Candidate { file, error: @error }
 }
 
 fn styles(side: Side, choices: Choices) -> List<Style> {

@@ -21,8 +21,12 @@ spec fn Draft.is_good(self, artwork: [Artwork], space: Int) -> Bool {
     encoder.planned_size(@style, count, pictures) <= space
   } else {
     true
-  })
-    and @coding.uses_every_entry()
+  }) and @suits(artwork)
+}
+
+spec fn Draft.suits(self, artwork: [Artwork]) -> Bool {
+  pictures = artwork.map(art => art.dimensions())
+  @coding.uses_every_entry()
     and @coding.codes.size == meaning.first_place(pictures, @style.side, artwork.size)
     and every number, art in artwork {
       @suits_art(meaning.first_place(pictures, @style.side, number), art)
@@ -83,14 +87,13 @@ proof fn art_is_suited(found: Draft, all: blocks.Blocks, first: Int, art: Artwor
   claim found.suits_art(first, art)
 }
 
-proof fn promises_follow(file: [u8], best: Draft, artwork: [Artwork], space: Int) {
+proof fn promises_follow(file: [u8], best: Draft, artwork: [Artwork]) {
   spec pictures = artwork.map(art => art.dimensions())
 
-  require best.is_good(artwork, space), 1 <= best.coding.entries.size <= 0xffff_ffff
+  require best.suits(artwork), 1 <= best.coding.entries.size <= 0xffff_ffff
   require encoder.holds(file, best.style, best.coding.entries, pictures, best.coding.codes)
-  require file.size == encoder.planned_size(best.style, best.coding.entries.size, pictures)
 
-  claim promises.are_kept(file, artwork, space)
+  claim promises.are_kept(file, artwork, file.size)
 
   prove every number, art in artwork { is_faithful(meaning.stored(file, number), art) } by {
     picture_follows(
