@@ -236,3 +236,50 @@ test "the last check notices one wrong pixel in a block of the logo, and no othe
   is_logo = (x < 4 and y < 4) or (x >= 4 and y >= 4)
   expect keeps_logo(file, [Artwork { picture: original }, marked]) == not is_logo
 }
+
+// Adds rows below a picture, of one gray with this many levels of grain.
+fn with_margin(art: Artwork, rows: Size, grain: Size = 1) -> Artwork {
+  var rng = random.new(1), pixels = copy art.picture.pixels
+  width = art.picture.width
+  for _ in 0..rows * width { pixels.push(0x010101 * u32(60 + rng.below(grain))) }
+  Artwork { picture: Picture { width, height: art.picture.height + rows, pixels }, logo: art.logo }
+}
+
+test "runs keep every promise, and never make things worse" (
+  first: Sketch,
+  second: Sketch,
+  choices: Choices,
+  spare: u8,
+  seed: u32,
+) {
+  set_time_limit(120s)
+  var artwork = artwork_from([first, second], seed)
+  artwork[0] = with_margin(artwork[0], 200)
+  (plain, runs) =
+    (Choices { ..choices, may_use_runs: false }, Choices { ..choices, may_use_runs: true })
+  needed = least_space(artwork, runs)
+  expect needed <= least_space(artwork, plain)
+  expect pack(artwork, needed - 1, runs) fails TooSmall { needed }
+
+  space = needed + Int(spare) * Int(spare) / 16
+  packed = pack(artwork, space, runs)
+  check_promises(artwork, space, packed)
+
+  without = pack(artwork, space, plain) catch _ { return }
+  expect (packed.errors.sum(), packed.file.size) <= (without.errors.sum(), without.file.size)
+}
+
+test "a refusal allows for an entry that turns a grainy background into one run" {
+  // The logo's two grays are equally far from the background's.
+  pixels = List.filled_by(64 * 4, i => u32(if i % 64 < 32 { 0x333333 } else { 0x474747 }))
+  logo = Rectangle { left: 0, top: 0, width: 64, height: 4 }
+  artwork = [
+    with_margin(
+      Artwork { picture: Picture { width: 64, height: 4, pixels }, logo: [logo] },
+      1000,
+      grain: 3,
+    ),
+  ]
+  choices = Choices { side: 4, may_flip: false, may_shift: false, may_use_runs: true }
+  expect least_space(artwork, choices) == 30 + 3 * 48 + 6
+}

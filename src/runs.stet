@@ -3,32 +3,27 @@
 
 part of packer
 
+// The logo's entries alone seldom make the smallest file, since a background that none of them
+// suits keeps changing from one to another. So the search for that also tries this many more.
+const extra_entries = [0, 1, 4, 16]
+
 // The artwork, cut into blocks of one side.
-type Sheet { side: Side, all: blocks.Blocks, logo_covers: List<(Style, List<List<u8>>)> }
+type Sheet { all: blocks.Blocks, samples: Samples, starts: List<Start> }
+
+type Samples = small(List<training.Sample<3>>) | large(List<training.Sample<12>>)
+
+// A style, and the entries that draw the logo in it.
+type Start { style: Style, logo_entries: List<List<u8>> }
 
 fn best_with_runs(artwork: [Artwork], space: Size, choices: Choices) -> Candidate fails TooSmall {
   sheets = sheets_of(artwork, choices)
 
-  // This alone decides whether the space is accepted, and the rest only looks for a better file.
-  // The smallest file doesn't depend on the space, so every space that holds it is accepted.
+  // This alone decides whether the space is accepted. The rest only looks for a better file.
   var best = best_draft(artwork, space, choices).encoded(artwork, may_use_runs: true) catch plain {
-    smallest = smallest_file(artwork, sheets)
-    if smallest.file.size > space {
-      fail TooSmall { needed: min(plain.needed, smallest.file.size) }
-    }
-
-    smallest
+    small_file(artwork, sheets, space, plain.needed)
   }
 
-  for sheet in sheets {
-    most = if best.error == 0 { best.file.size } else { space }
-    for found in parallel.map(
-      sheet.logo_covers,
-      cover => sheet.exact_file(artwork, cover.0, most),
-    ) {
-      if found is some(candidate) { best.improve(candidate, space) }
-    }
-  }
+  for sheet in sheets { sheet.try_exact(edit best, artwork, space) }
 
   best
 }
@@ -39,53 +34,86 @@ fn Candidate.improve(edit self, other: Candidate, space: Size) {
   }
 }
 
+// Large blocks come first. They're quicker to try, and what they achieve cuts the other search
+// short.
 fn sheets_of(artwork: [Artwork], choices: Choices) -> List<Sheet> {
-  [Side(8), Side(4)].filter(side => side == (choices.side else side)).map(side => {
-    all = blocks.cut(artwork, side)
-    Sheet { side, logo_covers: logo_covers(all.distinct, styles(side, choices)), all }
-  })
+  [Side(8), Side(4)]
+    .filter(side => side == (choices.side else side))
+    .map(side => Sheet(artwork, side, choices))
 }
 
-fn smallest_file(artwork: [Artwork], sheets: [Sheet]) -> Candidate {
-  sheets
-      .flat_map(
-        sheet => parallel.map(
-          sheet.logo_covers,
-          cover => sheet.smallest_file(artwork, cover.0, cover.1),
-        )
-      )
-      .min_by(candidate => candidate.file.size)
-    else panic("there's at least one style")
-}
-
-fn Sheet.smallest_file(
-  self,
-  artwork: [Artwork],
-  style: Style,
-  logo_entries: [List<u8>],
-) -> Candidate {
-  entries = if logo_entries.is_empty() {
-    [List.filled(style.entry_size(), u8(128))]
+fn Sheet.new(artwork: [Artwork], side: Side, choices: Choices) -> Sheet {
+  all = blocks.cut(artwork, side)
+  samples: Samples = if side == 4 {
+    :small(training.samples_of<3>(all.distinct))
   } else {
-    copy logo_entries
+    :large(training.samples_of<12>(all.distinct))
   }
 
-  fewest = @measure(artwork, style, entries)
-  lossless_file = @exact_file(artwork, style, fewest.file.size) else return fewest
-  if lossless_file.file.size < fewest.file.size { lossless_file } else { fewest }
+  starts = logo_covers(all.distinct, styles(side, choices))
+    .map(((style, logo_entries)) => Start { style, logo_entries })
+  Sheet { all, samples, starts }
 }
 
-// Returns a file that draws everything exactly, unless its entries alone would pass `most` bytes.
-fn Sheet.exact_file(self, artwork: [Artwork], style: Style, most: Size) -> Candidate? {
-  @measure(
-    artwork,
-    style,
-    try exact.cover(@all.distinct, style, most / style.entry_size(), _ => true),
-  )
+// This is for a space that's too small without runs. The files that it tries don't depend on the
+// space, so the size that a refusal gives is accepted, and so is every larger one.
+fn small_file(artwork: [Artwork], sheets: [Sheet], space: Size, plain_size: Int) -> Candidate
+    fails TooSmall {
+  var needed = plain_size
+  for sheet in sheets {
+    for extra in extra_entries {
+      starts = sheet.starts.filter(
+        start => (start.logo_entries.size + extra) * start.style.entry_size() < needed
+      )
+      for found in parallel.map(starts, start => sheet.trained_file(artwork, start, extra)) {
+        if found.file.size <= space { return found }
+        needed = min(needed, found.file.size)
+      }
+    }
+
+    for found in sheet.exact_files(artwork, needed) {
+      if found.file.size <= space { return found }
+      needed = min(needed, found.file.size)
+    }
+  }
+
+  fail TooSmall { needed }
 }
 
-fn Sheet.measure(self, artwork: [Artwork], style: Style, entries: [List<u8>]) -> Candidate {
-  (coded, error) = if @side == 4 {
+fn Sheet.try_exact(self, edit best: Candidate, artwork: [Artwork], space: Size) {
+  for found in @exact_files(artwork, if best.error == 0 { best.file.size } else { space }) {
+    best.improve(found, space)
+  }
+}
+
+// Draws everything exactly, in each style whose entries for that take at most so many bytes.
+fn Sheet.exact_files(self, artwork: [Artwork], bytes: Size) -> List<Candidate> {
+  found = parallel.map(@starts, start => {
+    exact
+      .cover(@all.distinct, start.style, bytes / start.style.entry_size(), _ => true)
+      .map(entries => @file_with(artwork, start.style, entries))
+  })
+
+  found.filter_map(candidate => candidate)
+}
+
+// Grows this many entries beyond the logo's, or one if there would be none.
+fn Sheet.trained_file(self, artwork: [Artwork], start: Start, extra: Size) -> Candidate {
+  limit = max(start.logo_entries.size + extra, 1)
+  entries = match @samples {
+    :small(samples) => start.train(samples, limit)
+    :large(samples) => start.train(samples, limit)
+  }
+
+  @file_with(artwork, start.style, entries)
+}
+
+fn Start.train<rows>(self, samples: [training.Sample<rows>], limit: Size) -> List<List<u8>> {
+  training.grow(samples, @logo_entries, limit, @style).entries
+}
+
+fn Sheet.file_with(self, artwork: [Artwork], style: Style, entries: [List<u8>]) -> Candidate {
+  (coded, error) = if style.side == 4 {
     coding.assign<3>(@all, entries, style)
   } else {
     coding.assign<12>(@all, entries, style)
