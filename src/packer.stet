@@ -14,6 +14,7 @@ import ./format { Code, Dimensions, EntryCount, Side, Style }
 import ./meaning { Stored }
 import ./picture { Picture }
 import ./promises
+import ./sizing
 import ./training { Codebook }
 
 // The shifts that are tried, as bits and the levels in a step. Fine steps suit smooth backgrounds,

@@ -283,3 +283,26 @@ test "a refusal allows for an entry that turns a grainy background into one run"
   choices = Choices { side: 4, may_flip: false, may_shift: false, may_use_runs: true }
   expect least_space(artwork, choices) == 30 + 3 * 48 + 6
 }
+
+test "the bytes that runs save go to more entries" {
+  sketch = Sketch { width: 18, height: 18, has_logo: each(false, true) }
+  artwork = [with_margin(artwork_from([sketch], 1)[0], 1000)]
+  without = pack(artwork, 900, Choices { side: 4 })
+  packed = pack(artwork, 900, Choices { side: 4, may_use_runs: true })
+  check_promises(artwork, 900, packed)
+  expect decoder.open(packed.file).entry_count >= 2 * decoder.open(without.file).entry_count
+  expect packed.errors[0] < without.errors[0] and packed.file.size > 900 - 48
+}
+
+test "with runs and room to spare, the file is exact, and is found in just its own size too" {
+  artwork = [
+    with_margin(
+      artwork_from([Sketch { width: 18, height: 13, has_logo: true }], each(1, 2, 3))[0],
+      300,
+    ),
+  ]
+  choices = Choices { may_use_runs: true }
+  file = pack(artwork, 1 << 56, choices).file
+  expect unpack(file, 0) == artwork[0].picture and file.size < pack(artwork, 1 << 56).file.size
+  expect pack(artwork, file.size, choices).file == file
+}

@@ -5,7 +5,11 @@ part of packer
 
 // The logo's entries alone seldom make the smallest file, since a background that none of them
 // suits keeps changing from one to another. So the search for that also tries this many more.
-const extra_entries = [0, 1, 4, 16]
+const extra_entries = [0, 1, 4, few_entries]
+const few_entries = 16
+
+// Refining a codebook seldom divides its error by more than this.
+const best_gain = 2
 
 // The artwork, cut into blocks of one side.
 type Sheet { all: blocks.Blocks, samples: Samples, starts: List<Start> }
@@ -14,6 +18,17 @@ type Samples = small(List<training.Sample<3>>) | large(List<training.Sample<12>>
 
 // A style, and the entries that draw the logo in it.
 type Start { style: Style, logo_entries: List<List<u8>> }
+
+// How the styles of one side have done so far.
+type Race {
+  error_to_beat: Int,
+  leader: Leader? = none,
+  has_fit: Bool = false,
+  has_loser: Bool = false,
+}
+
+// The position of a style among a sheet's starts, and a number of entries that fits with it.
+type Leader { start: Size, count: Size }
 
 fn best_with_runs(artwork: [Artwork], space: Size, choices: Choices) -> Candidate fails TooSmall {
   sheets = sheets_of(artwork, choices)
@@ -24,6 +39,7 @@ fn best_with_runs(artwork: [Artwork], space: Size, choices: Choices) -> Candidat
   }
 
   for sheet in sheets { sheet.try_exact(edit best, artwork, space) }
+  for sheet in sheets { sheet.try_trained(edit best, artwork, space) }
 
   best
 }
@@ -65,7 +81,10 @@ fn small_file(artwork: [Artwork], sheets: [Sheet], space: Size, plain_size: Int)
       starts = sheet.starts.filter(
         start => (start.logo_entries.size + extra) * start.style.entry_size() < needed
       )
-      for found in parallel.map(starts, start => sheet.trained_file(artwork, start, extra)) {
+      for found in parallel.map(
+        starts,
+        start => sheet.trained_file(artwork, start, start.count_with(extra)),
+      ) {
         if found.file.size <= space { return found }
         needed = min(needed, found.file.size)
       }
@@ -97,19 +116,115 @@ fn Sheet.exact_files(self, artwork: [Artwork], bytes: Size) -> List<Candidate> {
   found.filter_map(candidate => candidate)
 }
 
-// Grows this many entries beyond the logo's, or one if there would be none.
-fn Sheet.trained_file(self, artwork: [Artwork], start: Start, extra: Size) -> Candidate {
-  limit = max(start.logo_entries.size + extra, 1)
+// Fills the space with a refined codebook, in the style that does best unrefined.
+fn Sheet.try_trained(self, edit best: Candidate, artwork: [Artwork], space: Size) {
+  leader = @choose_style(edit best, artwork, space) else return
+  start = @starts[leader.start]
+
+  // Refining changes the runs, so the number of entries has to be found again.
+  var next = start.search(space, leader.count)
+  while next is some(search) and best.error > 0 {
+    found = @trained_file(artwork, start, search.count, is_refined: true)
+    best.improve(found, space)
+    next = search.after(found.file.size)
+  }
+}
+
+// Returns the style that does best unrefined, unless refining is unlikely to make it beat `best`.
+fn Sheet.choose_style(self, edit best: Candidate, artwork: [Artwork], space: Size) -> Leader? {
+  var race = Race { error_to_beat: best_gain * best.error }
+
+  // The styles with no shifts and with every shift go first. The others lie between them in size
+  // and in error, so if all of those were too large and too poor, the others would be too.
+  @run_heat(edit race, edit best, artwork, space, style => style.shift_bits is 0 | 8)
+  if race.has_fit or not race.has_loser {
+    @run_heat(edit race, edit best, artwork, space, style => style.shift_bits is 1..=7)
+  }
+
+  race.leader
+}
+
+// Searches some of the styles side by side, and drops each once it can't win.
+fn Sheet.run_heat(
+  self,
+  edit race: Race,
+  edit best: Candidate,
+  artwork: [Artwork],
+  space: Size,
+  is_entered: fn(Style) -> Bool,
+) {
+  pictures = artwork.map(art => art.dimensions())
+  var searches = List<(Size, sizing.Search)>()
+  for number, start in @starts {
+    if not is_entered(start.style) { continue }
+    likely = race.leader?.count else encoder.most_entries(start.style, pictures, space) else 0
+    searches.push(
+      (number, start.search(space, max(likely, start.count_with(few_entries))) else continue)
+    )
+  }
+
+  while not searches.is_empty() and best.error > 0 {
+    tries = parallel.map(
+      searches,
+      ((number, search)) => @trained_file(artwork, @starts[number], search.count),
+    )
+    for i, found in tries {
+      best.improve(found, space)
+      if found.file.size <= space {
+        race.record_fit(searches[i].0, searches[i].1.count, found.error)
+      }
+    }
+
+    var remaining = List<(Size, sizing.Search)>()
+    for i, (number, search) in searches {
+      // A file that's too large would only get worse with fewer entries.
+      if tries[i].file.size > space and tries[i].error >= race.error_to_beat {
+        race.has_loser = true
+      } else if search.after(tries[i].file.size) is some(next) {
+        remaining.push((number, next))
+      }
+    }
+
+    searches = remaining
+  }
+}
+
+fn Race.record_fit(edit self, start: Size, count: Size, error: Int) {
+  @has_fit = true
+  if error < @error_to_beat { (@leader, @error_to_beat) = (Leader { start, count }, error) }
+}
+
+// A file has at least one entry, even if there's no logo.
+fn Start.count_with(self, extra: Size) -> Size { max(@logo_entries.size + extra, 1) }
+
+fn Start.search(self, space: Size, first: Size) -> sizing.Search? {
+  sizing.begin(space, @style.entry_size(), @count_with(0), first)
+}
+
+fn Sheet.trained_file(
+  self,
+  artwork: [Artwork],
+  start: Start,
+  limit: Size,
+  is_refined: Bool = false,
+) -> Candidate {
   entries = match @samples {
-    :small(samples) => start.train(samples, limit)
-    :large(samples) => start.train(samples, limit)
+    :small(samples) => start.train(samples, limit, is_refined)
+    :large(samples) => start.train(samples, limit, is_refined)
   }
 
   @file_with(artwork, start.style, entries)
 }
 
-fn Start.train<rows>(self, samples: [training.Sample<rows>], limit: Size) -> List<List<u8>> {
-  training.grow(samples, @logo_entries, limit, @style).entries
+fn Start.train<rows>(
+  self,
+  samples: [training.Sample<rows>],
+  limit: Size,
+  is_refined: Bool,
+) -> List<List<u8>> {
+  if limit == @logo_entries.size { return copy @logo_entries }
+  grown = training.grow(samples, @logo_entries, limit, @style)
+  if is_refined { training.refine(samples, grown, limit, @style).entries } else { grown.entries }
 }
 
 fn Sheet.file_with(self, artwork: [Artwork], style: Style, entries: [List<u8>]) -> Candidate {
