@@ -30,6 +30,25 @@ pub spec fn Coding.suits_block(self, code: Code, block: Block, style: Style) -> 
     }
 }
 
+// The sum of squared differences over the first places.
+pub spec fn Coding.error_before(self, all: Blocks, style: Style, end: Int) -> Int {
+  decreases end
+
+  if end <= 0 {
+    0
+  } else {
+    @error_before(all, style, end - 1) + @error_at(all, style, end - 1)
+  }
+}
+
+pub spec fn Coding.error_at(self, all: Blocks, style: Style, at: Int) -> Int {
+  code = @codes.get(at) else return 0
+  entry = @entries.get(code.entry) else return 0
+  number = all.order.get(at) else return 0
+  block = all.distinct.get(number) else return 0
+  closeness.error(block.patch(), entry, style, code.flip, code.steps)
+}
+
 pub spec fn can_draw_logo(entries: [List<u8>], style: Style, distinct: [Block]) -> Bool {
   every block in distinct {
     if block.is_logo { closeness.can_show(entries, style, block.patch()) }
@@ -41,6 +60,7 @@ pub spec fn can_draw_logo(entries: [List<u8>], style: Style, distinct: [Block]) 
 pub fn assign<rows>(all: Blocks, entries: [List<u8>], style: Style) -> (Coding, Int) {
   claim result.0.entries.size <= entries.size and result.0.uses_every_entry()
   claim if can_draw_logo(entries, style, all.distinct) { result.0.suits(all, style) }
+  claim result.1 == result.0.error_before(all, style, all.order.size)
 
   index = search.index(entries.map(entry => folded.fold<rows>(entry)), style)
   prove index.codebook() == entries
@@ -59,12 +79,21 @@ pub fn assign<rows>(all: Blocks, entries: [List<u8>], style: Style) -> (Coding, 
     }
   }
 
-  (coding, all.order.sum(number => Int(matches[number].fit.error)))
+  var error = 0
+  for i, number in all.order {
+    invariant error == coding.error_before(all, style, i)
+
+    error += Int(matches[number].fit.error)
+    prove matches[number].fit.error == coding.error_at(all, style, i)
+  }
+
+  (coding, error)
 }
 
 fn closest<rows>(block: Block, index: Index<rows>, entries: [List<u8>]) -> Match {
   claim if index.codebook() == entries {
     closeness.is_closest(block.patch(), entries, index.style, result.code())
+      and search.is_true_match(result, block.patch(), entries, index.style)
   }
 
   if block.is_whole(index.style.side) {

@@ -114,8 +114,29 @@ pub proof fn logo_comes_back(
   prove promises.is_logo_block(artwork[number], 8, x / 8, y / 8)
 }
 
+// Any space that's accepted without runs is accepted with them. The pictures are then no further
+// from the originals, and if they're just as far, the file is no larger.
+pub proof fn runs_are_never_worse(artwork: [Artwork], space: Size, choices: Choices) {
+  spec with_runs = Choices { ..choices, may_use_runs: true }
+
+  require 1 <= artwork.size <= 65_535, not choices.may_use_runs
+
+  claim if pack(artwork, space, with_runs) fails _ { not (pack(artwork, space, choices) returns _) }
+  claim if pack(artwork, space, choices) returns plain
+      and pack(artwork, space, with_runs) returns packed {
+    promises.is_no_worse(packed.file, plain.file, artwork)
+  }
+
+  prove identical(Choices { ..with_runs, may_use_runs: false }, choices)
+  prove if pack(artwork, space, choices) returns plain {
+    best_draft(artwork, space, choices) returns _
+      and promises.total_error(plain.file, artwork) == best_draft(artwork, space, choices).error
+      and plain.file.size == best_draft(artwork, space, choices).planned_size(artwork)
+  }
+}
+
 fn best_candidate(artwork: [Artwork], space: Size, choices: Choices) -> Candidate fails TooSmall {
-  claim if succeeds { promises.are_kept(result.file, artwork, space) }
+  claim if succeeds { result.is_sound(artwork) and result.file.size <= space }
   claim if fails too_small {
     space < too_small.needed and is_modest(too_small.needed, artwork, choices)
   }
@@ -170,11 +191,14 @@ fn best_draft(artwork: [Artwork], space: Size, choices: Choices) -> Draft fails 
 
 fn Draft.encoded(self, artwork: [Artwork], may_use_runs: Bool) -> Candidate {
   proved require @suits(artwork)
-  claim promises.are_kept(result.file, artwork, result.file.size)
+  claim result.is_sound(artwork) and result.error == @error
+  claim result.file.size <= @planned_size(artwork)
+  claim may_use_runs or result.file.size == @planned_size(artwork)
 
   pictures = artwork.map(art => art.dimensions())
   file = encoder.encode(@style, @coding.entries, pictures, @coding.codes, may_use_runs)
   proof promises_follow(file, self, artwork)
+  proof error_follows(file, self, artwork, artwork.size)
   Candidate { file, error: @error }
 }
 
@@ -215,6 +239,7 @@ fn logo_covers(all: [Block], tried: [Style]) -> List<(Style, List<List<u8>>)> {
 fn draft<rows>(all: blocks.Blocks, plans: [Plan], pictures: [Dimensions]) -> Draft {
   proved require every plan in plans { plan.draws_logo(all.distinct) }
   claim result.coding.uses_every_entry() and result.coding.suits(all, result.style)
+  claim result.error == result.coding.error_before(all, result.style, all.order.size)
   claim any plan in plans { plan.allows(result.style, result.coding.entries) }
 
   (style, entries) = lossless(all.distinct, plans, pictures) else trained<rows>(all.distinct, plans)

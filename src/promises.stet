@@ -71,6 +71,23 @@ pub spec fn error_at(stored: Stored, image: Picture, place: Int) -> Int {
   )
 }
 
+// Whether a file has less error than another, or has the same and is no larger.
+pub spec fn is_no_worse(file: [u8], other: [u8], artwork: [Artwork]) -> Bool {
+  (error, others) = (total_error(file, artwork), total_error(other, artwork))
+  error < others or (error == others and file.size <= other.size)
+}
+
+// The sum of squared differences over all the pictures.
+pub spec fn total_error(file: [u8], artwork: [Artwork]) -> Int {
+  range_list(0, artwork.size)
+    .sum(number => picture_error(meaning.stored(file, number), artwork[number]))
+}
+
+pub spec fn picture_error(stored: Stored, art: Artwork) -> Int {
+  range_list(0, art.dimensions().block_count(stored.style.side))
+    .sum(place => error_at(stored, art.picture, place))
+}
+
 // Each of the file's entries is named by some block of some picture.
 pub spec fn uses_every_entry(file: [u8]) -> Bool {
   every index in 0..meaning.entry_count_of(file) {

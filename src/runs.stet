@@ -31,15 +31,36 @@ type Race {
 type Leader { start: Size, count: Size }
 
 fn best_with_runs(artwork: [Artwork], space: Size, choices: Choices) -> Candidate fails TooSmall {
+  spec without = Choices { ..choices, may_use_runs: false }
+  claim if succeeds { result.is_sound(artwork) and result.file.size <= space }
+  claim if fails too_small {
+    space < too_small.needed and is_modest(too_small.needed, artwork, choices)
+  }
+
+  claim if best_draft(artwork, space, without) returns plain {
+    succeeds and result.is_as_good_as(plain.error, plain.planned_size(artwork))
+  }
+
   sheets = sheets_of(artwork, choices)
 
   // This alone decides whether the space is accepted. The rest only looks for a better file.
-  var best = best_draft(artwork, space, choices).encoded(artwork, may_use_runs: true) catch plain {
+  var best = best_draft(artwork, space, Choices { ..choices, may_use_runs: false })
+      .encoded(artwork, may_use_runs: true) catch plain {
     small_file(artwork, sheets, space, plain.needed)
   }
 
-  for sheet in sheets { sheet.try_exact(edit best, artwork, space) }
-  for sheet in sheets { sheet.try_trained(edit best, artwork, space) }
+  spec first = best
+  for sheet in sheets {
+    invariant best.improves_on(first, artwork, space)
+
+    sheet.try_exact(edit best, artwork, space)
+  }
+
+  for sheet in sheets {
+    invariant best.improves_on(first, artwork, space)
+
+    sheet.try_trained(edit best, artwork, space)
+  }
 
   best
 }
@@ -53,12 +74,16 @@ fn Candidate.improve(edit self, other: Candidate, space: Size) {
 // Large blocks come first. They're quicker to try, and what they achieve cuts the other search
 // short.
 fn sheets_of(artwork: [Artwork], choices: Choices) -> List<Sheet> {
+  claim every sheet in result { sheet.is_of(artwork) }
+
   [Side(8), Side(4)]
     .filter(side => side == (choices.side else side))
     .map(side => Sheet(artwork, side, choices))
 }
 
 fn Sheet.new(artwork: [Artwork], side: Side, choices: Choices) -> Sheet {
+  claim result.is_of(artwork)
+
   all = blocks.cut(artwork, side)
   samples: Samples = if side == 4 {
     :small(training.samples_of<3>(all.distinct))
@@ -75,6 +100,10 @@ fn Sheet.new(artwork: [Artwork], side: Side, choices: Choices) -> Sheet {
 // space, so the size that a refusal gives is accepted, and so is every larger one.
 fn small_file(artwork: [Artwork], sheets: [Sheet], space: Size, plain_size: Int) -> Candidate
     fails TooSmall {
+  proved require space < plain_size, every sheet in sheets { sheet.is_of(artwork) }
+  claim if succeeds { result.is_sound(artwork) and result.file.size <= space }
+  claim if fails too_small { space < too_small.needed <= plain_size }
+
   var needed = plain_size
   for sheet in sheets {
     for extra in extra_entries {
@@ -100,30 +129,47 @@ fn small_file(artwork: [Artwork], sheets: [Sheet], space: Size, plain_size: Int)
 }
 
 fn Sheet.try_exact(self, edit best: Candidate, artwork: [Artwork], space: Size) {
+  proved require @is_of(artwork)
+  claim best.improves_on(old best, artwork, space)
+
   for found in @exact_files(artwork, if best.error == 0 { best.file.size } else { space }) {
+    invariant best.improves_on(old best, artwork, space)
+
     best.improve(found, space)
   }
 }
 
 // Draws everything exactly, in each style whose entries for that take at most so many bytes.
 fn Sheet.exact_files(self, artwork: [Artwork], bytes: Size) -> List<Candidate> {
-  found = parallel.map(@starts, start => {
-    exact
-      .cover(@all.distinct, start.style, bytes / start.style.entry_size(), _ => true)
-      .map(entries => @file_with(artwork, start.style, entries))
-  })
+  proved require @is_of(artwork)
+  claim every candidate in result { candidate.is_sound(artwork) }
 
-  found.filter_map(candidate => candidate)
+  parallel
+    .map(@starts, start => @exact_file(artwork, start.style, bytes))
+    .filter_map(found => found)
+}
+
+fn Sheet.exact_file(self, artwork: [Artwork], style: Style, bytes: Size) -> Candidate? {
+  proved require @all.are_cut_from(artwork, style.side)
+  claim if result is some(found) { found.is_sound(artwork) }
+
+  entries = try exact.cover(@all.distinct, style, bytes / style.entry_size(), _ => true)
+  @file_with(artwork, style, entries)
 }
 
 // Fills the space with a refined codebook, in the style that does best unrefined.
 fn Sheet.try_trained(self, edit best: Candidate, artwork: [Artwork], space: Size) {
+  proved require @is_of(artwork)
+  claim best.improves_on(old best, artwork, space)
+
   leader = @choose_style(edit best, artwork, space) else return
   start = @starts[leader.start]
 
   // Refining changes the runs, so the number of entries has to be found again.
   var next = start.search(space, leader.count)
   while next is some(search) and best.error > 0 {
+    invariant best.improves_on(old best, artwork, space)
+
     found = @trained_file(artwork, start, search.count, is_refined: true)
     best.improve(found, space)
     next = search.after(found.file.size)
@@ -132,6 +178,9 @@ fn Sheet.try_trained(self, edit best: Candidate, artwork: [Artwork], space: Size
 
 // Returns the style that does best unrefined, unless refining is unlikely to make it beat `best`.
 fn Sheet.choose_style(self, edit best: Candidate, artwork: [Artwork], space: Size) -> Leader? {
+  proved require @is_of(artwork)
+  claim best.improves_on(old best, artwork, space)
+
   var race = Race { error_to_beat: best_gain * best.error }
 
   // The styles with no shifts and with every shift go first. The others lie between them in size
@@ -153,6 +202,9 @@ fn Sheet.run_heat(
   space: Size,
   is_entered: fn(Style) -> Bool,
 ) {
+  proved require @is_of(artwork)
+  claim best.improves_on(old best, artwork, space)
+
   pictures = artwork.map(art => art.dimensions())
   var searches = List<(Size, sizing.Search)>()
   for number, start in @starts {
@@ -164,11 +216,15 @@ fn Sheet.run_heat(
   }
 
   while not searches.is_empty() and best.error > 0 {
+    invariant best.improves_on(old best, artwork, space)
+
     tries = parallel.map(
       searches,
       ((number, search)) => @trained_file(artwork, @starts[number], search.count),
     )
     for i, found in tries {
+      invariant best.improves_on(old best, artwork, space)
+
       best.improve(found, space)
       if found.file.size <= space {
         race.record_fit(searches[i].0, searches[i].1.count, found.error)
@@ -208,11 +264,15 @@ fn Sheet.trained_file(
   limit: Size,
   is_refined: Bool = false,
 ) -> Candidate {
+  proved require start.suits(@all, artwork)
+  claim result.is_sound(artwork)
+
   entries = match @samples {
     :small(samples) => start.train(samples, limit, is_refined)
     :large(samples) => start.train(samples, limit, is_refined)
   }
 
+  prove start.logo_entries.is_prefix_of(entries)
   @file_with(artwork, start.style, entries)
 }
 
@@ -222,17 +282,25 @@ fn Start.train<rows>(
   limit: Size,
   is_refined: Bool,
 ) -> List<List<u8>> {
+  claim @logo_entries.is_prefix_of(result)
+
   if limit == @logo_entries.size { return copy @logo_entries }
   grown = training.grow(samples, @logo_entries, limit, @style)
   if is_refined { training.refine(samples, grown, limit, @style).entries } else { grown.entries }
 }
 
 fn Sheet.file_with(self, artwork: [Artwork], style: Style, entries: [List<u8>]) -> Candidate {
+  proved require @all.are_cut_from(artwork, style.side)
+  proved require coding.can_draw_logo(entries, style, @all.distinct)
+  claim result.is_sound(artwork)
+
   (coded, error) = if style.side == 4 {
     coding.assign<3>(@all, entries, style)
   } else {
     coding.assign<12>(@all, entries, style)
   }
 
-  Draft { style, coding: coded, error }.encoded(artwork, may_use_runs: true)
+  found = Draft { style, coding: coded, error }
+  proof draft_suits(found, @all, artwork)
+  found.encoded(artwork, may_use_runs: true)
 }

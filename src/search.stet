@@ -40,7 +40,7 @@ pub data Match { entry: u32, fit: Fit }
 pub fn Match.code(self) -> Code { Code { entry: @entry, flip: @fit.flip, steps: @fit.steps } }
 
 // Whether a match can be drawn, and has the error that it says.
-spec fn is_true_match(found: Match, wanted: Patch, entries: [List<u8>], style: Style) -> Bool {
+pub spec fn is_true_match(found: Match, wanted: Patch, entries: [List<u8>], style: Style) -> Bool {
   found.entry < entries.size and folded.is_true_fit(found.fit, wanted, entries[found.entry], style)
 }
 
@@ -215,6 +215,7 @@ inline fn Tile.set_lane<rows>(edit self, lane: Int, entry: Folded<rows>, style: 
 // This is for a block that's wholly inside its picture.
 pub simd fn Index.closest<rows>(self, block: Folded<rows>) -> Match {
   claim closeness.is_closest(block.patch(), @codebook(), @style, result.code())
+  claim is_true_match(result, block.patch(), @codebook(), @style)
 
   best = @closest_entry(block)
   entry = @entries[best]
@@ -414,6 +415,7 @@ pub simd fn closest_at_edge(block: Block, entries: [List<u8>], style: Style) -> 
   require not entries.is_empty(), block.has_side(style.side)
   spec wanted = block.patch()
   claim closeness.is_closest(wanted, entries, style, result.code())
+  claim is_true_match(result, wanted, entries, style)
 
   // A flip undoes itself, so the block can be flipped once in place of every entry.
   shown = List.filled_by(

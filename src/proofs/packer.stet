@@ -14,14 +14,40 @@ spec fn Plan.allows(self, style: Style, entries: [List<u8>]) -> Bool {
   @style == style and entries.size <= @limit
 }
 
-spec fn Draft.is_good(self, artwork: [Artwork], space: Int) -> Bool {
+spec fn Start.suits(self, all: blocks.Blocks, artwork: [Artwork]) -> Bool {
+  all.are_cut_from(artwork, @style.side)
+    and coding.can_draw_logo(@logo_entries, @style, all.distinct)
+}
+
+spec fn Sheet.is_of(self, artwork: [Artwork]) -> Bool {
+  every start in @starts { start.suits(@all, artwork) }
+}
+
+// Whether the file keeps the promises in any space that holds it, and has the error that it says.
+spec fn Candidate.is_sound(self, artwork: [Artwork]) -> Bool {
+  promises.are_kept(@file, artwork, @file.size) and @error == promises.total_error(@file, artwork)
+}
+
+spec fn Candidate.is_as_good_as(self, error: Int, size: Int) -> Bool {
+  @error < error or (@error == error and @file.size <= size)
+}
+
+spec fn Candidate.improves_on(self, other: Candidate, artwork: [Artwork], space: Int) -> Bool {
+  @is_as_good_as(other.error, other.file.size)
+    and if other.is_sound(artwork) and other.file.size <= space {
+      @is_sound(artwork) and @file.size <= space
+    }
+}
+
+// The size of the draft's file without runs, or 0 if it can't be written.
+spec fn Draft.planned_size(self, artwork: [Artwork]) -> Int {
   pictures = artwork.map(art => art.dimensions())
   count = @coding.entries.size
-  (if 1 <= count <= 0xffff_ffff {
-    encoder.planned_size(@style, count, pictures) <= space
-  } else {
-    true
-  }) and @suits(artwork)
+  if 1 <= count <= 0xffff_ffff { encoder.planned_size(@style, count, pictures) } else { 0 }
+}
+
+spec fn Draft.is_good(self, artwork: [Artwork], space: Size) -> Bool {
+  @planned_size(artwork) <= space and @suits(artwork)
 }
 
 spec fn Draft.suits(self, artwork: [Artwork]) -> Bool {
@@ -31,6 +57,30 @@ spec fn Draft.suits(self, artwork: [Artwork]) -> Bool {
     and every number, art in artwork {
       @suits_art(meaning.first_place(pictures, @style.side, number), art)
     }
+    and @error == @error_before(artwork, artwork.size)
+}
+
+// The sum of squared differences over the first pictures.
+spec fn Draft.error_before(self, artwork: [Artwork], count: Int) -> Int {
+  require count <= artwork.size
+  decreases count
+
+  if count <= 0 { return 0 }
+  art = artwork[count - 1]
+  first = meaning.first_place(artwork.map(each => each.dimensions()), @style.side, count - 1)
+  @error_before(artwork, count - 1)
+    + @error_in(first, art, art.dimensions().block_count(@style.side))
+}
+
+// The same, over the first places of one picture.
+spec fn Draft.error_in(self, first: Int, art: Artwork, count: Int) -> Int {
+  decreases count
+
+  if count <= 0 { return 0 }
+  code = @coding.codes.get(first + count - 1) else return 0
+  entry = @coding.entries.get(code.entry) else return 0
+  wanted = promises.patch_at(art.picture, @style.side, count - 1)
+  @error_in(first, art, count - 1) + closeness.error(wanted, entry, @style, code.flip, code.steps)
 }
 
 spec fn Draft.suits_art(self, first: Int, art: Artwork) -> Bool {
@@ -55,7 +105,7 @@ proof fn draft_is_good(
   plans: [Plan],
   artwork: [Artwork],
   side: Side,
-  space: Int,
+  space: Size,
 ) {
   spec pictures = artwork.map(art => art.dimensions())
 
@@ -66,6 +116,7 @@ proof fn draft_is_good(
 
   require any plan in plans { plan.allows(found.style, found.coding.entries) }
   require found.coding.uses_every_entry(), found.coding.suits(all, found.style)
+  require found.error == found.coding.error_before(all, found.style, all.order.size)
 
   claim found.is_good(artwork, space)
 
@@ -75,6 +126,20 @@ proof fn draft_is_good(
     }
   }
 
+  draft_suits(found, all, artwork)
+}
+
+proof fn draft_suits(found: Draft, all: blocks.Blocks, artwork: [Artwork]) {
+  spec pictures = artwork.map(art => art.dimensions())
+  spec side = found.style.side
+
+  require all.are_cut_from(artwork, side)
+  require found.coding.uses_every_entry(), found.coding.suits(all, found.style)
+  require found.error == found.coding.error_before(all, found.style, all.order.size)
+
+  claim found.suits(artwork)
+
+  pictures_add_up(found, all, artwork, artwork.size)
   prove every number, art in artwork {
     found.suits_art(meaning.first_place(pictures, side, number), art)
   } by {
@@ -85,6 +150,74 @@ proof fn draft_is_good(
 proof fn art_is_suited(found: Draft, all: blocks.Blocks, first: Int, art: Artwork) {
   require all.has_art(first, art, found.style.side), found.coding.suits(all, found.style)
   claim found.suits_art(first, art)
+}
+
+proof fn pictures_add_up(found: Draft, all: blocks.Blocks, artwork: [Artwork], count: Int) {
+  spec pictures = artwork.map(art => art.dimensions())
+  spec side = found.style.side
+
+  require all.are_cut_from(artwork, side), found.coding.suits(all, found.style)
+  require 0 <= count <= artwork.size
+  decreases count
+
+  claim found.error_before(artwork, count)
+    == found.coding.error_before(all, found.style, meaning.first_place(pictures, side, count))
+
+  if count > 0 {
+    pictures_add_up(found, all, artwork, count - 1)
+    first = meaning.first_place(pictures, side, count - 1)
+    places_add_up(found, all, first, artwork[count - 1], pictures[count - 1].block_count(side))
+  }
+}
+
+proof fn places_add_up(found: Draft, all: blocks.Blocks, first: Int, art: Artwork, count: Int) {
+  require all.has_art(first, art, found.style.side), found.coding.suits(all, found.style)
+  require 0 <= first, 0 <= count <= art.dimensions().block_count(found.style.side)
+  decreases count
+  claim found.coding.error_before(all, found.style, first + count)
+    == found.coding.error_before(all, found.style, first) + found.error_in(first, art, count)
+
+  if count > 0 {
+    places_add_up(found, all, first, art, count - 1)
+    prove all.has_patch(
+      first + count - 1,
+      promises.patch_at(art.picture, found.style.side, count - 1),
+    )
+  }
+}
+
+proof fn error_follows(file: [u8], best: Draft, artwork: [Artwork], count: Int) {
+  spec pictures = artwork.map(art => art.dimensions())
+
+  require best.suits(artwork), 0 <= count <= artwork.size
+  require encoder.holds(file, best.style, best.coding.entries, pictures, best.coding.codes)
+  decreases count
+
+  claim best.error_before(artwork, count) == range_list(0, count)
+    .sum(number => promises.picture_error(meaning.stored(file, number), artwork[number]))
+
+  if count > 0 {
+    error_follows(file, best, artwork, count - 1)
+    first = meaning.first_place(pictures, best.style.side, count - 1)
+    places = pictures[count - 1].block_count(best.style.side)
+    picture_error_follows(meaning.stored(file, count - 1), best, first, artwork[count - 1], places)
+  }
+}
+
+proof fn picture_error_follows(stored: Stored, best: Draft, first: Int, art: Artwork, count: Int) {
+  require has_entries(stored, best), stored.dimensions == art.dimensions()
+  require encoder.has_codes(stored, best.coding.codes, first), best.suits_art(first, art)
+  require 0 <= count <= art.dimensions().block_count(stored.style.side)
+  decreases count
+
+  claim best.error_in(first, art, count)
+    == range_list(0, count).sum(place => promises.error_at(stored, art.picture, place))
+
+  if count > 0 {
+    picture_error_follows(stored, best, first, art, count - 1)
+    prove stored.has_code(count - 1, best.coding.codes[first + count - 1])
+    prove best.suits_place(best.coding.codes[first + count - 1], art, count - 1)
+  }
 }
 
 proof fn promises_follow(file: [u8], best: Draft, artwork: [Artwork]) {
