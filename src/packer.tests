@@ -306,3 +306,16 @@ test "with runs and room to spare, the file is exact, and is found in just its o
   expect unpack(file, 0) == artwork[0].picture and file.size < pack(artwork, 1 << 56).file.size
   expect pack(artwork, file.size, choices).file == file
 }
+
+test "without runs, the bytes are those from before there were any" {
+  artwork = artwork_from(
+    [
+      Sketch { width: 18, height: 13, has_logo: true },
+      Sketch { width: 16, height: 16, has_logo: false },
+    ],
+    1,
+  )
+  files = [pack(artwork, 400).file, pack(artwork, 900).file, pack(artwork, 9000).file]
+  checksums = files.map(file => file.load_le32(file.size - 4))
+  expect checksums == [1_157_588_341, 3_524_839_724, 4_083_728_230]
+}

@@ -13,8 +13,8 @@ python3 "$here/reference.py" rom 262144 $logo splash.bmp setup.bmp clouds.bmp
 cat summary
 test "$(awk '/ dB$/ && $4 > 41' summary | wc -l)" -eq 3
 
-# This is README.md's example, so the report that it shows has to be this one.
-sed -n '/^    bytes: /,/^$/s/^    //p' "$here/../README.md" | diff - summary
+# This is README.md's first example, so the report that it shows has to be this one.
+sed '/^## Runs/q' "$here/../README.md" | sed -n '/^    bytes: /,/^$/s/^    //p' | diff - summary
 
 # The most pictures that a file can have.
 mkdir tiny && cd tiny

@@ -4,6 +4,7 @@ reference.py FILE SPACE LEFT,TOP,WIDTH,HEIGHT ORIGINAL...
 
 The rectangle is the logo in the first picture. What the program drew is in drawn0.bmp and so on.
 """
+import io
 import random
 import struct
 import sys
@@ -44,6 +45,28 @@ def touches_logo(left, top):
     return x < left + side and left < x + width and y < top + side and top < y + height
 
 
+def read_codes(stored, has_runs, block_count):
+    """Returns each block's code, from all the bytes of a picture's codes or runs."""
+    stream = io.StringIO("".join(f"{byte:08b}"[::-1] for byte in stored))
+
+    def take(width):
+        digits = stream.read(width)
+        assert len(digits) == width
+        return int("0" + digits[::-1], 2)
+
+    codes = []
+    while len(codes) < block_count:
+        code, zeros = take(bits), 0
+        if has_runs:
+            assert codes[-1:] != [code]
+            while take(1) == 0:
+                zeros += 1
+        codes += [code] * ((1 << zeros) + take(zeros))
+    padding = stream.read()
+    assert len(codes) == block_count and len(padding) < 8 and "1" not in padding
+    return codes
+
+
 name, space, logo, *originals = sys.argv[1:]
 with open(name, "rb") as file:
     data = file.read()
@@ -61,13 +84,17 @@ bits = index_bits + flip_bits + shift_bits
 at, used, inexact = 14 + count * size, set(), []
 for number, original_name in enumerate(originals):
     original, drawn = read_bmp(original_name), read_bmp(f"drawn{number}.bmp")
+    mark, runs_size = struct.unpack_from("<II", data, at)
+    has_runs = mark == 0
+    at += 8 * has_runs
     width, height = struct.unpack_from("<HH", data, at)
     assert (3 * width, height) == (len(drawn[0]), len(drawn)) == (len(original[0]), len(original))
     places = [(left, top) for top in range(0, height, side) for left in range(0, width, side)]
     at += 4
-    for i, (left, top) in enumerate(places):
-        start = at + i * bits // 8
-        code = (int.from_bytes(data[start : start + 8], "little") >> i * bits % 8) % (1 << bits)
+    plain_size = (len(places) * bits + 7) // 8
+    assert not has_runs or 8 + runs_size < plain_size
+    end = at + (runs_size if has_runs else plain_size)
+    for (left, top), code in zip(places, read_codes(data[at:end], has_runs, len(places))):
         code, index = divmod(code, 1 << index_bits)
         field, flip = divmod(code, 1 << flip_bits)
         used.add(index)
@@ -76,7 +103,7 @@ for number, original_name in enumerate(originals):
         if block != wanted:
             assert not (number == 0 and touches_logo(left, top))
             inexact.append((wanted, block))
-    at += (len(places) * bits + 7) // 8
+    at = end
 
 assert at + 4 == len(data)
 assert len(used) == count

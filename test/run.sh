@@ -13,10 +13,20 @@ for space in 16000 30000 1000000; do
 done
 cmp clouds.bmp drawn2.bmp
 
+for space in 14000 30000 1000000; do
+  "$PROGRAM" pack splash.bmp setup.bmp clouds.bmp --space $space --logo 0:133,63,56,56 --runs --out rom
+  "$PROGRAM" info rom | grep ' runs$'
+  for number in 0 1 2; do "$PROGRAM" draw rom $number --out drawn$number.bmp; done
+  python3 "$here/reference.py" rom $space 133,63,56,56 splash.bmp setup.bmp clouds.bmp
+done
+cmp clouds.bmp drawn2.bmp
+
 # The bytes don't depend on the number of cores.
-"$PROGRAM" pack splash.bmp setup.bmp clouds.bmp --space 24K --out many
-STET_CORES=1 "$PROGRAM" pack splash.bmp setup.bmp clouds.bmp --space 24K --out one
-cmp many one
+for runs in "" --runs; do
+  "$PROGRAM" pack splash.bmp setup.bmp clouds.bmp --space 24K $runs --out many
+  STET_CORES=1 "$PROGRAM" pack splash.bmp setup.bmp clouds.bmp --space 24K $runs --out one
+  cmp many one
+done
 
 code=0
 "$PROGRAM" pack splash.bmp --space 1K --logo 0 --out small 2> err || code=$?

@@ -1,0 +1,41 @@
+#!/bin/sh
+# Checks what --runs gains on the sample screens at full size.
+set -eu
+here=$(dirname "$0")
+logo=798,378,324,324
+
+python3 "$here/artwork.py" 1920 1080
+
+# All three fit in 128K, each at 37 dB or better.
+"$PROGRAM" pack splash.bmp setup.bmp clouds.bmp --space 128K --logo 0:$logo --runs --out rom 2> summary
+for number in 0 1 2; do "$PROGRAM" draw rom $number --out drawn$number.bmp; done
+python3 "$here/reference.py" rom 131072 $logo splash.bmp setup.bmp clouds.bmp
+cat summary
+test "$(awk '/ dB$/ && $(NF - 1) >= 37' summary | wc -l)" -eq 3
+
+# That's README.md's example of runs, so the report that it shows has to be this one. A
+# development build may add a note of the toolchain's own, which isn't part of the report.
+sed -i '/^note: Testing a `require`/d' summary
+sed -n '/^## Runs/,$p' "$here/../README.md" | sed -n '/^    bytes: /,/^$/s/^    //p' | diff - summary
+
+# The splash and the setup screen each get 40 dB in 48K.
+"$PROGRAM" pack splash.bmp setup.bmp --space 48K --runs --out rom 2> summary
+cat summary
+test "$(awk '/ dB$/ && $(NF - 1) >= 40' summary | wc -l)" -eq 2
+test "$(wc -c < rom)" -le 49152
+
+# The logo on black is exact in 40K.
+python3 - << 'END'
+with open("splash.bmp", "rb") as file:
+    splash = file.read()
+black = bytearray(splash[:54] + bytes(3 * 1920 * 1080))
+for y in range(378, 378 + 324):
+    start = 54 + 3 * (1920 * (1079 - y) + 798)
+    black[start : start + 3 * 324] = splash[start : start + 3 * 324]
+with open("black.bmp", "wb") as file:
+    file.write(black)
+END
+"$PROGRAM" pack black.bmp --space 40K --logo 0:$logo --runs --out rom
+"$PROGRAM" draw rom 0 --out drawn0.bmp
+cmp black.bmp drawn0.bmp
+test "$(wc -c < rom)" -le 40960
