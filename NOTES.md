@@ -24,13 +24,13 @@ None.
 - A picture's width and height, and the number of pictures, are at most 65,535, since the file has 16 bits for each.
 - A BMP may have 1, 4, 8, 24 or 32 bits a pixel. It needs a Windows header, and its colors in the usual order. One that declares an alpha channel is refused unless every pixel is opaque.
 - A BMP whose rows begin inside its header or its palette is refused. A palette whose size isn't listed ends where the rows begin.
-- If two entries are equally close to a block, it may get either, and another version of the program may choose the other.
+- If two entries are equally close to a block, it may get either, and another version of the program may choose the other. The choice takes no account of runs.
 - A logo rectangle has to lie wholly inside its picture.
 - If there's room to keep everything exact, the smallest such file that's found is written, and the rest of the space is left alone. The file is never padded.
 - Bytes after the end of a packed file, such as erased flash, are ignored. A file with a wrong checksum is refused.
 - A block with an impossible index or shift stops the drawing there. The `draw` command then writes nothing.
 - A run is a longest stretch of one picture's blocks with the same entry, flip and shift. It carries on past a row's end, and may be a single block. A report counts it once, even if a file stores it in pieces.
-- With `--runs`, a picture is stored as runs only if that makes it smaller, counting its longer header. The bytes saved go to more entries.
+- With `--runs`, a picture is stored as runs only if that makes it smaller, counting its longer header. The bytes saved go to more entries. The search for how many stops when it's within about a 64th of the most that fit, so a little space may be left.
 - A report counts the bytes of runs as indices, and the rest of such a picture's bytes as headers.
 - Runs that cover more or fewer blocks than their picture has are damage, even under a good checksum. None of that picture is drawn, and `draw` and `info` exit with 2. The file's other pictures can still be drawn.
 - `draw` writes 24-bit BMP, and refuses a picture that would pass that format's limit of 4 GB.
