@@ -84,7 +84,6 @@ pub fn assign<rows>(all: Blocks, entries: [List<u8>], style: Style) -> (Coding, 
     invariant error == coding.error_before(all, style, i)
 
     error += Int(matches[number].fit.error)
-    prove matches[number].fit.error == coding.error_at(all, style, i)
   }
 
   (coding, error)

@@ -183,7 +183,6 @@ pub fn Screen.count_runs(self) -> Size fails Damage {
   var run = Run {}, count: Size = 0, previous: Code? = none
   while run.end < block_count {
     invariant @is_run_of(run.end - 1, run) and count <= run.end
-    invariant run.end <= block_count
     decreases block_count - run.end
 
     spec first = run.end
@@ -298,7 +297,6 @@ pub fn Screen.draw(self, edit frame: [u32], stride: u32) fails Damage {
     for column in 0..columns {
       invariant every place in 0..row * columns + column { @stored().can_draw(place) }
       invariant is_drawn_before(frame, @stored(), stride, column, row)
-      invariant @is_run_of(row * columns + column - 1, run)
 
       code = @code(row * columns + column, edit run)
       @draw_block(edit frame, stride, column, row, code)
@@ -333,13 +331,10 @@ inline fn Screen.draw_block(self, edit frame: [u32], stride: u32, column: Int, r
     invariant has_new_rows(frame, old frame, @stored(), stride, column, row, y)
 
     start = (top + y) * Int(stride) + left
-    spec before = frame
     draw_row(edit frame[start..start + width], entry, side, code.flip, shift, y)
     prove every x in 0..width { frame[start + x] == @stored().pixel(left + x, top + y) } by {
       pixel_in_block(@stored(), column, row, x, y)
     }
-
-    proof row_is_added(frame, before, old frame, @stored(), stride, column, row, y)
   }
 }
 

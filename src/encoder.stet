@@ -290,12 +290,7 @@ fn packed_runs(style: Style, entry_count: EntryCount, codes: [Code]) -> List<u8>
     }
 
     var end = first + 1
-    while end < codes.size and codes[end] == codes[first] {
-      invariant first < end <= codes.size
-        and every place in first..end { codes[place] == codes[first] }
-
-      end += 1
-    }
+    while end < codes.size and codes[end] == codes[first] { end += 1 }
 
     spec before = writer
     put_run(edit writer, style, index_bits, codes[first], end - first)
@@ -304,7 +299,6 @@ fn packed_runs(style: Style, entry_count: EntryCount, codes: [Code]) -> List<u8>
         has_first_runs(stored, codes, end, writer.position())
       }
     } by {
-      prove has_bits(stored.codes, before)
       run_is_added(stored, writer, codes, first, end, before.position())
     }
 
@@ -314,7 +308,6 @@ fn packed_runs(style: Style, entry_count: EntryCount, codes: [Code]) -> List<u8>
   spec written = writer
   writer.align()
   proof padding_is_zero(written, writer, written.position())
-  prove has_bits(writer.out, written)
   writer.finish()
 }
 

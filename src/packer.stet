@@ -127,7 +127,6 @@ pub proof fn runs_are_never_worse(artwork: [Artwork], space: Size, choices: Choi
     promises.is_no_worse(packed.file, plain.file, artwork)
   }
 
-  prove identical(Choices { ..with_runs, may_use_runs: false }, choices)
   prove if pack(artwork, space, choices) returns plain {
     best_draft(artwork, space, choices) returns _
       and promises.total_error(plain.file, artwork) == best_draft(artwork, space, choices).error

@@ -50,11 +50,7 @@ fn best_with_runs(artwork: [Artwork], space: Size, choices: Choices) -> Candidat
   }
 
   spec first = best
-  for sheet in sheets {
-    invariant best.improves_on(first, artwork, space)
-
-    sheet.try_exact(edit best, artwork, space)
-  }
+  for sheet in sheets { sheet.try_exact(edit best, artwork, space) }
 
   for sheet in sheets {
     invariant best.improves_on(first, artwork, space)
@@ -133,8 +129,6 @@ fn Sheet.try_exact(self, edit best: Candidate, artwork: [Artwork], space: Size) 
   claim best.improves_on(old best, artwork, space)
 
   for found in @exact_files(artwork, if best.error == 0 { best.file.size } else { space }) {
-    invariant best.improves_on(old best, artwork, space)
-
     best.improve(found, space)
   }
 }
@@ -168,8 +162,6 @@ fn Sheet.try_trained(self, edit best: Candidate, artwork: [Artwork], space: Size
   // Refining changes the runs, so the number of entries has to be found again.
   var next = start.search(space, leader.count)
   while next is some(search) and best.error > 0 {
-    invariant best.improves_on(old best, artwork, space)
-
     found = @trained_file(artwork, start, search.count, is_refined: true)
     best.improve(found, space)
     next = search.after(found.file.size)
@@ -216,15 +208,11 @@ fn Sheet.run_heat(
   }
 
   while not searches.is_empty() and best.error > 0 {
-    invariant best.improves_on(old best, artwork, space)
-
     tries = parallel.map(
       searches,
       ((number, search)) => @trained_file(artwork, @starts[number], search.count),
     )
     for i, found in tries {
-      invariant best.improves_on(old best, artwork, space)
-
       best.improve(found, space)
       if found.file.size <= space {
         race.record_fit(searches[i].0, searches[i].1.count, found.error)
@@ -272,7 +260,6 @@ fn Sheet.trained_file(
     :large(samples) => start.train(samples, limit, is_refined)
   }
 
-  prove start.logo_entries.is_prefix_of(entries)
   @file_with(artwork, start.style, entries)
 }
 

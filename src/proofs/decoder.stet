@@ -33,31 +33,6 @@ spec fn has_new_rows(
   }
 }
 
-proof fn row_is_added(
-  frame: [u32],
-  before: [u32],
-  first: [u32],
-  stored: Stored,
-  stride: Int,
-  column: Int,
-  row: Int,
-  y: Int,
-) {
-  spec left = column * stored.style.side
-  spec top = row * stored.style.side
-  spec start = (top + y) * stride + left
-  spec width = min(stored.style.side, stored.dimensions.width - left)
-
-  require 0 <= left < stored.dimensions.width <= stride, 0 <= top, 0 <= y
-  require top + y < stored.dimensions.height
-  require has_new_rows(before, first, stored, stride, column, row, y)
-  require frame.size == before.size, 0 <= start, start + width <= frame.size
-  require every i in 0..frame.size { start <= i < start + width or frame[i] == before[i] }
-  require every x in 0..width { frame[start + x] == stored.pixel(left + x, top + y) }
-
-  claim has_new_rows(frame, first, stored, stride, column, row, y + 1)
-}
-
 proof fn pixel_in_block(stored: Stored, column: Int, row: Int, x: Int, y: Int) {
   spec side = stored.style.side
   spec place = row * stored.dimensions.columns(side) + column

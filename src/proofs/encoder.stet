@@ -168,6 +168,7 @@ proof fn run_is_added(
 
   claim has_first_runs(stored, codes, end, writer.position())
 
+  // A reader finds each of the run's fields as it was written.
   zeros = zeros_for(end - first)
   number_is_read(stored.codes, writer, at, index_bits)
   number_is_read(stored.codes, writer, at + index_bits, style.flip_bits())
@@ -176,7 +177,6 @@ proof fn run_is_added(
   number_is_read(stored.codes, writer, length_at + zeros, 1)
   number_is_read(stored.codes, writer, length_at + zeros + 1, zeros)
   zeros_are_counted(stored.codes, length_at, zeros, 29)
-  prove stored.run_of(first) == meaning.Run { first_bit: at, next_bit: writer.position(), end }
   prove every place in first..end { stored.has_code(place, codes[place]) } by {
     stored.run_goes_on(first, place)
   }
@@ -187,8 +187,6 @@ proof fn run_is_added(
 proof fn number_is_read(bytes: [u8], writer: low_bits.Writer, at: Int, bits: Int) {
   require has_bits(bytes, writer), 0 <= at, at + bits <= writer.position()
   claim low_bits.number_at(bytes, at, bits) == writer.number_at(at, bits)
-
-  low_bits.written_number_reads_back(bytes, writer.out, writer.out.size, writer.buffer, at, bits)
 }
 
 proof fn zeros_are_counted(bytes: [u8], at: Int, zeros: Int, most: Int) {
@@ -206,8 +204,5 @@ proof fn padding_is_zero(writer: low_bits.Writer, padded: low_bits.Writer, at: I
   decreases 8 * padded.out.size - at
   claim low_bits.number_at(padded.out, at, 8 * padded.out.size - at) == 0
 
-  if at < 8 * padded.out.size {
-    low_bits.unwritten_bit_is_zero(writer.out, writer.out.size, writer.buffer, writer.pending, at)
-    padding_is_zero(writer, padded, at + 1)
-  }
+  if at < 8 * padded.out.size { padding_is_zero(writer, padded, at + 1) }
 }

@@ -130,7 +130,6 @@ proof fn draft_is_good(
 }
 
 proof fn draft_suits(found: Draft, all: blocks.Blocks, artwork: [Artwork]) {
-  spec pictures = artwork.map(art => art.dimensions())
   spec side = found.style.side
 
   require all.are_cut_from(artwork, side)
@@ -140,16 +139,6 @@ proof fn draft_suits(found: Draft, all: blocks.Blocks, artwork: [Artwork]) {
   claim found.suits(artwork)
 
   pictures_add_up(found, all, artwork, artwork.size)
-  prove every number, art in artwork {
-    found.suits_art(meaning.first_place(pictures, side, number), art)
-  } by {
-    art_is_suited(found, all, meaning.first_place(pictures, side, number), art)
-  }
-}
-
-proof fn art_is_suited(found: Draft, all: blocks.Blocks, first: Int, art: Artwork) {
-  require all.has_art(first, art, found.style.side), found.coding.suits(all, found.style)
-  claim found.suits_art(first, art)
 }
 
 proof fn pictures_add_up(found: Draft, all: blocks.Blocks, artwork: [Artwork], count: Int) {
@@ -177,13 +166,7 @@ proof fn places_add_up(found: Draft, all: blocks.Blocks, first: Int, art: Artwor
   claim found.coding.error_before(all, found.style, first + count)
     == found.coding.error_before(all, found.style, first) + found.error_in(first, art, count)
 
-  if count > 0 {
-    places_add_up(found, all, first, art, count - 1)
-    prove all.has_patch(
-      first + count - 1,
-      promises.patch_at(art.picture, found.style.side, count - 1),
-    )
-  }
+  if count > 0 { places_add_up(found, all, first, art, count - 1) }
 }
 
 proof fn error_follows(file: [u8], best: Draft, artwork: [Artwork], count: Int) {
@@ -216,7 +199,6 @@ proof fn picture_error_follows(stored: Stored, best: Draft, first: Int, art: Art
   if count > 0 {
     picture_error_follows(stored, best, first, art, count - 1)
     prove stored.has_code(count - 1, best.coding.codes[first + count - 1])
-    prove best.suits_place(best.coding.codes[first + count - 1], art, count - 1)
   }
 }
 
@@ -237,7 +219,6 @@ proof fn promises_follow(file: [u8], best: Draft, artwork: [Artwork]) {
     )
   }
 
-  prove promises.keeps_logo(file, artwork)
   prove every i, code in best.coding.codes { is_named(file, pictures.size, code.entry) } by {
     code_is_stored(file, best.style, pictures, best.coding.codes, pictures.size, i)
   }
