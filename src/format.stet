@@ -11,6 +11,8 @@
 //   each picture: 2 bytes of width, 2 of height, and a code for each block, row by row from the top
 //   4 bytes   the CRC-32 of everything before it
 //
+// Filler may follow, to make up a whole number of the flash's erase blocks. A reader ignores it.
+//
 // A code is an index, a flip and a shift, in that order from its lowest bit. The index has the
 // fewest bits that can number the entries. The flip's low bit swaps left and right, and its high
 // bit swaps top and bottom. The shift counts steps up from the lowest that its bits allow, so three
@@ -38,6 +40,7 @@ pub const header_size = 14
 pub const picture_header_size = 4
 pub const runs_header_size = 8  // This comes before the picture's usual header.
 pub const checksum_size = 4
+pub const filler: u8 = 0xff  // This is what erased flash holds.
 
 // A length that starts with this many zeros is more than any picture's blocks.
 pub const too_many_zeros = 29
@@ -49,6 +52,7 @@ pub type EntryCount = Int where 1 <= it <= 0xffff_ffff
 pub type IndexBits = Int where 0 <= it <= 32
 pub type CodeBits = Int where 0 <= it <= 42
 pub type Flip = Int where 0 <= it <= 3
+pub type EraseSize = Int where 1 <= it <= 16 * 1024 * 1024
 
 // How large the blocks are, and in what ways an entry can be reused.
 pub data Style {

@@ -10,7 +10,7 @@ import ./coding { Coding }
 import ./decoder
 import ./encoder
 import ./exact
-import ./format { Code, Dimensions, EntryCount, Side, Style }
+import ./format { Code, Dimensions, EntryCount, EraseSize, Side, Style }
 import ./meaning { Stored }
 import ./picture { Picture }
 import ./promises
@@ -56,17 +56,29 @@ type Draft { style: Style, coding: Coding, error: Int }
 // A finished file, and its sum of squared differences over all the pictures.
 type Candidate { file: List<u8>, error: Int }
 
-pub fn pack(artwork: [Artwork], space: Size, choices: Choices = Choices {}) -> Packed fails TooSmall
-    uses nothing {
+// The file is padded to a multiple of `erase_size`, and its filler has to fit in the space too.
+pub fn pack(
+  artwork: [Artwork],
+  space: Size,
+  choices: Choices = Choices {},
+  erase_size: EraseSize = 1,
+) -> Packed fails TooSmall uses nothing {
   require 1 <= artwork.size <= 65_535
   claim if succeeds { promises.are_kept(result.file, artwork, space) }
 
-  // A refusal asks for more space than was given, but no more than storing every block would take.
+  // A refusal asks for more space than was given, but no more than storing every block would take,
+  // with its filler.
   claim if fails too_small {
-    space < too_small.needed and is_modest(too_small.needed, artwork, choices)
+    space < too_small.needed
+      and too_small.needed % erase_size == 0
+      and is_modest(too_small.needed - (erase_size - 1), artwork, choices)
   }
 
-  file = best_candidate(artwork, space, choices).file
+  best = best_candidate(artwork, space - space % erase_size, choices) catch too_small {
+    fail TooSmall { needed: too_small.needed.round_up(erase_size) }
+  }
+
+  file = padded(best.file, erase_size)
 
   // The proof doesn't rest on these. They're a last defense, since flash is hard to take back.
   if file.size > space { panic("the packed file is larger than was planned") }
@@ -74,6 +86,11 @@ pub fn pack(artwork: [Artwork], space: Size, choices: Choices = Choices {}) -> P
   var errors = List<Int>()
   redraw(file, (number, drawn) => errors.push(squared_error(artwork[number].picture, drawn)))
   Packed { file, errors }
+}
+
+fn padded(take file: List<u8>, erase_size: EraseSize) -> List<u8> {
+  file.grow_to(file.size.round_up(erase_size), format.filler)
+  file
 }
 
 spec fn is_modest(needed: Int, artwork: [Artwork], choices: Choices) -> Bool {

@@ -37,8 +37,12 @@ fn artwork_from(sketches: [Sketch], seed: u32) -> List<Artwork> {
 
 fn unpack(file: [u8], number: u16) -> Picture? { picture_of(try decoder.open(file).screen(number)) }
 
-fn least_space(artwork: [Artwork], choices: Choices = Choices {}) -> Int {
-  _ = pack(artwork, 0, choices) catch too_small { return too_small.needed }
+fn least_space(
+  artwork: [Artwork],
+  choices: Choices = Choices {},
+  erase_size: EraseSize = 1,
+) -> Int {
+  _ = pack(artwork, 0, choices, erase_size) catch too_small { return too_small.needed }
   panic("no file is empty")
 }
 
@@ -318,4 +322,39 @@ test "without runs, the bytes are those from before there were any" {
   files = [pack(artwork, 400).file, pack(artwork, 900).file, pack(artwork, 9000).file]
   checksums = files.map(file => file.load_le32(file.size - 4))
   expect checksums == [1_157_588_341, 3_524_839_724, 4_083_728_230]
+}
+
+test "a padded file is whole erase blocks, fits the space, and reads as it does without its filler" (
+  sketch: Sketch,
+  choices: Choices,
+  extra_size: u8,
+  spare: u8,
+  seed: u32,
+) {
+  set_time_limit(120s)
+  artwork = [with_margin(artwork_from([sketch], seed)[0], 60)]
+  erase_size = 1 + Int(extra_size)
+  needed = least_space(artwork, choices, erase_size)
+  expect 0 <= needed - least_space(artwork, choices) < erase_size
+  expect pack(artwork, needed - 1, choices, erase_size) fails TooSmall { needed }
+
+  space = needed + 3 * Int(spare)
+  packed = pack(artwork, space, choices, erase_size)
+  check_promises(artwork, space, packed)
+
+  end = decoder.open(packed.file).size
+  filler = packed.file[end..]
+  expect packed.file.size % erase_size == 0
+  expect filler.size < erase_size and filler.all(byte => byte == 0xff)
+  expect unpack(packed.file, 0) == unpack(packed.file[..end], 0)
+}
+
+test "filler that would pass the space is made room for, with fewer entries" {
+  artwork = artwork_from([Sketch { width: 18, height: 18, has_logo: true }], 1)
+  choices = Choices { may_use_runs: each(false, true) }
+  expect pack(artwork, 1000, choices).file.size > 768
+
+  bare = pack(artwork, 768, choices).file
+  expect pack(artwork, each(768, 1000, 1023), choices, erase_size: 256).file
+    == bare + List.filled(768 - bare.size, u8(0xff))
 }
