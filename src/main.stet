@@ -7,7 +7,7 @@ import system
 import ./blocks { Artwork }
 import ./bmp
 import ./decoder
-import ./format { Side }
+import ./format { EraseSize, Side }
 import ./marks { Mark }
 import ./packer { Choices }
 import ./promises
@@ -31,6 +31,7 @@ data Pack {
   no_flips: Bool,    // never flip an entry
   no_shifts: Bool,   // never shift an entry's brightness
   runs: Bool,        // store a run of identical blocks once, which needs the new decoder
+  pad: Pad?,         // fill up with 0xFF to whole erase blocks of this size, within the space
 }
 
 data Draw {
@@ -43,7 +44,8 @@ Pack is cli.Cli {
   space as "-s --space SIZE",
   out as "-o --out FILE",
   logo as "--logo N[:LEFT,TOP,WIDTH,HEIGHT]",
-  block as "--block SIDE"
+  block as "--block SIDE",
+  pad as "--pad SIZE"
 }
 
 Draw is cli.Cli { out as "-o --out FILE" }
@@ -64,6 +66,28 @@ Space is FromText {
 
     if text.ends_with("b") { return none }  // `parse_size` would read it as B.
     Space { bytes: try Size.of(try settings.SizeBase.binary.parse_size(text)) }
+  }
+}
+
+type Pad { erase_size: EraseSize }
+
+Pad is Shown {
+  fn text(self) -> Text { "{@erase_size}" }
+}
+
+Pad is FromText {
+  misfit = "must be a whole number of bytes from 1 to 16M, such as 256, 4K or 64KB. "
+    + "A small b may mean bits"
+
+  fn read(text: Str) -> Pad? {
+    claim if result is not none { not text.has('b') }
+
+    bytes = (try Space.read(text)).bytes
+
+    // A space may lose a fraction of a byte, as 1.1K does, but an erase block has to be exact.
+    number = try text.trim_chars(ascii_set(" KkMmIiB")).to_float()
+    if not [1.0, 1024.0, 1024.0 * 1024.0].any(unit => number * unit == F64(bytes)) { return none }
+    Pad { erase_size: try EraseSize.of(bytes) }
   }
 }
 
@@ -88,14 +112,18 @@ fn pack(files: Pictures, options: Pack) {
   }
 
   space = options.space.bytes
-  packed = packer.pack(artwork, space, choices) catch too_small {
+  packed = packer.pack(artwork, space, choices, options.erase_size()) catch too_small {
     fail Failure.no_room("this needs at least {too_small.needed} bytes, but the space is {space}")
   }
 
   save(options.out, packed.file)
   summary = report.describe(packed.file, packed.errors) catch _ { panic("the packer has read it") }
   io.print_error(summary)
+  if options.pad is not none { io.print_error("padded to {packed.file.size} bytes") }
 }
+
+// Every file is a whole number of single bytes, so without --pad nothing is added.
+fn Pack.erase_size(self) -> EraseSize { @pad?.erase_size else 1 }
 
 fn read_artwork(files: Pictures, options: Pack) -> List<Artwork> {
   var artwork = List<Artwork>()

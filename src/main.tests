@@ -288,3 +288,95 @@ test "runs that don't cover their picture are damage, even under a good checksum
     expect run_command("info rom") == damage
   })
 }
+
+fn erased(count: Size) -> List<u8> { List.filled(count, u8(0xff)) }
+
+test "a file is padded to the next whole erase block, and only the last line counts that"
+    with scenarios {
+  layout = """
+    bytes: 70 (48 codebook, 0 indices, 22 headers)
+    entries: 1 of 4x4 pixels
+    bits a block: 0 (0 index, 0 flip, 0 shift)
+    picture 0: 4x4
+    """
+  (sizes, length) = each(
+    ("--space 64K --pad 4K", 4096),
+    ("--space 700 --pad 35", 70),
+    ("--space 690 --pad 69", 138),
+    ("--space 70 --pad 1", 70),
+    ("--space 71 --pad 71", 71),
+    ("--space 1K --pad 64 --pad 100", 100),
+  )
+  with_tool(() => {
+    write_file("a.bmp", grays([65]))
+    expect run_command("pack a.bmp -s 64K -o bare {plain_blocks}")
+      == CommandResult { stderr: "{layout}, exact\n" }
+    bare = read_file_bytes("bare") else panic("it was just packed")
+
+    expect run_command("pack a.bmp {sizes} --out rom {plain_blocks}")
+      == CommandResult { stderr: "{layout}, exact\npadded to {length} bytes\n" }
+    expect read_file_bytes("rom") == bare + erased(length - 70)
+    expect run_command("info rom") == CommandResult { stdout: "{layout}\n" }
+  })
+}
+
+test "a file with runs is padded, and drawn exactly" with scenarios {
+  command = "pack halves.bmp --logo 0 --space 256 --runs {plain_blocks}"
+  pixels = List.filled_by(256 * 256, i => {
+    is_light = if i / 256 < 128 { i % 2 == 1 } else { i % 4 >= 2 }
+    u32(if is_light { 0x787878 } else { 0x202020 })
+  })
+
+  with_runs(() => {
+    summary = run_command("{command} -o bare").stderr
+    bare = read_file_bytes("bare") else panic("it was just packed")
+    expect run_command("{command} --pad 64 -o rom")
+      == CommandResult { stderr: "{summary}padded to 192 bytes\n" }
+    expect read_file_bytes("rom") == bare + erased(60)
+    expect run_command("info rom") == run_command("info bare")
+    expect run_command("draw rom 0 -o out.bmp") == CommandResult {}
+    expect read_file_bytes("out.bmp") == bmp.write(Picture { width: 256, height: 256, pixels })
+  })
+}
+
+test "the filler never passes the space, and a refusal allows for it" with scenarios {
+  command = "pack b.bmp -o rom {plain_blocks} {each("", "--runs")}"
+  with_tool(() => {
+    write_file("rom", "old")
+    for space in [0, 63, 69, 70, 127] {
+      expect run_command("{command} --pad 64 -s {space}")
+        == refusal(1, "this needs at least 128 bytes, but the space is {space}")
+    }
+
+    expect run_command("{command} --pad 16M -s 1K")
+      == refusal(1, "this needs at least 16777216 bytes, but the space is 1024")
+    expect read_file_bytes("rom") == "old".bytes
+    for space in [128, 129] {
+      expect run_command("{command} --pad 64 -s {space}").exit_code == 0
+      expect read_file_bytes("rom")?.size == 128
+    }
+  })
+}
+
+test "an erase block is spelled as a space is" {
+  expect Pad.read(each("4096", "4096B", "4K", "4k", "4KB", "4kB", "4KiB", "4 K"))?.erase_size
+    == 4096
+  expect Pad.read("1")?.erase_size == 1 and Pad.read("1.5K")?.erase_size == 1536
+  expect Pad.read(each("16M", "16m", "16MiB", "16384K", "16777216"))?.erase_size == 16_777_216
+}
+
+test "an erase block that's out of range, inexact or may be in bits is refused" with scenarios {
+  refused = refusal(
+    2,
+    "--pad must be a whole number of bytes from 1 to 16M, such as 256, 4K or 64KB. "
+      + "A small b may mean bits (see --help)",
+  )
+  sizes = "0 0K -1 32M 16777217 16.0000001M 1G 99999999999999999999 0.5 1.1K 4Kb 4kb 256b 1Mbit K x"
+  with_tool(() => {
+    for size in sizes.split(' ').list() + [""] {
+      expect run_command("pack a.bmp --space 64M --pad '{size}' --out rom {plain_blocks}")
+        == refused
+      expect read_file_bytes("rom") is none
+    }
+  })
+}
