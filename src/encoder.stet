@@ -88,6 +88,7 @@ pub spec fn holds(
   codes: [Code],
 ) -> Bool {
   meaning.is_packed(file)
+    and meaning.end_of(file) == file.size
     and has_codebook(file, style, entries)
     and meaning.picture_count_of(file) == pictures.size
     and every number in 0..pictures.size { has_picture(file, number, style.side, pictures, codes) }

@@ -100,6 +100,7 @@ fn pack(files: Pictures, options: Pack) {
     last read_artwork(_, _) returned given and promises.are_kept(bytes, given, options.space.bytes)
   }
 
+  claim before save(_, bytes) { promises.is_padded(bytes, options.pad?.erase_size else 1) }
   claim never uses files except [files.read, save]
   claim if succeeds { save returned _ }
 

@@ -67,6 +67,19 @@ pub spec fn picture_start(file: [u8], number: Int) -> Int {
   codes_start(file, start) + codes_size_at(file, start)
 }
 
+// Where the checksum ends, and any filler starts.
+pub spec fn end_of(file: [u8]) -> Int { picture_start(file, picture_count_of(file)) + 4 }
+
+// Whether another file is in order too, and has the same end, codebook and pictures.
+pub spec fn reads_as(other: [u8], file: [u8]) -> Bool {
+  is_packed(other)
+    and end_of(other) == end_of(file)
+    and style_of(other) == style_of(file)
+    and entry_count_of(other) == entry_count_of(file)
+    and picture_count_of(other) == picture_count_of(file)
+    and every number in 0..picture_count_of(file) { stored(other, number) == stored(file, number) }
+}
+
 pub spec fn has_runs_at(file: [u8], start: Int) -> Bool { u32_at(file, start) == 0 }
 
 // Where a picture's codes or runs are. Its width and height come just before.

@@ -65,6 +65,13 @@ pub fn pack(
 ) -> Packed fails TooSmall uses nothing {
   require 1 <= artwork.size <= 65_535
   claim if succeeds { promises.are_kept(result.file, artwork, space) }
+  claim if succeeds { promises.is_padded(result.file, erase_size) }
+
+  // The file is the one for the space's whole erase blocks, and the filler changes no picture.
+  claim if succeeds and best_candidate(artwork, space - space % erase_size, choices) returns bare {
+    result.file.size == bare.file.size.round_up(erase_size)
+      and promises.total_error(result.file, artwork) == bare.error
+  }
 
   // A refusal asks for more space than was given, but no more than storing every block would take,
   // with its filler.
@@ -78,7 +85,9 @@ pub fn pack(
     fail TooSmall { needed: too_small.needed.round_up(erase_size) }
   }
 
+  spec unpadded = best.file
   file = padded(best.file, erase_size)
+  proof filler_keeps_promises(unpadded, file, artwork)
 
   // The proof doesn't rest on these. They're a last defense, since flash is hard to take back.
   if file.size > space { panic("the packed file is larger than was planned") }
@@ -112,6 +121,7 @@ pub proof fn logo_comes_back(
   artwork: [Artwork],
   space: Size,
   choices: Choices,
+  erase_size: EraseSize,
   number: u16,
   area: Rectangle,
   x: Int,
@@ -121,7 +131,7 @@ pub proof fn logo_comes_back(
   require area.left <= x < area.left + area.width, area.top <= y < area.top + area.height
 
   spec original = artwork[number].picture
-  claim if pack(artwork, space, choices) returns packed {
+  claim if pack(artwork, space, choices, erase_size) returns packed {
     decoder.open(packed.file).screen(number) is some(screen)
       and picture_of(screen).pixels.get(y * original.width + x) is some(pixel)
       and pixel == promises.pixel_of(original, x, y)
@@ -131,23 +141,50 @@ pub proof fn logo_comes_back(
   prove promises.is_logo_block(artwork[number], 8, x / 8, y / 8)
 }
 
+// If the real decoder opens a file, it opens it with any bytes after it too, and finds the same
+// pictures. It can draw just the same ones, and their pixels are the same.
+pub proof fn filler_is_ignored(file: [u8], longer: [u8], number: u16) {
+  require file.is_prefix_of(longer), meaning.is_packed(file)
+
+  claim decoder.open(longer) returns archive
+    and archive.picture_count == decoder.open(file).picture_count
+  claim if decoder.open(file).screen(number) is some(bare) {
+    decoder.open(longer).screen(number) is some(screen)
+      and if picture_of(bare) returns drawn {
+        picture_of(screen) returns same and same == drawn
+      } else {
+        picture_of(screen) fails _
+      }
+  }
+
+  encoder.meaning_is_kept(file, longer)
+}
+
 // Any space that's accepted without runs is accepted with them. The pictures are then no further
 // from the originals, and if they're just as far, the file is no larger.
-pub proof fn runs_are_never_worse(artwork: [Artwork], space: Size, choices: Choices) {
+pub proof fn runs_are_never_worse(
+  artwork: [Artwork],
+  space: Size,
+  choices: Choices,
+  erase_size: EraseSize,
+) {
   spec with_runs = Choices { ..choices, may_use_runs: true }
+  spec usable = space - space % erase_size
 
   require 1 <= artwork.size <= 65_535, not choices.may_use_runs
 
-  claim if pack(artwork, space, with_runs) fails _ { not (pack(artwork, space, choices) returns _) }
-  claim if pack(artwork, space, choices) returns plain
-      and pack(artwork, space, with_runs) returns packed {
+  claim if pack(artwork, space, with_runs, erase_size) fails _ {
+    not (pack(artwork, space, choices, erase_size) returns _)
+  }
+
+  claim if pack(artwork, space, choices, erase_size) returns plain
+      and pack(artwork, space, with_runs, erase_size) returns packed {
     promises.is_no_worse(packed.file, plain.file, artwork)
   }
 
-  prove if pack(artwork, space, choices) returns plain {
-    best_draft(artwork, space, choices) returns _
-      and promises.total_error(plain.file, artwork) == best_draft(artwork, space, choices).error
-      and plain.file.size == best_draft(artwork, space, choices).planned_size(artwork)
+  prove if best_candidate(artwork, usable, choices) returns plain {
+    best_candidate(artwork, usable, with_runs) returns found
+      and found.is_as_good_as(plain.error, plain.file.size)
   }
 }
 

@@ -5,7 +5,7 @@ part proofs/promises
 
 import ./blocks { Artwork, Rectangle }
 import ./closeness { Patch }
-import ./format { Side }
+import ./format { EraseSize, Side }
 import ./meaning { Stored }
 import ./picture { Picture }
 
@@ -15,6 +15,15 @@ pub spec fn are_kept(file: [u8], artwork: [Artwork], space: Int) -> Bool {
     and keeps_logo(file, artwork)
     and has_closest_codes(file, artwork)
     and uses_every_entry(file)
+}
+
+// The file is a whole number of erase blocks. All that follows its checksum is 0xFF, and is less
+// than one of them.
+pub spec fn is_padded(file: [u8], erase_size: EraseSize) -> Bool {
+  end = meaning.end_of(file)
+  file.size % erase_size == 0
+    and 0 <= file.size - end < erase_size
+    and every at in end..file.size { file[at] == 0xff }
 }
 
 // The file can be opened, and each picture is there at its own size and can be drawn.

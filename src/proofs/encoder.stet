@@ -38,6 +38,17 @@ proof fn start_is_kept(
   pictures_are_kept(file, longer, count)
 }
 
+pub proof fn meaning_is_kept(file: [u8], longer: [u8]) {
+  require file.is_prefix_of(longer), meaning.is_packed(file)
+  claim meaning.reads_as(longer, file)
+
+  count = meaning.picture_count_of(file)
+  header_is_kept(file, longer)
+  pictures_are_kept(file, longer, count)
+  end = meaning.picture_start(file, count)
+  prove longer[..end] == file[..end]
+}
+
 proof fn header_is_kept(file: [u8], longer: [u8]) {
   require file.is_prefix_of(longer), meaning.has_header(file)
   claim meaning.has_header(longer), meaning.style_of(longer) == meaning.style_of(file)

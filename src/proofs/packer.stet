@@ -25,7 +25,9 @@ spec fn Sheet.is_of(self, artwork: [Artwork]) -> Bool {
 
 // Whether the file keeps the promises in any space that holds it, and has the error that it says.
 spec fn Candidate.is_sound(self, artwork: [Artwork]) -> Bool {
-  promises.are_kept(@file, artwork, @file.size) and @error == promises.total_error(@file, artwork)
+  promises.are_kept(@file, artwork, @file.size)
+    and meaning.end_of(@file) == @file.size
+    and @error == promises.total_error(@file, artwork)
 }
 
 spec fn Candidate.is_as_good_as(self, error: Int, size: Int) -> Bool {
@@ -167,6 +169,15 @@ proof fn places_add_up(found: Draft, all: blocks.Blocks, first: Int, art: Artwor
     == found.coding.error_before(all, found.style, first) + found.error_in(first, art, count)
 
   if count > 0 { places_add_up(found, all, first, art, count - 1) }
+}
+
+proof fn filler_keeps_promises(file: [u8], longer: [u8], artwork: [Artwork]) {
+  require file.is_prefix_of(longer), promises.are_kept(file, artwork, file.size)
+  claim promises.are_kept(longer, artwork, longer.size),
+    meaning.end_of(longer) == meaning.end_of(file)
+  claim promises.total_error(longer, artwork) == promises.total_error(file, artwork)
+
+  encoder.meaning_is_kept(file, longer)
 }
 
 proof fn error_follows(file: [u8], best: Draft, artwork: [Artwork], count: Int) {
