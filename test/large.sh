@@ -16,6 +16,12 @@ test "$(awk '/ dB$/ && $4 > 41' summary | wc -l)" -eq 3
 # This is README.md's first example, so the report that it shows has to be this one.
 sed '/^## Runs/q' "$here/../README.md" | sed -n '/^    bytes: /,/^$/s/^    //p' | diff - summary
 
+# With --pad it's the same file and report, and then the filler and the line that README.md shows.
+"$PROGRAM" pack splash.bmp setup.bmp clouds.bmp --space 256K --logo 0:$logo --pad 4K --out padded 2> report
+sed -n 's/^    padded to/padded to/p' "$here/../README.md" | cat summary - | diff - report
+erased() { head -c "$1" /dev/zero | tr '\0' '\377'; }
+erased $((-$(wc -c < rom) & 4095)) | cat rom - | cmp - padded
+
 # The most pictures that a file can have.
 mkdir tiny && cd tiny
 python3 "$here/artwork.py" 1 1
@@ -23,3 +29,11 @@ mv setup.bmp p
 "$PROGRAM" pack $(yes p | head -n 65535) --space 1M --logo 65534 --out rom 2> summary
 "$PROGRAM" draw rom 65534 --out last.bmp
 cmp p last.bmp
+
+# The largest erase block.
+"$PROGRAM" pack p --space 16M --out rom 2> summary
+"$PROGRAM" pack p --space 16M --pad 16M --out padded 2> summary
+erased $((16777216 - $(wc -c < rom))) | cat rom - | cmp - padded
+test "$("$PROGRAM" info padded)" = "$("$PROGRAM" info rom)"
+"$PROGRAM" draw padded 0 --out first.bmp
+cmp p first.bmp
