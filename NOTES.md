@@ -23,7 +23,7 @@
 - Rectangles on the command line mark the logo, and every block that one touches is exact.
 - The space that a refusal asks for needn't be the least that any file could take. Not every way for a block at an edge to share an entry is tried, nor every codebook that might give longer runs, so the file can come out smaller than was asked for.
 - If `--space` or `--pad` is given more than once, only the last is read.
-- With `--pad`, the pictures are packed as if the space were just its whole erase blocks, and a refusal asks for a whole number of them. So if the space isn't a multiple of SIZE, the file before its filler may differ from the one without `--pad`.
+- With `--pad`, a space is accepted only if its whole erase blocks would be, and a refusal asks for a whole number of them. The file before its filler is the one without `--pad`, unless its filler would pass the space. Then the pictures are packed into the space's whole erase blocks. With `--runs`, either gives way to the file without runs if that's better, by rule 8.
 - `--pad` is spelled as `--space` is, but has to come to a whole number of bytes. So `1.5K` is accepted, and `1.1K` is refused.
 - A picture's width and height, and the number of pictures, are at most 65,535, since the file has 16 bits for each.
 - A BMP may have 1, 4, 8, 24 or 32 bits a pixel. It needs a Windows header, and its colors in the usual order. One that declares an alpha channel is refused unless every pixel is opaque.

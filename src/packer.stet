@@ -67,8 +67,9 @@ pub fn pack(
   claim if succeeds { promises.are_kept(result.file, artwork, space) }
   claim if succeeds { promises.is_padded(result.file, erase_size) }
 
-  // The file is the one for the space's whole erase blocks, and the filler changes no picture.
-  claim if succeeds and best_candidate(artwork, space - space % erase_size, choices) returns bare {
+  // The filler changes no picture.
+  claim if succeeds
+      and best_within(artwork, space, space - space % erase_size, choices) returns bare {
     result.file.size == bare.file.size.round_up(erase_size)
       and promises.total_error(result.file, artwork) == bare.error
   }
@@ -81,7 +82,7 @@ pub fn pack(
       and is_modest(too_small.needed - (erase_size - 1), artwork, choices)
   }
 
-  best = best_candidate(artwork, space - space % erase_size, choices) catch too_small {
+  best = best_within(artwork, space, space - space % erase_size, choices) catch too_small {
     fail TooSmall { needed: too_small.needed.round_up(erase_size) }
   }
 
@@ -182,10 +183,35 @@ pub proof fn runs_are_never_worse(
     promises.is_no_worse(packed.file, plain.file, artwork)
   }
 
-  prove if best_candidate(artwork, usable, choices) returns plain {
-    best_candidate(artwork, usable, with_runs) returns found
+  prove if best_within(artwork, space, usable, choices) returns plain {
+    best_within(artwork, space, usable, with_runs) returns found
       and found.is_as_good_as(plain.error, plain.file.size)
   }
+}
+
+// `usable` is the part of the space that leaves room for the filler.
+fn best_within(artwork: [Artwork], space: Size, usable: Size, choices: Choices) -> Candidate
+    fails TooSmall {
+  var best = usual_or_smaller(artwork, space, usable, choices)
+  if usable == space or not choices.may_use_runs { return best }
+
+  // The file without runs may have been made for the other of the two sizes, and so be better.
+  without = Choices { ..choices, may_use_runs: false }
+  plain = usual_or_smaller(artwork, space, usable, without) catch _ { return best }
+  best.improve(plain, usable)
+  best
+}
+
+// Returns the file that the whole space would get, unless it's larger than the usable part.
+fn usual_or_smaller(artwork: [Artwork], space: Size, usable: Size, choices: Choices) -> Candidate
+    fails TooSmall {
+  claim if succeeds { result.is_sound(artwork) and result.file.size <= usable }
+
+  // This alone decides whether the space is accepted, so that a refusal's figure is the least.
+  smaller = best_candidate(artwork, usable, choices)
+  if usable == space { return smaller }
+  usual = best_candidate(artwork, space, choices) catch _ { panic("a larger space was refused") }
+  if usual.file.size <= usable { usual } else { smaller }
 }
 
 fn best_candidate(artwork: [Artwork], space: Size, choices: Choices) -> Candidate fails TooSmall {

@@ -358,3 +358,29 @@ test "filler that would pass the space is made room for, with fewer entries" {
   expect pack(artwork, each(768, 1000, 1023), choices, erase_size: 256).file
     == bare + List.filled(768 - bare.size, u8(0xff))
 }
+
+fn with_grainy_margin(seed: u32, grain: Size) -> List<Artwork> {
+  [
+    with_margin(
+      artwork_from([Sketch { width: 18, height: 18, has_logo: true }], seed)[0],
+      60,
+      grain,
+    ),
+  ]
+}
+
+test "a file whose filler fits is kept, though just the whole erase blocks would give another" {
+  artwork = with_grainy_margin(seed: 1, grain: 3)
+  choices = Choices { side: 4, may_use_runs: true }
+  bare = pack(artwork, 474, choices).file
+  expect bare != pack(artwork, 464, choices).file
+  expect bare.size == 431 and pack(artwork, 474, choices, erase_size: 16).file == bare + [0xff]
+}
+
+test "runs are no worse with padding, even if the two files are made for different sizes" {
+  artwork = with_grainy_margin(seed: 13, grain: 2)
+  (plain, runs) = (Choices { side: 4 }, Choices { side: 4, may_use_runs: true })
+  without = pack(artwork, 1098, plain, erase_size: 64)
+  expect usual_or_smaller(artwork, 1098, 1088, runs).error > without.errors[0]
+  expect pack(artwork, 1098, runs, erase_size: 64).errors[0] <= without.errors[0]
+}
