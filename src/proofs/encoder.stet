@@ -42,11 +42,7 @@ pub proof fn meaning_is_kept(file: [u8], longer: [u8]) {
   require file.is_prefix_of(longer), meaning.is_packed(file)
   claim meaning.reads_as(longer, file)
 
-  count = meaning.picture_count_of(file)
-  header_is_kept(file, longer)
-  pictures_are_kept(file, longer, count)
-  end = meaning.picture_start(file, count)
-  prove longer[..end] == file[..end]
+  pictures_are_kept(file, longer, meaning.picture_count_of(file))
 }
 
 proof fn header_is_kept(file: [u8], longer: [u8]) {
