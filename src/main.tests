@@ -380,3 +380,22 @@ test "an erase block that's out of range, inexact or may be in bits is refused" 
     }
   })
 }
+
+fn picture_refusal(out: Str) -> CommandResult {
+  refusal(2, "{out}: --out would overwrite this BMP picture, so give the packed file its own name")
+}
+
+test "forgetting the output's name doesn't cost the first picture" with scenarios {
+  with_tool(() => {
+    write_file("a.bmp", grays([65]))
+    write_file("b.bmp", grays([66]))
+    write_file("art.rom", "Boot screens of last week\n")
+    expect run_command("pack --space 1K --out a.bmp b.bmp {plain_blocks}")
+      == picture_refusal("a.bmp")
+    expect read_file_bytes("a.bmp") == grays([65])
+
+    packed = run_command("pack a.bmp --space 1K --out art.rom {plain_blocks}")
+    expect packed.exit_code == 0 and packed.stderr.ends_with("picture 0: 4x4, exact\n")
+    expect read_file_bytes("art.rom")?.size == 70
+  })
+}
