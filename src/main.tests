@@ -1,8 +1,10 @@
 // These tests run the real main on a simulated machine.
 import server/scenarios {
-  CommandResult, check_all_or_nothing, check_concurrent, read_file_bytes, run_command, write_file,
+  CommandResult, check_all_or_nothing, check_concurrent, main_host, read_file_bytes, run_command,
+  write_file,
 }
 import crc
+import file_details
 import ./picture { Picture }
 
 // Returns a BMP of flat 4x4 blocks side by side, in these grays.
@@ -397,5 +399,39 @@ test "forgetting the output's name doesn't cost the first picture" with scenario
     packed = run_command("pack a.bmp --space 1K --out art.rom {plain_blocks}")
     expect packed.exit_code == 0 and packed.stderr.ends_with("picture 0: 4x4, exact\n")
     expect read_file_bytes("art.rom")?.size == 70
+  })
+}
+
+test "whatever --out holds, pack replaces it unless it begins as a BMP does" (
+  rest: List<u8>,
+  has_room: Bool,
+) with scenarios {
+  start: Text = each("", "B", "BM", "bm", "MB", "BSCB")
+  before = concat([start, rest])
+  command = "pack a.bmp -s {if has_room { 1000 } else { 1 }} {plain_blocks}"
+  with_tool(() => {
+    write_file("out", before)
+    outcome = run_command("{command} -o out")
+    if before.starts_with("BM") {
+      expect outcome == picture_refusal("out") and read_file_bytes("out") == before
+    } else {
+      expect outcome == run_command("{command} -o new")
+      expect read_file_bytes("out") == (read_file_bytes("new") else before)
+    }
+  })
+}
+
+test "an output that can't be read may be a picture, so it's left alone" with scenarios {
+  with_tool(() => {
+    main_host().edit_disk(disk => {
+      with Fs, Disk, FileInfo, FileControl = edit disk {
+        // Only writing is allowed.
+        file_details.chmod("b.bmp", 0x80) catch _ { panic("it's there") }
+      }
+    })
+
+    expect run_command("pack a.bmp -s 1K -o b.bmp")
+      == refusal(2, "can't tell whether --out is a BMP picture: b.bmp: permission denied")
+    expect read_file_bytes("b.bmp") == grays([200])
   })
 }
