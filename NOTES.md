@@ -16,6 +16,7 @@
 10. Boards that have shipped are safe. Without `--runs`, the bytes are what they were before there were runs. A file in which no picture is stored as runs has that same layout, and a decoder from before runs refuses any other.
 11. A file that's written with `--pad` is a whole number of erase blocks long. All that follows its checksum is 0xFF, and is less than one erase block.
 12. Any board that can read a file without its filler can read it with it, and draws the same pixels.
+13. `pack` never replaces a BMP picture.
 
 ## Other rules
 - The packer decides whether a file has flips and shifts. They cost bits in every block, so it leaves them out where those bits do more good as a wider index. A flip or a shift is available only if the file has bits for it.
@@ -39,3 +40,4 @@
 - Runs that cover more or fewer blocks than their picture has are damage, even under a good checksum. None of that picture is drawn, and `draw` and `info` exit with 2. The file's other pictures can still be drawn.
 - `draw` writes 24-bit BMP, and refuses a picture that would pass that format's limit of 4 GB.
 - `--out` may not name one of the inputs. An existing output is replaced whole or not at all.
+- `pack` looks for a picture at `--out` before it starts, and again just before it saves. A file there that can't be read may be one, so it's refused too, by rule 13.

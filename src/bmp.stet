@@ -4,6 +4,7 @@ must not panic
 
 import ./picture { Length, Picture }
 
+pub const magic = "BM"
 const file_header_size = 14
 const info_header_size = 40  // Later versions of the header add fields after these 40 bytes.
 const headers_size = file_header_size + info_header_size
@@ -32,7 +33,7 @@ pub fn read(file: [u8]) -> Picture fails Problem {
   // The rows begin after the headers, whatever size those say that they are.
   claim if succeeds { file.load_le32(10) >= file_header_size + file.load_le32(14) }
 
-  if not file.starts_with("BM") { fail :not_bmp }
+  if not file.starts_with(magic) { fail :not_bmp }
   if file.size < headers_size { fail :truncated }
   start = Int(file.load_le32(10))
   if start < headers_size { fail :overlapping }
@@ -117,7 +118,7 @@ pub fn write(image: Picture) -> List<u8> fails Problem {
   file_size = written_size(image.width, image.height)
 
   var file = List.filled(file_size, u8(0))
-  file[..2].copy_from("BM")
+  file[..2].copy_from(magic)
   file.store_le32(2, file_size)
   file.store_le32(10, headers_size)
   file.store_le32(14, info_header_size)

@@ -101,9 +101,12 @@ fn pack(files: Pictures, options: Pack) {
   }
 
   claim before save(_, bytes) { promises.is_padded(bytes, options.pad?.erase_size else 1) }
+  claim before save(out, _) { last is_picture(out) returned false }
   claim never uses files except [files.read, save]
   claim if succeeds { save returned _ }
 
+  for file in files { refuse_overwriting(file, options.out) }
+  refuse_picture(options.out)
   artwork = read_artwork(files, options)
   choices = Choices {
     side: options.block,
@@ -117,6 +120,7 @@ fn pack(files: Pictures, options: Pack) {
     fail Failure.no_room("this needs at least {too_small.needed} bytes, but the space is {space}")
   }
 
+  refuse_picture(options.out)  // Packing may take minutes, so one may have been saved there since.
   save(options.out, packed.file)
   summary = report.describe(packed.file, packed.errors) catch _ { panic("the packer has read it") }
   io.print_error(summary)
@@ -129,7 +133,6 @@ fn Pack.erase_size(self) -> EraseSize { @pad?.erase_size else 1 }
 fn read_artwork(files: Pictures, options: Pack) -> List<Artwork> {
   var artwork = List<Artwork>()
   for file in files {
-    refuse_overwriting(file, options.out)
     bytes = read(file)
     picture = bmp.read(bytes) catch problem { fail bad_file(file, problem.message) }
     artwork.push(Artwork { picture })
@@ -187,6 +190,26 @@ fn refuse_overwriting(input: cli.File, output: cli.File) {
   }
 
   if is_same { fail bad_file(input, "--out would overwrite this input") }
+}
+
+fn refuse_picture(output: cli.File) {
+  is_taken = is_picture(output) catch e {
+    fail Failure.bad_input("can't tell whether --out is a BMP picture: {e.unquoted()}")
+  }
+
+  if is_taken {
+    fail bad_file(
+      output,
+      "--out would overwrite this BMP picture, so give the packed file its own name",
+    )
+  }
+}
+
+// Only an ordinary file is opened, since reading a pipe or a device might wait, or use up its data.
+fn is_picture(file: cli.File) -> Bool {
+  stat = io.stat(file.path()) else return false
+  if stat.kind != :file or stat.size < bmp.magic.size { return false }
+  io.open(file.path()).read_exact(0, bmp.magic.size) == bmp.magic.bytes
 }
 
 fn run(command: Command) {

@@ -431,7 +431,7 @@ test "an output that can't be read may be a picture, so it's left alone" with sc
     })
 
     expect run_command("pack a.bmp -s 1K -o b.bmp")
-      == refusal(2, "can't tell whether --out is a BMP picture: b.bmp: permission denied")
+      == refusal(2, "can't tell whether --out is a BMP picture: b.bmp: access is denied")
     expect read_file_bytes("b.bmp") == grays([200])
   })
 }
