@@ -435,3 +435,30 @@ test "an output that can't be read may be a picture, so it's left alone" with sc
     expect read_file_bytes("b.bmp") == grays([200])
   })
 }
+
+// Returns a 4x4 BMP with 32 bits a pixel and no alpha channel. Only its last fourth byte may not
+// be 0.
+fn undeclared(last_fourth: u8) -> List<u8> {
+  var file = copy "BM".bytes
+  for field in [u32(118), 0, 54, 40, 4, 4, 0x20_0001, 0, 0, 0, 0, 0, 0] { file.put_le32(field) }
+  for _ in 0..15 { file.put_le32(0x43_42_41) }
+  concat([file, "xyz", [last_fourth]])
+}
+
+test "a logo that may have undeclared transparency is refused, and nothing is written"
+    with scenarios {
+  options = "--logo 0 --space 1K --out art.rom {plain_blocks}"
+  with_tool(() => {
+    write_file("logo.bmp", undeclared(0x7f))
+    expect run_command("pack logo.bmp {options}") == refusal(
+      2,
+      "logo.bmp: it may have transparent pixels that its header doesn't declare, "
+        + "so flatten it onto its background, and save it with 24 bits a pixel",
+    )
+    expect read_file_bytes("art.rom") is none
+
+    write_file("solid.bmp", undeclared(0))
+    packed = run_command("pack solid.bmp {options}")
+    expect packed.exit_code == 0 and packed.stderr.ends_with("picture 0: 4x4, exact\n")
+  })
+}
