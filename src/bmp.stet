@@ -13,15 +13,16 @@ const headers_size = file_header_size + info_header_size
 const plain_colors = 0
 const masked_colors = 3
 
-pub table Problem | message: LogLine {
-  not_bmp         | "it isn't a BMP picture"
-  truncated       | "the picture is cut short"
-  overlapping     | "its pixels begin inside its header or palette, so it's damaged"
-  unsupported     | "this kind of BMP can't be read, so save it uncompressed, with 24 bits a pixel"
-  bad_size        | "the width and height must be from 1 to 65,535"
-  bad_color       | "a pixel's color isn't in the palette"
-  transparent     | "it has transparent pixels, so flatten it onto its background first"
-  too_large       | "the picture is too large for a BMP file"
+pub table Problem    | message: LogLine {
+  not_bmp            | "it isn't a BMP picture"
+  truncated          | "the picture is cut short"
+  overlapping        | "its pixels begin inside its header or palette, so it's damaged"
+  unsupported        | "this kind of BMP can't be read, so save it uncompressed, with 24 bits a pixel"
+  bad_size           | "the width and height must be from 1 to 65,535"
+  bad_color          | "a pixel's color isn't in the palette"
+  transparent        | "it has transparent pixels, so flatten it onto its background first"
+  may_be_transparent | "it may have transparent pixels that its header doesn't declare, so flatten it onto its background, and save it with 24 bits a pixel"
+  too_large          | "the picture is too large for a BMP file"
 }
 
 type Depth = Int where it == 1 or it == 4 or it == 8 or it == 24 or it == 32
@@ -32,6 +33,11 @@ type Colors { depth: Depth, palette: [u8] = [], has_alpha: Bool = false }
 pub fn read(file: [u8]) -> Picture fails Problem {
   // The rows begin after the headers, whatever size those say that they are.
   claim if succeeds { file.load_le32(10) >= file_header_size + file.load_le32(14) }
+
+  // Nothing that may be partly transparent is read, whatever its header declares.
+  claim if succeeds and file.load_le16(28) == 32 {
+    has_fourth_bytes(file, result.pixels.size, 255) or has_fourth_bytes(file, result.pixels.size, 0)
+  }
 
   if not file.starts_with(magic) { fail :not_bmp }
   if file.size < headers_size { fail :truncated }
@@ -54,6 +60,12 @@ pub fn read(file: [u8]) -> Picture fails Problem {
   }
 
   Picture { width, height, pixels }
+}
+
+// Whether the fourth byte of each of so many pixels has this value.
+spec fn has_fourth_bytes(file: [u8], count: Int, value: u8) -> Bool {
+  start = Int(file.le32(10) else 0)
+  every i in 0..count { file.get(start + 4 * i + 3) == value }
 }
 
 // `headers` is all that comes before the rows, so no pixel can be taken for a mask or a color.

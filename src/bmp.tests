@@ -40,9 +40,12 @@ test "a palette is read at each depth" {
   expect read(file_of(3, 1, 8, [1, 2, 1, 0], red_and_blue)) fails :bad_color
 }
 
-test "a fourth byte is ignored, unless it's declared as alpha" {
-  expect read(file_of(1, 1, 32, [1, 2, 3, 9])).pixels == [0x030201]
-  expect read(file_of(1, 1, 32, [1, 2, 3, 9], masks_with_alpha[..12], 3)).pixels == [0x030201]
+test "a fourth byte is never ignored, even if it isn't declared as alpha" {
+  expect read(file_of(1, 1, 32, [1, 2, 3, 9])) fails :may_be_transparent
+  expect read(file_of(1, 1, 32, [1, 2, 3, 9], masks_with_alpha[..12], 3)) fails :may_be_transparent
+
+  // It's past the end.
+  expect read(file_of(1, 1, 32, [1, 2, 3, 0, 9, 9, 9, 9])).pixels == [0x030201]
   expect read(file_of(1, 1, 32, [1, 2, 3, 255], masks_with_alpha, 3, 56)).pixels == [0x030201]
   expect read(file_of(1, 1, 32, [1, 2, 3, 9], masks_with_alpha, 3, 56)) fails :transparent
 }
@@ -52,18 +55,22 @@ test "a long header can declare alpha for plain colors too" {
   expect read(file_of(1, 1, 32, [255, 0, 255, 0], header, 0, 124)) fails :transparent
 }
 
-test "under any header, a pixel is read unless it's declared to be see-through" {
+test "under any header, pixels are read unless they may be see-through" {
   (info_size, compression) = (each(40, 52, 56, 108, 124), each(0, 3))
   depth = if compression == 0 { each(24, 32) } else { 32 }
-  (alpha_mask, fourth) = (each(0, 255), each(0, 254, 255))
+  (alpha_mask, fourths) = (each(0, 255), [u8(each(0, 254, 255)), u8(each(0, 254, 255))])
 
   // The masks are where a long header has them. After a short one, they're just a gap.
   extra = concat([masks_with_alpha[..15], [u8(alpha_mask)], List.filled(68, u8(0))])
-  file = file_of(1, 1, u16(depth), [1, 2, 3, u8(fourth)], extra, u32(compression), u32(info_size))
-  if depth == 32 and info_size >= 56 and alpha_mask != 0 and fourth != 255 {
+  rows: List<u8> = [1, 2, 3, fourths[0], 1, 2, 3, fourths[1]]
+  file = file_of(1, 2, u16(depth), rows, extra, u32(compression), u32(info_size))
+  is_declared = info_size >= 56 and alpha_mask != 0
+  if depth == 24 or fourths == [255, 255] or (fourths == [0, 0] and not is_declared) {
+    expect read(file).pixels == [0x030201, 0x030201]
+  } else if is_declared {
     expect read(file) fails :transparent
   } else {
-    expect read(file).pixels == [0x030201]
+    expect read(file) fails :may_be_transparent
   }
 }
 
