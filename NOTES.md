@@ -17,6 +17,7 @@
 11. A file that's written with `--pad` is a whole number of erase blocks long. All that follows its checksum is 0xFF, and is less than one erase block.
 12. Any board that can read a file without its filler can read it with it, and draws the same pixels.
 13. `pack` never replaces a BMP picture.
+14. A picture that may be partly transparent is never packed as if it were opaque.
 
 ## Other rules
 - The packer decides whether a file has flips and shifts. They cost bits in every block, so it leaves them out where those bits do more good as a wider index. A flip or a shift is available only if the file has bits for it.
@@ -27,7 +28,7 @@
 - With `--pad`, a space is accepted only if its whole erase blocks would be, and a refusal asks for a whole number of them. The file before its filler is the one without `--pad`, unless its filler would pass the space. Then the pictures are packed into the space's whole erase blocks. With `--runs`, either gives way to the file without runs if that's better, by rule 8.
 - `--pad` is spelled as `--space` is, but has to come to a whole number of bytes. So `1.5K` is accepted, and `1.1K` is refused.
 - A picture's width and height, and the number of pictures, are at most 65,535, since the file has 16 bits for each.
-- A BMP may have 1, 4, 8, 24 or 32 bits a pixel. It needs a Windows header, and its colors in the usual order. One that declares an alpha channel is refused unless every pixel is opaque.
+- A BMP may have 1, 4, 8, 24 or 32 bits a pixel. It needs a Windows header, and its colors in the usual order. It declares an alpha channel if it has 32 bits a pixel, and a header of at least 56 bytes whose alpha mask isn't 0.
 - A BMP whose rows begin inside its header or its palette is refused. A palette whose size isn't listed ends where the rows begin.
 - If two entries are equally close to a block, it may get either, and another version of the program may choose the other. The choice takes no account of runs.
 - A logo rectangle has to lie wholly inside its picture.

@@ -51,6 +51,7 @@ pub fn read(file: [u8]) -> Picture fails Problem {
   height = Length.of(signed_height.abs()) else fail :bad_size
   row_size = padded_row_size(width, colors.depth)
   rows = file.slice(start, start + row_size * height) else fail :truncated
+  if colors.depth == 32 { refuse_transparency(rows, colors.has_alpha) }
 
   var pixels = List.filled(width * height, u32(0))
   for y in 0..height {
@@ -102,15 +103,23 @@ fn read_colors(headers: [u8]) -> Colors fails Problem {
   Colors { depth, palette: rest.slice(0, 4 * count) else fail :overlapping }
 }
 
+// Without an alpha channel, the fourth bytes may be unused, or junk, or transparency all the same.
+// Only if they're all 0 or all 255 is there no need to guess.
+fn refuse_transparency(rows: [u8], has_alpha: Bool) fails Problem {
+  solid: u8 = if not has_alpha and rows.get(3) == 0 { 0 } else { 255 }
+  for i in 0..rows.size / 4 {
+    if rows[4 * i + 3] != solid {
+      fail if has_alpha { :transparent } else { :may_be_transparent }
+    }
+  }
+}
+
 inline fn Colors.pixel_at(self, row: [u8], x: Int) -> u32 fails Problem {
   require 0 <= x < 65_535, (x + 1) * @depth <= row.size * 8
 
   first_bit = x * @depth
   at = first_bit / 8
-  if @depth > 8 {
-    if @depth == 32 and @has_alpha and row[at + 3] != 255 { fail :transparent }
-    return picture.pixel(row[at + 2], row[at + 1], row[at])
-  }
+  if @depth > 8 { return picture.pixel(row[at + 2], row[at + 1], row[at]) }
 
   index = (Int(row[at]) >> (8 - @depth - first_bit % 8)) % (1 << @depth)
   [blue, green, red] = @palette.slice(4 * index, 4 * index + 3) else fail :bad_color
