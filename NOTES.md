@@ -24,6 +24,7 @@
 - A shift never clips. One that would take any value of an entry below 0 or above 255 isn't available for that entry, so a shift never changes a hue.
 - Rectangles on the command line mark the logo, and every block that one touches is exact.
 - The space that a refusal asks for needn't be the least that any file could take. Not every way for a block at an edge to share an entry is tried, nor every codebook that might give longer runs, so the file can come out smaller than was asked for.
+- With `--runs`, a refusal tries at most four codebooks for each size of block, and fewer if the logo makes them slow to try. A large logo of noise, or one beside hundreds of icons, may leave time for none. It then asks for the same space as without `--runs`.
 - If `--space` or `--pad` is given more than once, only the last is read.
 - With `--pad`, a space is accepted only if its whole erase blocks would be, and a refusal asks for a whole number of them. The file before its filler is the one without `--pad`, unless its filler would pass the space. Then the pictures are packed into the space's whole erase blocks. With `--runs`, either gives way to the file without runs if that's better, by rule 8.
 - `--pad` is spelled as `--space` is, but has to come to a whole number of bytes. So `1.5K` is accepted, and `1.1K` is refused.

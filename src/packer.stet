@@ -8,6 +8,7 @@ import ./blocks { Artwork, Block, Rectangle }
 import ./closeness
 import ./coding { Coding }
 import ./decoder
+import ./effort
 import ./encoder
 import ./exact
 import ./format { Code, Dimensions, EntryCount, EraseSize, Side, Style }

@@ -92,8 +92,9 @@ fn Sheet.new(artwork: [Artwork], side: Side, choices: Choices) -> Sheet {
   Sheet { all, samples, starts }
 }
 
-// This is for a space that's too small without runs. The files that it tries don't depend on the
-// space, so the size that a refusal gives is accepted, and so is every larger one.
+// This is for a space that's too small without runs. It tries one style of each side, for as long
+// as a refusal may take. The files that it tries don't depend on the space, so the size that a
+// refusal gives is accepted, and so is every larger one.
 fn small_file(artwork: [Artwork], sheets: [Sheet], space: Size, plain_size: Int) -> Candidate
     fails TooSmall {
   proved require space < plain_size, every sheet in sheets { sheet.is_of(artwork) }
@@ -102,26 +103,35 @@ fn small_file(artwork: [Artwork], sheets: [Sheet], space: Size, plain_size: Int)
 
   var needed = plain_size
   for sheet in sheets {
-    for extra in extra_entries {
-      starts = sheet.starts.filter(
-        start => (start.logo_entries.size + extra) * start.style.entry_size() < needed
-      )
-      for found in parallel.map(
-        starts,
-        start => sheet.trained_file(artwork, start, start.count_with(extra)),
-      ) {
-        if found.file.size <= space { return found }
-        needed = min(needed, found.file.size)
-      }
-    }
-
-    for found in sheet.exact_files(artwork, needed) {
+    start = sheet.likely_smallest(sheet.starts) else panic("there's at least one style")
+    if start.logo_entries.size * start.style.entry_size() >= needed { continue }
+    for found in parallel.map(
+      extra_entries.first_items(sheet.affordable_files(start)),
+      extra => sheet.trained_file(artwork, start, start.count_with(extra)),
+    ) {
       if found.file.size <= space { return found }
       needed = min(needed, found.file.size)
     }
   }
 
   fail TooSmall { needed }
+}
+
+// Guesses without making the files, as if only blocks that are the same could share a run.
+fn Sheet.likely_smallest(self, starts: [Start]) -> read Start? {
+  runs = @all.order.chunks_by(number => number).size
+  starts.min_by(start => {
+    count = start.count_with(0)
+    8 * count * start.style.entry_size() + runs * start.style.code_bits(count)
+  })
+}
+
+fn Sheet.affordable_files(self, start: Start) -> Size {
+  if start.style.side == 4 {
+    effort.affordable_files<3>(@all, @starts.size, start.logo_entries, start.style)
+  } else {
+    effort.affordable_files<12>(@all, @starts.size, start.logo_entries, start.style)
+  }
 }
 
 fn Sheet.try_exact(self, edit best: Candidate, artwork: [Artwork], space: Size) {

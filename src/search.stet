@@ -217,7 +217,7 @@ pub simd fn Index.closest<rows>(self, block: Folded<rows>) -> Match {
   claim closeness.is_closest(block.patch(), @codebook(), @style, result.code())
   claim is_true_match(result, block.patch(), @codebook(), @style)
 
-  best = @closest_entry(block)
+  (best, _) = @closest_entry(block)
   entry = @entries[best]
   fit = folded.fit(block, entry, entry.reach(@style), @style)
   prove every i, other in @entries {
@@ -229,12 +229,18 @@ pub simd fn Index.closest<rows>(self, block: Folded<rows>) -> Match {
   Match { entry: best, fit }
 }
 
-inline fn Index.closest_entry<rows>(self, block: Folded<rows>) -> u32 {
-  claim result < @entries.size
-  claim every number in 0..@entries.size { @error_of(block, result) <= @error_of(block, number) }
+// Returns how many entries `closest` compares the block with. That's usually few, but may be all.
+pub simd fn Index.comparisons<rows>(self, block: Folded<rows>) -> Int {
+  tile_size * @closest_entry(block).1
+}
+
+// Also returns the number of tiles that weren't skipped.
+inline fn Index.closest_entry<rows>(self, block: Folded<rows>) -> (u32, Int) {
+  claim result.0 < @entries.size
+  claim every number in 0..@entries.size { @error_of(block, result.0) <= @error_of(block, number) }
 
   own = traits.of(block)
-  var best = u32(0), best_error = i32.max_value()
+  var best = u32(0), best_error = i32.max_value(), tiles = 0
   proof folded.least_error_is_small(block, @entries[0], @style)
 
   // The tree is balanced, so it has fewer than 32 levels, and each leaves one branch waiting.
@@ -276,6 +282,7 @@ inline fn Index.closest_entry<rows>(self, block: Folded<rows>) -> u32 {
         count += 2
       }
       :tile(at) => {
+        tiles += 1
         errors = @tree.tiles[at].errors(block, proof_only(@entries), @style)
         var least = i32.max_value()
         for lane in 0..16 {
@@ -296,7 +303,7 @@ inline fn Index.closest_entry<rows>(self, block: Folded<rows>) -> u32 {
     }
   }
 
-  best
+  (best, tiles)
 }
 
 // Returns the error that `folded.fit` would give for each entry.
