@@ -38,6 +38,7 @@
 - A block with an impossible index or shift stops the drawing there. The `draw` command then writes nothing.
 - A run is a longest stretch of one picture's blocks with the same entry, flip and shift. It carries on past a row's end, and may be a single block. A report counts it once, even if a file stores it in pieces.
 - With `--runs`, a picture is stored as runs only if that makes it smaller, counting its longer header. The bytes saved go to more entries. The search for how many stops when it's within about a 64th of the most that fit, so a little space may be left.
+- With `--runs`, fewer kinds of shift are tried if the logo's entries take more than 64K and more than an eighth of the space.
 - A report counts the bytes of runs as indices, and the rest of such a picture's bytes as headers.
 - Runs that cover more or fewer blocks than their picture has are damage, even under a good checksum. None of that picture is drawn, and `draw` and `info` exit with 2. The file's other pictures can still be drawn.
 - `draw` writes 24-bit BMP, and refuses a picture that would pass that format's limit of 4 GB.

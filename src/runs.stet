@@ -188,10 +188,18 @@ fn Sheet.choose_style(self, edit best: Candidate, artwork: [Artwork], space: Siz
   // The styles with no shifts and with every shift go first. The others lie between them in size
   // and in error, so if all of those were too large and too poor, the others would be too.
   @run_heat(edit race, edit best, artwork, space, style => style.shift_bits is 0 | 8)
-  if race.has_fit or not race.has_loser {
-    @run_heat(edit race, edit best, artwork, space, style => style.shift_bits is 1..=7)
+  if race.has_loser and not race.has_fit { return race.leader }
+
+  // A large logo makes every try slow, so only the likeliest of the others is then entered.
+  others = @starts.filter(start => start.style.shift_bits is 1..=7)
+  likeliest = @likely_smallest(others) else return race.leader
+  entered = if likeliest.has_large_logo(space) {
+    [likeliest.style]
+  } else {
+    others.map(start => start.style)
   }
 
+  @run_heat(edit race, edit best, artwork, space, style => entered.has(style))
   race.leader
 }
 
@@ -250,6 +258,10 @@ fn Race.record_fit(edit self, start: Size, count: Size, error: Int) {
 
 // A file has at least one entry, even if there's no logo.
 fn Start.count_with(self, extra: Size) -> Size { max(@logo_entries.size + extra, 1) }
+
+fn Start.has_large_logo(self, space: Size) -> Bool {
+  @logo_entries.size * @style.entry_size() > max(space / 8, 64 * 1024)
+}
 
 fn Start.search(self, space: Size, first: Size) -> sizing.Search? {
   sizing.begin(space, @style.entry_size(), @count_with(0), first)
