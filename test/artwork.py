@@ -1,5 +1,6 @@
 """Paints sample artwork: artwork.py WIDTH HEIGHT writes splash.bmp, setup.bmp and clouds.bmp."""
 import math
+import os
 import random
 import struct
 import sys
@@ -61,6 +62,15 @@ def clouds(u, v):
     level = 0.5 + 0.45 * depth
     grain = 6 * rng.random()
     return 20 + 220 * level**2 + grain, 20 + 170 * level**1.5 + grain, 70 + 130 * level + 40 * u + grain
+
+
+def save_icons(count, side):
+    """Writes icons/SIDE/0000.bmp and on, which all differ, and returns a pattern for their names."""
+    os.makedirs(f"icons/{side}", exist_ok=True)
+    for n in range(count):
+        save(f"icons/{side}/{n:04}.bmp", side, side, lambda u, v: [
+            50 + n * k % 150 + 40 * math.sin((3 + n % 17) * u + (3 + n % 23) * v + k) for k in (7, 11, 13)])
+    return f"icons/{side}/*.bmp"
 
 
 if __name__ == "__main__":
