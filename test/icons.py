@@ -4,3 +4,11 @@ from artwork import save_icons
 from timing import check_wait
 
 check_wait(f"{save_icons(500, 30)} --space 256K", exit_code=0)
+
+# Each of these sides leaves a different part of a block over, and the space is tight, then middling,
+# and then enough to keep everything exact.
+for side in 3, 9, 12, 15, 21, 34:
+    count = min(100_000 // side**2, 1000)
+    icons = save_icons(count, side)
+    for bytes_a_pixel in 0.25, 1, 100:
+        check_wait(f"{icons} --space {int(count * (8 + side**2 * bytes_a_pixel))}", exit_code=0)
