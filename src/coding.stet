@@ -89,6 +89,20 @@ pub fn assign<rows>(all: Blocks, entries: [List<u8>], style: Style) -> (Coding, 
   (coding, error)
 }
 
+// As `assign`, but a block at an edge only tries the entry that's closest with its hidden pixels
+// counted. That may not be its closest, so this is only for comparing codebooks.
+pub fn assign_roughly<rows>(all: Blocks, entries: [List<u8>], style: Style) -> (Coding, Int) {
+  index = search.index(entries.map(entry => folded.fold<rows>(entry)), style)
+  matches = parallel.map(all.distinct, block => {
+    found = index.closest(folded.fold<rows>(block.pixels))
+    if block.is_whole(style.side) { return found }
+    Match { ..found, fit: search.closest_at_edge(block, [entries[found.entry]], style).fit }
+  })
+
+  coding = without_unused(entries, all.order.map(number => matches[number].code()))
+  (coding, all.order.sum(number => Int(matches[number].fit.error)))
+}
+
 fn closest<rows>(block: Block, index: Index<rows>, entries: [List<u8>]) -> Match {
   claim if index.codebook() == entries {
     closeness.is_closest(block.patch(), entries, index.style, result.code())

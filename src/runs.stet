@@ -1,5 +1,6 @@
 // Chooses a file when pictures may be stored as runs. Its size then depends on which code each
 // block gets, and can't be planned, so each codebook is measured by encoding the pictures with it.
+// Finding the closest codes at a picture's edge is slow, so that's only done for the last few.
 
 part of packer
 
@@ -18,6 +19,9 @@ type Samples = small(List<training.Sample<3>>) | large(List<training.Sample<12>>
 
 // A style, and the entries that draw the logo in it.
 type Start { style: Style, logo_entries: List<List<u8>> }
+
+// About how large a file would be, and its sum of squared differences.
+type Estimate { size: Size, error: Int }
 
 // How the styles of one side have done so far.
 type Race {
@@ -134,31 +138,22 @@ fn Sheet.affordable_files(self, start: Start) -> Size {
   }
 }
 
+// Draws everything exactly, in the style that's likely to take the least space for that.
 fn Sheet.try_exact(self, edit best: Candidate, artwork: [Artwork], space: Size) {
   proved require @is_of(artwork)
   claim best.improves_on(old best, artwork, space)
 
-  for found in @exact_files(artwork, if best.error == 0 { best.file.size } else { space }) {
-    best.improve(found, space)
-  }
+  bytes = if best.error == 0 { best.file.size } else { space }
+  covers =
+    parallel.map(@starts, start => @exact_start(start.style, bytes)).filter_map(found => found)
+  start = @likely_smallest(covers) else return
+  best.improve(@file_with(artwork, start.style, start.logo_entries), space)
 }
 
-// Draws everything exactly, in each style whose entries for that take at most so many bytes.
-fn Sheet.exact_files(self, artwork: [Artwork], bytes: Size) -> List<Candidate> {
-  proved require @is_of(artwork)
-  claim every candidate in result { candidate.is_sound(artwork) }
-
-  parallel
-    .map(@starts, start => @exact_file(artwork, start.style, bytes))
-    .filter_map(found => found)
-}
-
-fn Sheet.exact_file(self, artwork: [Artwork], style: Style, bytes: Size) -> Candidate? {
-  proved require @all.are_cut_from(artwork, style.side)
-  claim if result is some(found) { found.is_sound(artwork) }
-
-  entries = try exact.cover(@all.distinct, style, bytes / style.entry_size(), _ => true)
-  @file_with(artwork, style, entries)
+// Takes every block as the logo's. Returns none if the entries take more than so many bytes.
+fn Sheet.exact_start(self, style: Style, bytes: Size) -> Start? {
+  logo_entries = try exact.cover(@all.distinct, style, bytes / style.entry_size(), _ => true)
+  Start { style, logo_entries }
 }
 
 // Fills the space with a refined codebook, in the style that does best unrefined.
@@ -166,7 +161,8 @@ fn Sheet.try_trained(self, edit best: Candidate, artwork: [Artwork], space: Size
   proved require @is_of(artwork)
   claim best.improves_on(old best, artwork, space)
 
-  leader = @choose_style(edit best, artwork, space) else return
+  race = @race(best.error, artwork.map(art => art.dimensions()), space)
+  leader = race.leader else return
   start = @starts[leader.start]
 
   // Refining changes the runs, so the number of entries has to be found again.
@@ -176,46 +172,43 @@ fn Sheet.try_trained(self, edit best: Candidate, artwork: [Artwork], space: Size
     best.improve(found, space)
     next = search.after(found.file.size)
   }
+
+  // Refining may have left no room for as many entries.
+  if race.error_to_beat <= best.error {
+    best.improve(@trained_file(artwork, start, leader.count), space)
+  }
 }
 
-// Returns the style that does best unrefined, unless refining is unlikely to make it beat `best`.
-fn Sheet.choose_style(self, edit best: Candidate, artwork: [Artwork], space: Size) -> Leader? {
-  proved require @is_of(artwork)
-  claim best.improves_on(old best, artwork, space)
-
-  var race = Race { error_to_beat: best_gain * best.error }
+// Finds the style that does best unrefined, unless refining is unlikely to make it beat `error`.
+fn Sheet.race(self, error: Int, pictures: [Dimensions], space: Size) -> Race {
+  var race = Race { error_to_beat: best_gain * error }
 
   // The styles with no shifts and with every shift go first. The others lie between them in size
   // and in error, so if all of those were too large and too poor, the others would be too.
-  @run_heat(edit race, edit best, artwork, space, style => style.shift_bits is 0 | 8)
-  if race.has_loser and not race.has_fit { return race.leader }
+  @run_heat(edit race, pictures, space, style => style.shift_bits is 0 | 8)
+  if race.has_loser and not race.has_fit { return race }
 
   // A large logo makes every try slow, so only the likeliest of the others is then entered.
   others = @starts.filter(start => start.style.shift_bits is 1..=7)
-  likeliest = @likely_smallest(others) else return race.leader
+  likeliest = @likely_smallest(others) else return race
   entered = if likeliest.has_large_logo(space) {
     [likeliest.style]
   } else {
     others.map(start => start.style)
   }
 
-  @run_heat(edit race, edit best, artwork, space, style => entered.has(style))
-  race.leader
+  @run_heat(edit race, pictures, space, style => entered.has(style))
+  race
 }
 
 // Searches some of the styles side by side, and drops each once it can't win.
 fn Sheet.run_heat(
   self,
   edit race: Race,
-  edit best: Candidate,
-  artwork: [Artwork],
+  pictures: [Dimensions],
   space: Size,
   is_entered: fn(Style) -> Bool,
 ) {
-  proved require @is_of(artwork)
-  claim best.improves_on(old best, artwork, space)
-
-  pictures = artwork.map(art => art.dimensions())
   var searches = List<(Size, sizing.Search)>()
   for number, start in @starts {
     if not is_entered(start.style) { continue }
@@ -225,14 +218,13 @@ fn Sheet.run_heat(
     )
   }
 
-  while not searches.is_empty() and best.error > 0 {
+  while not searches.is_empty() and race.error_to_beat > 0 {
     tries = parallel.map(
       searches,
-      ((number, search)) => @trained_file(artwork, @starts[number], search.count),
+      ((number, search)) => @estimate(pictures, @starts[number], search.count),
     )
     for i, found in tries {
-      best.improve(found, space)
-      if found.file.size <= space {
+      if found.size <= space {
         race.record_fit(searches[i].0, searches[i].1.count, found.error)
       }
     }
@@ -240,9 +232,9 @@ fn Sheet.run_heat(
     var remaining = List<(Size, sizing.Search)>()
     for i, (number, search) in searches {
       // A file that's too large would only get worse with fewer entries.
-      if tries[i].file.size > space and tries[i].error >= race.error_to_beat {
+      if tries[i].size > space and tries[i].error >= race.error_to_beat {
         race.has_loser = true
-      } else if search.after(tries[i].file.size) is some(next) {
+      } else if search.after(tries[i].size) is some(next) {
         remaining.push((number, next))
       }
     }
@@ -277,12 +269,27 @@ fn Sheet.trained_file(
   proved require start.suits(@all, artwork)
   claim result.is_sound(artwork)
 
-  entries = match @samples {
+  @file_with(artwork, start.style, @train(start, limit, is_refined))
+}
+
+// This is much quicker than making the file if many blocks hang over an edge, as those of icons do.
+fn Sheet.estimate(self, pictures: [Dimensions], start: Start, limit: Size) -> Estimate {
+  (style, entries) = (start.style, @train(start, limit, is_refined: false))
+  (coded, error) = if style.side == 4 {
+    coding.assign_roughly<3>(@all, entries, style)
+  } else {
+    coding.assign_roughly<12>(@all, entries, style)
+  }
+
+  file = encoder.encode(style, coded.entries, pictures, coded.codes, may_use_runs: true)
+  Estimate { size: file.size, error }
+}
+
+fn Sheet.train(self, start: Start, limit: Size, is_refined: Bool) -> List<List<u8>> {
+  match @samples {
     :small(samples) => start.train(samples, limit, is_refined)
     :large(samples) => start.train(samples, limit, is_refined)
   }
-
-  @file_with(artwork, start.style, entries)
 }
 
 fn Start.train<rows>(

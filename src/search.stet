@@ -417,7 +417,7 @@ inline fn best_dot(a: i32, b: i32, c: i32, d: i32, has_flips: Bool) -> i32 {
 }
 
 // This is for a block that hangs over its picture's edge, where only the pixels that show count.
-// There are few such blocks, so it tries every entry.
+// It tries every entry, so it's far slower than the tree.
 pub simd fn closest_at_edge(block: Block, entries: [List<u8>], style: Style) -> Match {
   require not entries.is_empty(), block.has_side(style.side)
   spec wanted = block.patch()
