@@ -97,7 +97,7 @@ test "a tiny file with a picture too large for BMP is refused" with scenarios {
   header: List<u8> = [4, 0, 0, 1, 1, 0, 0, 0, 1, 0]
   body = concat(["BSCB", header, List.filled(48, u8(0)), [255, 255, 255, 255]])
   with_tool(() => {
-    write_file("rom", concat([body, crc.crc32(0, body).le_bytes()]))
+    write_file("rom", sealed(body))
     expect run_command("draw rom 0 -o out.bmp")
       == refusal(2, "rom: the picture is too large for a BMP file")
   })
@@ -284,7 +284,7 @@ test "runs that don't cover their picture are damage, even under a good checksum
     var body = read_file_bytes("rom") else panic("it was just packed")
     body.truncate(body.size - 4)
     body.store_le16(14 + 3 * 48 + 8, u16(width))
-    write_file("rom", concat([body, crc.crc32(0, body).le_bytes()]))
+    write_file("rom", sealed(body))
     expect run_command("draw rom 0 -o out.bmp") == damage
     expect read_file_bytes("out.bmp") is none
     expect run_command("info rom") == damage
@@ -460,5 +460,59 @@ test "a logo that may have undeclared transparency is refused, and nothing is wr
     write_file("solid.bmp", undeclared(0))
     packed = run_command("pack solid.bmp {options}")
     expect packed.exit_code == 0 and packed.stderr.ends_with("picture 0: 4x4, exact\n")
+  })
+}
+
+fn sealed(body: [u8]) -> List<u8> { concat([body, crc.crc32(0, body).le_bytes()]) }
+
+test "info refuses a file that can't be drawn, for the reason that draw gives" with scenarios {
+  // The second picture's last block has index 3, and there are three entries.
+  entries = "ACD" + "A".repeat(45) + "P".repeat(48) + "d".repeat(48)
+  bad_index = concat([
+    "BSCB",
+    [4, 0, 0, 1, 3, 0, 0, 0, 2, 0],
+    entries,
+    [12, 0, 4, 0, 0x24, 12, 0, 4, 0, 0x34],
+  ])
+
+  // One run is a step darker than an entry whose darkest value is 65.
+  run: List<u8> = [0, 0, 0, 0, 1, 0, 0, 0, 12, 0, 4, 0, 12]
+  entry = "AAC" + "A".repeat(45)
+  bad_shift = concat(["BSCB", [4, 0, 1, 66, 1, 0, 0, 0, 1, 0], entry, run])
+  just_in_range = concat(["BSCB", [4, 0, 1, 65, 1, 0, 0, 0, 1, 0], entry, run])
+  summary = """
+    bytes: 79 (48 codebook, 1 indices, 30 headers)
+    entries: 1 of 4x4 pixels
+    bits a block: 1 (0 index, 0 flip, 1 shift in steps of 65)
+    picture 0: 12x4, 1 run
+    """
+  with_tool(() => {
+    write_file("rom", sealed(bad_index))
+    expect run_command("info rom")
+      == refusal(2, "rom: a block names an entry that the codebook doesn't have")
+    expect run_command("info rom") == run_command("draw rom 1 -o out.bmp")
+
+    write_file("rom", sealed(bad_shift))
+    expect run_command("info rom") == refusal(2, "rom: a block's shift takes a color out of range")
+    expect run_command("info rom") == run_command("draw rom 0 -o out.bmp")
+
+    write_file("rom", sealed(just_in_range))
+    expect run_command("info rom") == CommandResult { stdout: "{summary}\n" }
+  })
+}
+
+test "info describes a tiny file of huge pictures" with scenarios {
+  header: List<u8> = [4, 0, 0, 1, 1, 0, 0, 0, 3, 0]
+  summary = """
+    bytes: 78 (48 codebook, 0 indices, 30 headers)
+    entries: 1 of 4x4 pixels
+    bits a block: 0 (0 index, 0 flip, 0 shift)
+    picture 0: 32639x32639
+    picture 1: 32639x32639
+    picture 2: 32639x32639
+    """
+  with_tool(() => {
+    write_file("rom", sealed(concat(["BSCB", header, "A".repeat(48), List.filled(12, u8(0x7f))])))
+    expect run_command("info rom") == CommandResult { stdout: "{summary}\n" }
   })
 }
