@@ -9,6 +9,7 @@ import ./bmp
 import ./decoder
 import ./format { EraseSize, Side }
 import ./marks { Mark }
+import ./meaning
 import ./packer { Choices }
 import ./promises
 import ./report
@@ -167,6 +168,10 @@ fn draw_bmp(screen: decoder.Screen) -> List<u8> {
 }
 
 fn info(file: cli.File) {
+  // There's no report and no success unless the decoder can draw every picture.
+  claim before io.with_stdout(_) { last read(_) returned given and meaning.is_drawable(given) }
+  claim if succeeds { io.with_stdout returned _ }
+
   bytes = read(file)
   text = report.describe(bytes) catch damage { fail bad_file(file, damage.message) }
   io.with_stdout(add => add("{text}\n")) catch e { fail Failure.write_failed("{e.unquoted()}") }

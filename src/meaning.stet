@@ -223,6 +223,11 @@ pub spec fn Stored.can_draw_all(self) -> Bool {
     and every place in 0..@dimensions.block_count(@style.side) { @can_draw(place) }
 }
 
+// Whether the file is in order, and every one of its pictures can be drawn.
+pub spec fn is_drawable(file: [u8]) -> Bool {
+  is_packed(file) and every number in 0..picture_count_of(file) { stored(file, number).can_draw_all() }
+}
+
 // The block that the pixel at (x, y) is in.
 pub spec fn Stored.place_of(self, x: Int, y: Int) -> Int {
   y / @style.side * @dimensions.columns(@style.side) + x / @style.side

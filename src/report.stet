@@ -2,10 +2,13 @@
 
 import ./decoder
 import ./format { Dimensions, Style }
+import ./meaning
 
 // `errors` has each picture's sum of squared differences, or is empty if the originals aren't at
 // hand.
 pub fn describe(file: [u8], errors: [Int] = []) -> Text fails decoder.Damage {
+  claim succeeds == meaning.is_drawable(file)
+
   archive = decoder.open(file)
   style = archive.style
   code_bits = style.code_bits(archive.entry_count)
