@@ -18,6 +18,7 @@
 12. Any board that can read a file without its filler can read it with it, and draws the same pixels.
 13. `pack` never replaces a BMP picture.
 14. A picture that may be partly transparent is never packed as if it were opaque.
+15. If `info` exits with 0, the decoder can draw every picture in the file.
 
 ## Other rules
 - The packer decides whether a file has flips and shifts. They cost bits in every block, so it leaves them out where those bits do more good as a wider index. A flip or a shift is available only if the file has bits for it.
@@ -35,12 +36,12 @@
 - A logo rectangle has to lie wholly inside its picture.
 - If there's room to keep everything exact, the smallest such file that's found is written, and the rest of the space is left alone. Only `--pad` adds filler.
 - Bytes after the end of a packed file, such as erased flash, are ignored. A file with a wrong checksum is refused.
-- A block with an impossible index or shift stops the drawing there. The `draw` command then writes nothing.
+- A block with an impossible index or shift stops the drawing there. The `draw` command then writes nothing, and `info` exits with 2. If several pictures are damaged, `info` gives the reason for the first.
 - A run is a longest stretch of one picture's blocks with the same entry, flip and shift. It carries on past a row's end, and may be a single block. A report counts it once, even if a file stores it in pieces.
 - With `--runs`, a picture is stored as runs only if that makes it smaller, counting its longer header. The bytes saved go to more entries. The search for how many stops when it's within about a 64th of the most that fit, so a little space may be left.
 - With `--runs`, fewer kinds of shift are tried if the logo's entries take more than 64K and more than an eighth of the space.
 - A report counts the bytes of runs as indices, and the rest of such a picture's bytes as headers.
 - Runs that cover more or fewer blocks than their picture has are damage, even under a good checksum. None of that picture is drawn, and `draw` and `info` exit with 2. The file's other pictures can still be drawn.
-- `draw` writes 24-bit BMP, and refuses a picture that would pass that format's limit of 4 GB.
+- `draw` writes 24-bit BMP, and refuses a picture that would pass that format's limit of 4 GB. Such a picture isn't damaged, so `info` reports it. The time that `info` takes depends on the file's size, and not on its pictures'.
 - `--out` may not name one of the inputs. An existing output is replaced whole or not at all.
 - `pack` looks for a picture at `--out` before it starts, and again just before it saves. A file there that can't be read may be one, so it's refused too, by rule 13.

@@ -317,13 +317,8 @@ inline fn Screen.draw_block(self, edit frame: [u32], stride: u32, column: Int, r
   }
 
   side = @style.side
-  if code.entry >= @entry_count { fail :bad_index }
-  entry_start = Int(code.entry) * @style.entry_size()
-  entry = @codebook[entry_start..entry_start + @style.entry_size()]
-  prove entry == @stored().entry(code.entry)
+  entry = @entry_for(code)
   shift = Int(code.steps) * @style.shift_step
-  if shift != 0 and not can_shift(entry, shift) { fail :bad_shift }
-
   left = column * side
   top = row * side
   width = min(side, @dimensions.width - left)
@@ -335,6 +330,51 @@ inline fn Screen.draw_block(self, edit frame: [u32], stride: u32, column: Int, r
     prove every x in 0..width { frame[start + x] == @stored().pixel(left + x, top + y) } by {
       pixel_in_block(@stored(), column, row, x, y)
     }
+  }
+}
+
+// Returns a code's entry, and fails if there's none or it can't take the code's shift.
+inline fn Screen.entry_for(self, code: Code) -> [u8] fails Damage {
+  if code.entry >= @entry_count { fail :bad_index }
+  start = Int(code.entry) * @style.entry_size()
+  entry = @codebook[start..start + @style.entry_size()]
+  prove entry == @stored().entry(code.entry)
+  shift = Int(code.steps) * @style.shift_step
+  if shift != 0 and not can_shift(entry, shift) { fail :bad_shift }
+  entry
+}
+
+// Fails as `draw` would, but draws nothing. It reads each stored code once, so its time depends on
+// the file's size and not the picture's.
+pub fn Screen.check(self) fails Damage {
+  claim terminates
+  claim succeeds == @stored().can_draw_all()
+
+  if @has_runs { _ = @count_runs() }
+  block_count = @dimensions.block_count(@style.side)
+  var run = Run {}, block: Size = 0
+  while block < block_count {
+    invariant @is_run_of(block - 1, run)
+    invariant every place in 0..min(block, block_count) { @stored().can_draw(place) }
+    decreases block_count - block
+
+    _ = @entry_for(@code(block, edit run))
+
+    // Codes of no bits are all the same, as those of a run are.
+    next = if @has_runs {
+      run.end
+    } else if @style.code_bits(@entry_count) == 0 {
+      block_count
+    } else {
+      block + 1
+    }
+
+    prove every place in block..next { @stored().can_draw(place) } by {
+      if @has_runs { @stored().run_goes_on(block, place) }
+    }
+
+    proof if @has_runs { @stored().run_goes_on(block, next - 1) }
+    block = next
   }
 }
 

@@ -225,7 +225,8 @@ pub spec fn Stored.can_draw_all(self) -> Bool {
 
 // Whether the file is in order, and every one of its pictures can be drawn.
 pub spec fn is_drawable(file: [u8]) -> Bool {
-  is_packed(file) and every number in 0..picture_count_of(file) { stored(file, number).can_draw_all() }
+  is_packed(file)
+    and every number in 0..picture_count_of(file) { stored(file, number).can_draw_all() }
 }
 
 // The block that the pixel at (x, y) is in.

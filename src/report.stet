@@ -5,7 +5,7 @@ import ./format { Dimensions, Style }
 import ./meaning
 
 // `errors` has each picture's sum of squared differences, or is empty if the originals aren't at
-// hand.
+// hand. This fails unless every picture can be drawn.
 pub fn describe(file: [u8], errors: [Int] = []) -> Text fails decoder.Damage {
   claim succeeds == meaning.is_drawable(file)
 
@@ -14,6 +14,7 @@ pub fn describe(file: [u8], errors: [Int] = []) -> Text fails decoder.Damage {
   code_bits = style.code_bits(archive.entry_count)
   var pictures = List<Text>(), codes_size = 0
   for number, screen in archive.screens() {
+    screen.check()
     dimensions = screen.dimensions
     codes_size += screen.codes.size
     var line = "picture {number}: {dimensions.width}x{dimensions.height}"
