@@ -335,10 +335,15 @@ inline fn Screen.draw_block(self, edit frame: [u32], stride: u32, column: Int, r
 
 // Returns a code's entry, and fails if there's none or it can't take the code's shift.
 inline fn Screen.entry_for(self, code: Code) -> [u8] fails Damage {
+  spec stored = @stored().entry(code.entry)
+  claim succeeds
+    == (code.entry < @entry_count
+      and every value in stored { 0 <= value + code.steps * @style.shift_step <= 255 })
+  claim if succeeds { result == stored and result.size == @style.entry_size() }
+
   if code.entry >= @entry_count { fail :bad_index }
   start = Int(code.entry) * @style.entry_size()
   entry = @codebook[start..start + @style.entry_size()]
-  prove entry == @stored().entry(code.entry)
   shift = Int(code.steps) * @style.shift_step
   if shift != 0 and not can_shift(entry, shift) { fail :bad_shift }
   entry
