@@ -1,7 +1,8 @@
 # Notes
 
 ## Open questions about the spec
-- Does the filler of `--pad` count against `--space`? The ticket doesn't say, and it matters only if the space isn't a whole number of erase blocks. I took it that it does, by rule 1, since filler past the space would be programmed over whatever comes next.
+- Does rule 14 cover a BMP with a palette? Each color there has a fourth byte too, which the format reserves, and a few programs put transparency in it. The ticket names only 32 bits a pixel, so I took it that it doesn't, and that byte is ignored.
+- Does the limit of ten times as long with `--runs` cover a large logo that fits? I took it to be for refusals, and sped up the rest as far as cost little quality. Where a logo only just fits without `--runs`, it can still take 15 times as long with it, since runs leave room for thousands more entries to train.
 
 ## Rules that must always hold
 1. The packed file, with its codebook, indices, headers and any filler, is never larger than the space I gave.
