@@ -1,7 +1,7 @@
 #!/usr/bin/env python3
 """The largest commands that have been slow with --runs. They take minutes, so the gate leaves them.
 
-Run this in an empty folder, with PROGRAM set to the path of the built program.
+Run this in an empty folder.
 """
 import os
 import sys
