@@ -1,58 +1,37 @@
-// Builds a file by hand. `extra` is what comes between the 40-byte header and the rows.
-fn file_of(
-  width: Int,
-  height: Int,
-  depth: u16,
-  rows: [u8],
-  extra: [u8] = [],
-  compression: u32 = 0,
-  info_size: u32 = 40,
-) -> List<u8> {
-  var file = copy "BM".bytes
-  start = 54 + extra.size
-  for field in [start + rows.size, 0, start, Int(info_size), width, height] {
-    file.put_le32(u32.wrap(field))
-  }
-
-  file.put_le16(1)
-  file.put_le16(depth)
-  palette_size = if depth <= 8 { u32(extra.size / 4) } else { 0 }
-  for field in [compression, 0, 0, 0, palette_size, 0] { file.put_le32(field) }
-  concat([file, extra, rows])
-}
+import ./handmade { bmp_file }
 
 const red_and_blue: List<u8> = [0, 0, 255, 0, 255, 0, 0, 0]
 const masks_with_alpha: List<u8> = [0, 0, 255, 0, 0, 255, 0, 0, 255, 0, 0, 0, 0, 0, 0, 255]
 
 test "rows are padded, and go bottom up unless the height is negative" {
   rows: List<u8> = [1, 2, 3, 0, 4, 5, 6, 0]
-  expect read(file_of(1, 2, 24, rows)).pixels == [0x060504, 0x030201]
-  expect read(file_of(1, -2, 24, rows)).pixels == [0x030201, 0x060504]
+  expect read(bmp_file(1, 2, 24, rows)).pixels == [0x060504, 0x030201]
+  expect read(bmp_file(1, -2, 24, rows)).pixels == [0x030201, 0x060504]
   expect write(Picture { width: 1, height: 2, pixels: [0x060504, 0x030201] })
-    == file_of(1, 2, 24, rows)
+    == bmp_file(1, 2, 24, rows)
 }
 
 test "a palette is read at each depth" {
   expected: List<u32> = [0x0000ff, 0xff0000, 0x0000ff]
-  expect read(file_of(3, 1, 1, [0b1010_0000, 0, 0, 0], red_and_blue)).pixels == expected
-  expect read(file_of(3, 1, 4, [0x10, 0x10, 0, 0], red_and_blue)).pixels == expected
-  expect read(file_of(3, 1, 8, [1, 0, 1, 0], red_and_blue)).pixels == expected
-  expect read(file_of(3, 1, 8, [1, 2, 1, 0], red_and_blue)) fails :bad_color
+  expect read(bmp_file(3, 1, 1, [0b1010_0000, 0, 0, 0], red_and_blue)).pixels == expected
+  expect read(bmp_file(3, 1, 4, [0x10, 0x10, 0, 0], red_and_blue)).pixels == expected
+  expect read(bmp_file(3, 1, 8, [1, 0, 1, 0], red_and_blue)).pixels == expected
+  expect read(bmp_file(3, 1, 8, [1, 2, 1, 0], red_and_blue)) fails :bad_color
 }
 
 test "a fourth byte is never ignored, even if it isn't declared as alpha" {
-  expect read(file_of(1, 1, 32, [1, 2, 3, 9])) fails :may_be_transparent
-  expect read(file_of(1, 1, 32, [1, 2, 3, 9], masks_with_alpha[..12], 3)) fails :may_be_transparent
+  expect read(bmp_file(1, 1, 32, [1, 2, 3, 9])) fails :may_be_transparent
+  expect read(bmp_file(1, 1, 32, [1, 2, 3, 9], masks_with_alpha[..12], 3)) fails :may_be_transparent
 
   // It's past the end.
-  expect read(file_of(1, 1, 32, [1, 2, 3, 0, 9, 9, 9, 9])).pixels == [0x030201]
-  expect read(file_of(1, 1, 32, [1, 2, 3, 255], masks_with_alpha, 3, 56)).pixels == [0x030201]
-  expect read(file_of(1, 1, 32, [1, 2, 3, 9], masks_with_alpha, 3, 56)) fails :transparent
+  expect read(bmp_file(1, 1, 32, [1, 2, 3, 0, 9, 9, 9, 9])).pixels == [0x030201]
+  expect read(bmp_file(1, 1, 32, [1, 2, 3, 255], masks_with_alpha, 3, 56)).pixels == [0x030201]
+  expect read(bmp_file(1, 1, 32, [1, 2, 3, 9], masks_with_alpha, 3, 56)) fails :transparent
 }
 
 test "a long header can declare alpha for plain colors too" {
   header = concat([masks_with_alpha, List.filled(68, u8(0))])
-  expect read(file_of(1, 1, 32, [255, 0, 255, 0], header, 0, 124)) fails :transparent
+  expect read(bmp_file(1, 1, 32, [255, 0, 255, 0], header, 0, 124)) fails :transparent
 }
 
 test "under any header, pixels are read unless they may be see-through" {
@@ -63,7 +42,7 @@ test "under any header, pixels are read unless they may be see-through" {
   // The masks are where a long header has them. After a short one, they're just a gap.
   extra = concat([masks_with_alpha[..15], [u8(alpha_mask)], List.filled(68, u8(0))])
   rows: List<u8> = [1, 2, 3, fourths[0], 1, 2, 3, fourths[1]]
-  file = file_of(1, 2, u16(depth), rows, extra, u32(compression), u32(info_size))
+  file = bmp_file(1, 2, u16(depth), rows, extra, u32(compression), u32(info_size))
   is_declared = info_size >= 56 and alpha_mask != 0
   if depth == 24 or fourths == [255, 255] or (fourths == [0, 0] and not is_declared) {
     expect read(file).pixels == [0x030201, 0x030201]
@@ -76,21 +55,21 @@ test "under any header, pixels are read unless they may be see-through" {
 
 test "what can't be read is refused with its reason" {
   expect read("P6 1 1 255 abc") fails :not_bmp
-  expect read(file_of(1, 1, 16, [0, 0, 0, 0])) fails :unsupported
-  expect read(file_of(1, 1, 8, [0, 0, 0, 0], red_and_blue, 1)) fails :unsupported
-  expect read(file_of(1, 1, 32, [0, 0, 0, 0], masks_with_alpha.reversed(), 3)) fails :unsupported
-  expect read(file_of(each(0, -1, 65_536), 1, 24, [])) fails :bad_size
-  expect read(file_of(65_535, 65_535, 24, [0, 0, 0, 0])) fails :truncated
+  expect read(bmp_file(1, 1, 16, [0, 0, 0, 0])) fails :unsupported
+  expect read(bmp_file(1, 1, 8, [0, 0, 0, 0], red_and_blue, 1)) fails :unsupported
+  expect read(bmp_file(1, 1, 32, [0, 0, 0, 0], masks_with_alpha.reversed(), 3)) fails :unsupported
+  expect read(bmp_file(each(0, -1, 65_536), 1, 24, [])) fails :bad_size
+  expect read(bmp_file(65_535, 65_535, 24, [0, 0, 0, 0])) fails :truncated
 }
 
 test "a color is never taken from past the end of a short palette" {
-  var file = file_of(4, 300, 8, List.filled(1200, u8(5)), red_and_blue)
+  var file = bmp_file(4, 300, 8, List.filled(1200, u8(5)), red_and_blue)
   file.store_le32(46, 0)  // This says that the palette is full, though the rows follow two colors.
   expect read(file) fails :bad_color
 }
 
 test "the header is never read as pixels" {
-  var file = file_of(1, 1, 24, [1, 2, 3, 0])
+  var file = bmp_file(1, 1, 24, [1, 2, 3, 0])
   file.store_le32(10, 0)
   expect read(file) fails :overlapping
 }
@@ -99,7 +78,7 @@ test "wherever the header puts the palette and the rows, no color is made up" {
   (listed, start, index) = (each(0..4), each(0..64), each(0..3))
 
   // There are two colors, and so many rows that any palette would end inside the file.
-  var file = file_of(4, 300, 8, List.filled(1204, u8(index)), red_and_blue)
+  var file = bmp_file(4, 300, 8, List.filled(1204, u8(index)), red_and_blue)
   file.store_le32(46, u32(listed))
   file.store_le32(10, u32(start))
 
@@ -113,7 +92,7 @@ test "wherever the header puts the palette and the rows, no color is made up" {
 }
 
 test "a file that's cut short anywhere is refused" {
-  file = file_of(3, 1, 8, [1, 0, 1, 0], red_and_blue)
+  file = bmp_file(3, 1, 8, [1, 0, 1, 0], red_and_blue)
   for size in 2..file.size { expect read(file[..size]) fails :truncated }
 }
 

@@ -1,6 +1,4 @@
-import crc
-
-fn sealed(body: [u8]) -> List<u8> { concat([body, crc.crc32(0, body).le_bytes()]) }
+import ./handmade { packed_header, sealed, unsealed }
 
 // The first entry is black. In the other two, red counts the pixels from 10 and from 30.
 fn codebook() -> List<u8> {
@@ -13,9 +11,12 @@ fn codebook() -> List<u8> {
 }
 
 // Three entries, flips, and two bits of shift in steps of 5, so that a code has six bits.
+fn header() -> List<u8> {
+  packed_header(entries: 3, pictures: 1, flip_bits: 2, shift_bits: 2, shift_step: 5)
+}
+
 fn file_with(width: u8, height: u8, codes: [u8]) -> List<u8> {
-  header: List<u8> = [4, 2, 2, 5, 3, 0, 0, 0, 1, 0]
-  sealed(concat(["BSCB", header, codebook(), [width, 0, height, 0], codes]))
+  sealed(concat([header(), codebook(), [width, 0, height, 0], codes]))
 }
 
 // Draws the first picture into a frame of ones, whose rows have one pixel to spare.
@@ -69,8 +70,7 @@ test "a file that's cut short or has any bit flipped is refused" {
 
 test "an impossible header is refused even with a good checksum" {
   (at, value) = each((4, 5), (5, 1), (6, 9), (7, 0), (8, 0), (158, 0), (160, 0))
-  var body = file_with(1, 1, [0])
-  body.truncate(body.size - 4)
+  var body = unsealed(file_with(1, 1, [0]))
   body[at] = u8(value)
   expect open(sealed(body)) fails :bad_header
 }
@@ -78,7 +78,7 @@ test "an impossible header is refused even with a good checksum" {
 // As `file_with`, for a picture that's stored as runs.
 fn file_with_runs(width: u16, height: u16, runs: [u8]) -> List<u8> {
   sizes = concat([u32(runs.size).le_bytes(), width.le_bytes(), height.le_bytes()])
-  sealed(concat([file_with(1, 1, [])[..158], [0, 0, 0, 0], sizes, runs]))
+  sealed(concat([header(), codebook(), [0, 0, 0, 0], sizes, runs]))
 }
 
 // Packs ones and zeros that are given in the order of the stream.

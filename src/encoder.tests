@@ -1,5 +1,6 @@
 import random
 import ./decoder
+import ./handmade { packed_header }
 
 type Small = Int where 1 <= it <= 40
 
@@ -11,7 +12,8 @@ test "the format, worked by hand" {
   style = Style { side: 4, has_flips: true, shift_bits: 2, shift_step: 5 }
   codes = [Code { entry: 1, steps: -2 }, Code { entry: 2, flip: 1, steps: 1 }]
   file = encode(style, gray_entries(style, 3), [Dimensions { width: 5, height: 1 }], codes)
-  expect file[..14] == concat(["BSCB", [4, 2, 2, 5, 3, 0, 0, 0, 1, 0]])
+  expect file[..14]
+    == packed_header(entries: 3, pictures: 1, flip_bits: 2, shift_bits: 2, shift_step: 5)
   expect file[14..158] == gray_entries(style, 3).flatten()
   expect file[158..164] == [5, 0, 1, 0, 0b10_00_00_01, 0b11_01]
   expect file.size == 168

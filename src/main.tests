@@ -3,8 +3,8 @@ import server/scenarios {
   CommandResult, check_all_or_nothing, check_concurrent, main_host, read_file_bytes, run_command,
   write_file,
 }
-import crc
 import file_details
+import ./handmade { bmp_file, packed_header, sealed, unsealed }
 import ./picture { Picture }
 
 // Returns a BMP of flat 4x4 blocks side by side, in these grays.
@@ -94,8 +94,8 @@ test "bad input is refused, and nothing is written" with scenarios {
 }
 
 test "a tiny file with a picture too large for BMP is refused" with scenarios {
-  header: List<u8> = [4, 0, 0, 1, 1, 0, 0, 0, 1, 0]
-  body = concat(["BSCB", header, List.filled(48, u8(0)), [255, 255, 255, 255]])
+  header = packed_header(entries: 1, pictures: 1)
+  body = concat([header, List.filled(48, u8(0)), [255, 255, 255, 255]])
   with_tool(() => {
     write_file("rom", sealed(body))
     expect run_command("draw rom 0 -o out.bmp")
@@ -178,12 +178,8 @@ test "two commands at once act as if one ran after the other" with scenarios {
 
 // Returns a square BMP in two grays, with one bit for each pixel.
 fn two_tone(side: u32, rows: Str) -> List<u8> {
-  var file = copy "BM".bytes
-  for field in [u32(62 + rows.size), 0, 62, 40, side, side, 0x1_0001, 0, 0, 0, 0, 0, 0] {
-    file.put_le32(field)
-  }
-
-  concat([file, [32, 32, 32, 0, 120, 120, 120, 0], rows])
+  palette: List<u8> = [32, 32, 32, 0, 120, 120, 120, 0]
+  bmp_file(side, side, 1, rows, palette, lists_palette_size: false)
 }
 
 // Returns a BMP one pixel high, with runs of 100, 1, 75 and 81 blocks.
@@ -281,8 +277,7 @@ test "runs that don't cover their picture are damage, even under a good checksum
   width = each(1024, 1029)
   with_runs(() => {
     expect run_command("pack strip.bmp -s 200 --runs -o rom {plain_blocks}").exit_code == 0
-    var body = read_file_bytes("rom") else panic("it was just packed")
-    body.truncate(body.size - 4)
+    var body = unsealed(read_file_bytes("rom") else panic("it was just packed"))
     body.store_le16(14 + 3 * 48 + 8, u16(width))
     write_file("rom", sealed(body))
     expect run_command("draw rom 0 -o out.bmp") == damage
@@ -439,10 +434,7 @@ test "an output that can't be read may be a picture, so it's left alone" with sc
 // Returns a 4x4 BMP with 32 bits a pixel and no alpha channel. Only its last fourth byte may not
 // be 0.
 fn undeclared(last_fourth: u8) -> List<u8> {
-  var file = copy "BM".bytes
-  for field in [u32(118), 0, 54, 40, 4, 4, 0x20_0001, 0, 0, 0, 0, 0, 0] { file.put_le32(field) }
-  for _ in 0..15 { file.put_le32(0x43_42_41) }
-  concat([file, "xyz", [last_fourth]])
+  bmp_file(4, 4, 32, concat(["ABC\0".repeat(15), "xyz", [last_fourth]]))
 }
 
 test "a logo that may have undeclared transparency is refused, and nothing is written"
@@ -463,14 +455,11 @@ test "a logo that may have undeclared transparency is refused, and nothing is wr
   })
 }
 
-fn sealed(body: [u8]) -> List<u8> { concat([body, crc.crc32(0, body).le_bytes()]) }
-
 test "info refuses a file that can't be drawn, for the reason that draw gives" with scenarios {
   // The second picture's last block has index 3, and there are three entries.
   entries = "ACD" + "A".repeat(45) + "P".repeat(48) + "d".repeat(48)
   bad_index = concat([
-    "BSCB",
-    [4, 0, 0, 1, 3, 0, 0, 0, 2, 0],
+    packed_header(entries: 3, pictures: 2),
     entries,
     [12, 0, 4, 0, 0x24, 12, 0, 4, 0, 0x34],
   ])
@@ -478,8 +467,10 @@ test "info refuses a file that can't be drawn, for the reason that draw gives" w
   // One run is a step darker than an entry whose darkest value is 65.
   run: List<u8> = [0, 0, 0, 0, 1, 0, 0, 0, 12, 0, 4, 0, 12]
   entry = "AAC" + "A".repeat(45)
-  bad_shift = concat(["BSCB", [4, 0, 1, 66, 1, 0, 0, 0, 1, 0], entry, run])
-  just_in_range = concat(["BSCB", [4, 0, 1, 65, 1, 0, 0, 0, 1, 0], entry, run])
+  bad_shift =
+    concat([packed_header(entries: 1, pictures: 1, shift_bits: 1, shift_step: 66), entry, run])
+  just_in_range =
+    concat([packed_header(entries: 1, pictures: 1, shift_bits: 1, shift_step: 65), entry, run])
   summary = """
     bytes: 79 (48 codebook, 1 indices, 30 headers)
     entries: 1 of 4x4 pixels
@@ -502,7 +493,7 @@ test "info refuses a file that can't be drawn, for the reason that draw gives" w
 }
 
 test "info describes a tiny file of huge pictures" with scenarios {
-  header: List<u8> = [4, 0, 0, 1, 1, 0, 0, 0, 3, 0]
+  header = packed_header(entries: 1, pictures: 3)
   summary = """
     bytes: 78 (48 codebook, 0 indices, 30 headers)
     entries: 1 of 4x4 pixels
@@ -512,7 +503,7 @@ test "info describes a tiny file of huge pictures" with scenarios {
     picture 2: 32639x32639
     """
   with_tool(() => {
-    write_file("rom", sealed(concat(["BSCB", header, "A".repeat(48), List.filled(12, u8(0x7f))])))
+    write_file("rom", sealed(concat([header, "A".repeat(48), List.filled(12, u8(0x7f))])))
     expect run_command("info rom") == CommandResult { stdout: "{summary}\n" }
   })
 }

@@ -1,7 +1,7 @@
-import crc
 import random
 import ./encoder
 import ./format { Code }
+import ./handmade { sealed, unsealed }
 import ./model { SmallStyle }
 import ./packer
 
@@ -39,12 +39,11 @@ test "a file is refused just if drawing it fails, and for the same reason" (
   seed: u32,
 ) {
   var rng = random.new(seed)
-  var body = random_file(edit rng, small.style())
-  body.truncate(body.size - 4)
+  var body = unsealed(random_file(edit rng, small.style()))
 
   // A wrong bit near the end may change an index, a shift or the length of a run.
   if rng.below(2) == 0 { body[body.size - 1 - rng.below(3)] ^= u8(1) << rng.below(8) }
-  file = concat([body, crc.crc32(0, body).le_bytes()])
+  file = sealed(body)
 
   var found: decoder.Damage? = none
   { _ = describe(file) } catch damage { found = damage }
