@@ -15,7 +15,7 @@ import ./format { Code, Dimensions, EntryCount, EraseSize, Side, Style }
 import ./meaning { Stored }
 import ./picture { Picture }
 import ./promises
-import ./sizing
+import ./brackets
 import ./training { Codebook }
 
 // The shifts that are tried, as bits and the levels in a step. Fine steps suit smooth backgrounds,

@@ -166,7 +166,7 @@ fn Sheet.try_trained(self, edit best: Candidate, artwork: [Artwork], space: Size
   start = @starts[leader.start]
 
   // Refining changes the runs, so the number of entries has to be found again.
-  var next = start.search(space, leader.count)
+  var next = start.bracket(space, leader.count)
   while next is some(search) and best.error > 0 {
     found = @trained_file(artwork, start, search.count, is_refined: true)
     best.improve(found, space)
@@ -209,12 +209,12 @@ fn Sheet.run_heat(
   space: Size,
   is_entered: fn(Style) -> Bool,
 ) {
-  var searches = List<(Size, sizing.Search)>()
+  var searches = List<(Size, brackets.Bracket)>()
   for number, start in @starts {
     if not is_entered(start.style) { continue }
     likely = race.leader?.count else encoder.most_entries(start.style, pictures, space) else 0
     searches.push(
-      (number, start.search(space, max(likely, start.count_with(few_entries))) else continue)
+      (number, start.bracket(space, max(likely, start.count_with(few_entries))) else continue)
     )
   }
 
@@ -229,7 +229,7 @@ fn Sheet.run_heat(
       }
     }
 
-    var remaining = List<(Size, sizing.Search)>()
+    var remaining = List<(Size, brackets.Bracket)>()
     for i, (number, search) in searches {
       // A file that's too large would only get worse with fewer entries.
       if tries[i].size > space and tries[i].error >= race.error_to_beat {
@@ -255,8 +255,8 @@ fn Start.has_large_logo(self, space: Size) -> Bool {
   @logo_entries.size * @style.entry_size() > max(space / 8, 64 * 1024)
 }
 
-fn Start.search(self, space: Size, first: Size) -> sizing.Search? {
-  sizing.begin(space, @style.entry_size(), @count_with(0), first)
+fn Start.bracket(self, space: Size, first: Size) -> brackets.Bracket? {
+  brackets.begin(space, @style.entry_size(), @count_with(0), first)
 }
 
 fn Sheet.trained_file(

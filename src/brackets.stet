@@ -6,7 +6,8 @@ const most_guesses = 4
 
 type Try { count: Size, bytes: Size }
 
-pub type Search {
+// The numbers of entries that may yet be the most that fit. Each try narrows it.
+pub type Bracket {
   pub readonly count: Size,  // This is the number of entries to try now.
   pub readonly fewest: Size,
   low: Size,  // The counts from `low` to `high` are still worth a try.
@@ -18,17 +19,17 @@ pub type Search {
 } where 1 <= fewest <= low <= count <= high
 
 // Returns none if even the fewest entries would take more than the space.
-pub fn begin(space: Size, entry_size: Size, fewest: Size, first: Size) -> Search? {
+pub fn begin(space: Size, entry_size: Size, fewest: Size, first: Size) -> Bracket? {
   require 1 <= fewest <= first
 
   high = space / entry_size
   if high < fewest { return none }
-  Search { count: min(first, high), fewest, low: fewest, high, space, entry_size }
+  Bracket { count: min(first, high), fewest, low: fewest, high, space, entry_size }
 }
 
 // Takes the size of the file that has `count` entries. Returns none if there's little more to gain.
-pub fn Search.after(self, bytes: Size) -> Search? {
-  // Each try leaves fewer counts, so a search ends.
+pub fn Bracket.after(self, bytes: Size) -> Bracket? {
+  // Each try leaves fewer counts, so the tries come to an end.
   claim if result is some(next) {
     next.high - next.low < @high - @low and next.fewest == @fewest
   }
@@ -47,7 +48,7 @@ pub fn Search.after(self, bytes: Size) -> Search? {
   cost = max(@last.map(last => (bytes - last.bytes) / (@count - last.count)) else 0, @entry_size)
   guess = @count + spare.floor_div(cost) - (@count - @fewest) / 256
   count = if @tries < most_guesses and low <= guess <= high { guess } else { (low + high) / 2 }
-  Search {
+  Bracket {
     ..self,
     count: nearby_power(count, low) else count,
     low,

@@ -17,10 +17,10 @@ test "a search soon finds all but a 64th of the entries that there's room to add
 ) {
   space = size_of(fewest + room, run_count, runs_an_entry) - 1
   var next = begin(space, 48, fewest, fewest + 16), most = 0, tries = 0
-  while next is some(search) {
-    bytes = size_of(search.count, run_count, runs_an_entry)
-    if bytes <= space { most = max(most, search.count) }
-    next = search.after(bytes)
+  while next is some(bracket) {
+    bytes = size_of(bracket.count, run_count, runs_an_entry)
+    if bytes <= space { most = max(most, bracket.count) }
+    next = bracket.after(bytes)
     tries += 1
   }
 
@@ -31,8 +31,8 @@ test "a search soon finds all but a 64th of the entries that there's room to add
 test "a search ends soon when the exact file is a byte too large, and more entries change nothing" {
   space = size_of(3000, 60_000, 100) - 1
   var next = begin(space, 48, 1, 20_000), tries = 0
-  while next is some(search) {
-    next = search.after(size_of(min(search.count, 3000), 60_000, 100))
+  while next is some(bracket) {
+    next = bracket.after(size_of(min(bracket.count, 3000), 60_000, 100))
     tries += 1
   }
 
