@@ -2,7 +2,6 @@
 
 import cli
 import io
-import settings
 import system
 import ./blocks { Artwork }
 import ./bmp
@@ -13,6 +12,7 @@ import ./meaning
 import ./packer { Choices }
 import ./promises
 import ./report
+import ./sizes { Pad, Space }
 
 // Fits boot logos and setup backgrounds into spare flash, with one codebook of pixel blocks.
 data Options { command: Command }
@@ -50,47 +50,6 @@ Pack is cli.Cli {
 }
 
 Draw is cli.Cli { out as "-o --out FILE" }
-
-type Space { bytes: Size }
-
-Space is Shown {
-  fn text(self) -> Text { "{@bytes}" }
-}
-
-Space is FromText {
-  misfit = "must be a size in bytes, such as 98304, 96K or 96KB. "
-    + "A small b may mean bits: for a megabit, write 128K"
-
-  fn read(text: Str) -> Space? {
-    // A small b may stand for bits, as in Mb or Mbit, so no size that has one is taken as bytes.
-    claim if result is not none { not text.has('b') }
-
-    if text.ends_with("b") { return none }  // `parse_size` would read it as B.
-    Space { bytes: try Size.of(try settings.SizeBase.binary.parse_size(text)) }
-  }
-}
-
-type Pad { erase_size: EraseSize }
-
-Pad is Shown {
-  fn text(self) -> Text { "{@erase_size}" }
-}
-
-Pad is FromText {
-  misfit = "must be a whole number of bytes from 1 to 16M, such as 256, 4K or 64KB. "
-    + "A small b may mean bits"
-
-  fn read(text: Str) -> Pad? {
-    claim if result is not none { not text.has('b') }
-
-    bytes = (try Space.read(text)).bytes
-
-    // A space may lose a fraction of a byte, as 1.1K does, but an erase block has to be exact.
-    number = try text.trim_chars(ascii_set(" KkMmIiB")).to_float()
-    if not [1.0, 1024.0, 1024.0 * 1024.0].any(unit => number * unit == F64(bytes)) { return none }
-    Pad { erase_size: try EraseSize.of(bytes) }
-  }
-}
 
 // The ways that a run can fail. Each holds the message for the user.
 type Failure = no_room(Text) | bad_input(Text) | write_failed(Text)
