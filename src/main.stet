@@ -65,8 +65,8 @@ fn pack(files: Pictures, options: Pack) {
   claim never uses files except [files.read, save]
   claim if succeeds { save returned _ }
 
-  for file in files { refuse_overwriting(file, options.out) }
-  refuse_picture(options.out)
+  for file in files { refuse_input_as_output(file, options.out) }
+  refuse_bmp_as_output(options.out)
   artwork = read_artwork(files, options)
   choices = Choices {
     side: options.block,
@@ -80,7 +80,8 @@ fn pack(files: Pictures, options: Pack) {
     fail Failure.no_room("this needs at least {too_small.needed} bytes, but the space is {space}")
   }
 
-  refuse_picture(options.out)  // Packing may take minutes, so one may have been saved there since.
+  // Packing may take minutes, so a picture may have been saved there since the first look.
+  refuse_bmp_as_output(options.out)
   save(options.out, packed.file)
   summary = report.describe(packed.file, packed.errors) catch _ { panic("the packer has read it") }
   io.print_error(summary)
@@ -106,7 +107,7 @@ fn read_artwork(files: Pictures, options: Pack) -> List<Artwork> {
 }
 
 fn draw(file: cli.File, number: u16, options: Draw) {
-  refuse_overwriting(file, options.out)
+  refuse_input_as_output(file, options.out)
   bytes = read(file)
   found = decoder.open(bytes).screen(number) catch damage { fail bad_file(file, damage.message) }
   screen = found else fail bad_file(file, "it has no picture {number}, counting from 0")
@@ -148,7 +149,8 @@ fn save(file: cli.File, bytes: [u8]) {
   }
 }
 
-fn refuse_overwriting(input: cli.File, output: cli.File) {
+// No command may write over a file that it reads, whatever that holds.
+fn refuse_input_as_output(input: cli.File, output: cli.File) {
   is_same = io.is_same_file(input.path(), output.path()) catch e {
     fail Failure.bad_input("{e.unquoted()}")
   }
@@ -156,7 +158,8 @@ fn refuse_overwriting(input: cli.File, output: cli.File) {
   if is_same { fail bad_file(input, "--out would overwrite this input") }
 }
 
-fn refuse_picture(output: cli.File) {
+// `pack` may not write over any other picture either, as `--out *.bmp` would ask it to.
+fn refuse_bmp_as_output(output: cli.File) {
   is_taken = is_picture(output) catch e {
     fail Failure.bad_input("can't tell whether --out is a BMP picture: {e.unquoted()}")
   }
