@@ -7,12 +7,39 @@ import file_details
 import ./handmade { bmp_file, packed_header, sealed, unsealed }
 import ./picture { Picture }
 
+const plain_blocks = "--block 4 --no-flips --no-shifts"
+
+// ---- Pictures and bytes ----
+
 // Returns a BMP of flat 4x4 blocks side by side, in these grays.
 fn grays(levels: [u8]) -> List<u8> {
   width = 4 * levels.size
   pixels = List.filled_by(4 * width, i => u32(levels[i % width / 4]) * 0x010101)
   bmp.write(Picture { width, height: 4, pixels }) catch _ { panic("it's small") }
 }
+
+// Returns a square BMP in two grays, with one bit for each pixel.
+fn two_tone(side: u32, rows: Str) -> List<u8> {
+  palette: List<u8> = [32, 32, 32, 0, 120, 120, 120, 0]
+  bmp_file(side, side, 1, rows, palette, lists_palette_size: false)
+}
+
+// Returns a BMP one pixel high, with runs of 100, 1, 75 and 81 blocks.
+fn strip() -> List<u8> {
+  levels = "A".repeat(400) + "BBBB" + "A".repeat(300) + "a".repeat(322)
+  pixels = levels.bytes.map(level => u32(level) * 0x010101)
+  bmp.write(Picture { width: 1026, height: 1, pixels }) catch _ { panic("it's small") }
+}
+
+// Returns a 4x4 BMP with 32 bits a pixel and no alpha channel. Only its last fourth byte may not
+// be 0.
+fn with_fourth_byte(last_fourth: u8) -> List<u8> {
+  bmp_file(4, 4, 32, concat(["ABC\0".repeat(15), "xyz", [last_fourth]]))
+}
+
+fn erased(count: Size) -> List<u8> { List.filled(count, u8(0xff)) }
+
+// ---- Machines, and what the tool answers ----
 
 fn with_tool(scene: fn()) {
   scenarios.run(main, autostart: false, () => {
@@ -22,11 +49,27 @@ fn with_tool(scene: fn()) {
   })
 }
 
+// halves.bmp has two runs of 2,048 blocks, and jumble.bmp has 190 runs in 256 blocks.
+fn with_run_pictures(scene: fn()) {
+  jumble = "cEDEeSCS VFc3Vf4V 3eCS5S6d D56d4Ef3 cT6E4ffC 6cdEVVEV C5TDeE56 ddFf4fFF "
+    + "FC34CdS5 TVE56EU6 3SU5UF5F EeE3ECTV U36VTCde FSSUFefD 5CUDUSVD E6d36SET"
+  with_tool(() => {
+    write_file("halves.bmp", two_tone(256, "3".repeat(4096) + "U".repeat(4096)))
+    write_file("jumble.bmp", two_tone(64, jumble.split(' ').map(row => row.repeat(4)).join("")))
+    write_file("strip.bmp", strip())
+    scene()
+  })
+}
+
 fn refusal(exit_code: u8, message: Str) -> CommandResult {
   CommandResult { exit_code, stderr: "bootpack: {message}\n" }
 }
 
-const plain_blocks = "--block 4 --no-flips --no-shifts"
+fn picture_refusal(out: Str) -> CommandResult {
+  refusal(2, "{out}: --out would overwrite this BMP picture, so give the packed file its own name")
+}
+
+// ---- Packing, and the logo ----
 
 test "packing, describing and drawing" with scenarios {
   layout = """
@@ -66,6 +109,8 @@ test "if the logo doesn't fit, the old file stays and the space it needs is give
   })
 }
 
+// ---- Bad input ----
+
 test "bad input is refused, and nothing is written" with scenarios {
   with_tool(() => {
     write_file("notes", "hello")
@@ -93,13 +138,41 @@ test "bad input is refused, and nothing is written" with scenarios {
   })
 }
 
-test "a tiny file with a picture too large for BMP is refused" with scenarios {
-  header = packed_header(entries: 1, pictures: 1)
-  body = concat([header, List.filled(48, u8(0)), [255, 255, 255, 255]])
+test "a logo that may have undeclared transparency is refused, and nothing is written"
+    with scenarios {
+  options = "--logo 0 --space 1K --out art.rom {plain_blocks}"
   with_tool(() => {
-    write_file("rom", sealed(body))
-    expect run_command("draw rom 0 -o out.bmp")
-      == refusal(2, "rom: the picture is too large for a BMP file")
+    write_file("logo.bmp", with_fourth_byte(0x7f))
+    expect run_command("pack logo.bmp {options}") == refusal(
+      2,
+      "logo.bmp: it may have transparent pixels that its header doesn't declare, "
+        + "so flatten it onto its background, and save it with 24 bits a pixel",
+    )
+    expect read_file_bytes("art.rom") is none
+
+    write_file("solid.bmp", with_fourth_byte(0))
+    packed = run_command("pack solid.bmp {options}")
+    expect packed.exit_code == 0 and packed.stderr.ends_with("picture 0: 4x4, exact\n")
+  })
+}
+
+// ---- --space ----
+
+test "a space in bytes may have a unit" with scenarios {
+  layout = """
+    bytes: 70 (48 codebook, 0 indices, 22 headers)
+    entries: 1 of 4x4 pixels
+    bits a block: 0 (0 index, 0 flip, 0 shift)
+    """
+  with_tool(() => {
+    for space in ["1kB", "70B"] {
+      expect run_command("pack b.bmp -s {space} -o rom {plain_blocks}")
+        == CommandResult { stderr: "{layout}\npicture 0: 4x4, exact\n" }
+      expect run_command("info rom") == CommandResult { stdout: "{layout}\npicture 0: 4x4\n" }
+    }
+
+    expect run_command("pack b.bmp -s 0.0625KiB -o rom {plain_blocks}")
+      == refusal(1, "this needs at least 70 bytes, but the space is 64")
   })
 }
 
@@ -120,63 +193,7 @@ test "a space that may be in bits is refused, and nothing is written" with scena
   })
 }
 
-test "a space in bytes may have a unit" with scenarios {
-  layout = """
-    bytes: 70 (48 codebook, 0 indices, 22 headers)
-    entries: 1 of 4x4 pixels
-    bits a block: 0 (0 index, 0 flip, 0 shift)
-    """
-  with_tool(() => {
-    for space in ["1kB", "70B"] {
-      expect run_command("pack b.bmp -s {space} -o rom {plain_blocks}")
-        == CommandResult { stderr: "{layout}\npicture 0: 4x4, exact\n" }
-      expect run_command("info rom") == CommandResult { stdout: "{layout}\npicture 0: 4x4\n" }
-    }
-
-    expect run_command("pack b.bmp -s 0.0625KiB -o rom {plain_blocks}")
-      == refusal(1, "this needs at least 70 bytes, but the space is 64")
-  })
-}
-
-test "whatever fails, the packed file is the old one or the new one" with scenarios {
-  with_tool(() => {
-    expect run_command("pack b.bmp -s 1K -o rom {plain_blocks}").exit_code == 0
-    check_all_or_nothing("pack a.bmp -s 1K -o rom {plain_blocks}", reads: ["info rom"])
-  })
-}
-
-test "two commands at once act as if one ran after the other" with scenarios {
-  other = each("pack b.bmp b.bmp -s 1K -o rom {plain_blocks}", "info rom")
-  with_tool(() => {
-    expect run_command("pack b.bmp -s 1K -o rom {plain_blocks}").exit_code == 0
-    check_concurrent("pack a.bmp -s 1K -o rom {plain_blocks}", other)
-  })
-}
-
-// Returns a square BMP in two grays, with one bit for each pixel.
-fn two_tone(side: u32, rows: Str) -> List<u8> {
-  palette: List<u8> = [32, 32, 32, 0, 120, 120, 120, 0]
-  bmp_file(side, side, 1, rows, palette, lists_palette_size: false)
-}
-
-// Returns a BMP one pixel high, with runs of 100, 1, 75 and 81 blocks.
-fn strip() -> List<u8> {
-  levels = "A".repeat(400) + "BBBB" + "A".repeat(300) + "a".repeat(322)
-  pixels = levels.bytes.map(level => u32(level) * 0x010101)
-  bmp.write(Picture { width: 1026, height: 1, pixels }) catch _ { panic("it's small") }
-}
-
-// halves.bmp has two runs of 2,048 blocks, and jumble.bmp has 190 runs in 256 blocks.
-fn with_runs(scene: fn()) {
-  jumble = "cEDEeSCS VFc3Vf4V 3eCS5S6d D56d4Ef3 cT6E4ffC 6cdEVVEV C5TDeE56 ddFf4fFF "
-    + "FC34CdS5 TVE56EU6 3SU5UF5F EeE3ECTV U36VTCde FSSUFefD 5CUDUSVD E6d36SET"
-  with_tool(() => {
-    write_file("halves.bmp", two_tone(256, "3".repeat(4096) + "U".repeat(4096)))
-    write_file("jumble.bmp", two_tone(64, jumble.split(' ').map(row => row.repeat(4)).join("")))
-    write_file("strip.bmp", strip())
-    scene()
-  })
-}
+// ---- --runs ----
 
 test "runs fit a logo into a space that's refused without them" with scenarios {
   layout = """
@@ -186,7 +203,7 @@ test "runs fit a logo into a space that's refused without them" with scenarios {
     picture 0: 256x256, 2 runs
     """
   command = "pack halves.bmp --logo 0 -o rom {plain_blocks}"
-  with_runs(() => {
+  with_run_pictures(() => {
     expect run_command("{command} -s 160")
       == refusal(1, "this needs at least 630 bytes, but the space is 160")
     for space in [100, 131] {
@@ -211,7 +228,7 @@ test "one file has both kinds of picture" with scenarios {
     picture 0: 256x256, 2 runs, exact
     picture 1: 64x64, exact
     """
-  with_runs(() => {
+  with_run_pictures(() => {
     expect run_command(
       "pack halves.bmp jumble.bmp --logo 0 --logo 1 -s 330 --runs -o rom {plain_blocks}"
     ) == CommandResult { stderr: "{summary}\n" }
@@ -225,7 +242,7 @@ test "where runs don't pay, the file is the one that shipped boards read" with s
     bits a block: 2 (2 index, 0 flip, 0 shift)
     picture 0: 64x64
     """
-  with_runs(() => {
+  with_run_pictures(() => {
     for options in ["-o plain", "--runs -o rom"] {
       expect run_command("pack jumble.bmp -s 1K {options} {plain_blocks}")
         == CommandResult { stderr: "{layout}, exact\n" }
@@ -237,7 +254,7 @@ test "where runs don't pay, the file is the one that shipped boards read" with s
 }
 
 test "runs of blocks at an edge are drawn exactly, and one run is singular" with scenarios {
-  with_runs(() => {
+  with_run_pictures(() => {
     packed = run_command("pack strip.bmp -s 200 --runs -o rom {plain_blocks}")
     expect packed.exit_code == 0 and packed.stderr.ends_with("picture 0: 1026x1, 4 runs, exact\n")
     expect run_command("draw rom 0 -o out.bmp") == CommandResult {}
@@ -249,21 +266,7 @@ test "runs of blocks at an edge are drawn exactly, and one run is singular" with
   })
 }
 
-test "runs that don't cover their picture are damage, even under a good checksum" with scenarios {
-  damage = refusal(2, "rom: a picture's runs cover more or fewer blocks than it has")
-  width = each(1024, 1029)
-  with_runs(() => {
-    expect run_command("pack strip.bmp -s 200 --runs -o rom {plain_blocks}").exit_code == 0
-    var body = unsealed(read_file_bytes("rom") else panic("it was just packed"))
-    body.store_le16(14 + 3 * 48 + 8, u16(width))
-    write_file("rom", sealed(body))
-    expect run_command("draw rom 0 -o out.bmp") == damage
-    expect read_file_bytes("out.bmp") is none
-    expect run_command("info rom") == damage
-  })
-}
-
-fn erased(count: Size) -> List<u8> { List.filled(count, u8(0xff)) }
+// ---- --pad ----
 
 test "a file is padded to the next whole erase block, and only the last line counts that"
     with scenarios {
@@ -301,7 +304,7 @@ test "a file with runs is padded, and drawn exactly" with scenarios {
     u32(if is_light { 0x787878 } else { 0x202020 })
   })
 
-  with_runs(() => {
+  with_run_pictures(() => {
     summary = run_command("{command} -o bare").stderr
     bare = read_file_bytes("bare") else panic("it was just packed")
     expect run_command("{command} --pad 64 -o rom")
@@ -348,9 +351,7 @@ test "an erase block that's out of range, inexact or may be in bits is refused" 
   })
 }
 
-fn picture_refusal(out: Str) -> CommandResult {
-  refusal(2, "{out}: --out would overwrite this BMP picture, so give the packed file its own name")
-}
+// ---- --out ----
 
 test "forgetting the output's name doesn't cost the first picture" with scenarios {
   with_tool(() => {
@@ -401,29 +402,22 @@ test "an output that can't be read may be a picture, so it's left alone" with sc
   })
 }
 
-// Returns a 4x4 BMP with 32 bits a pixel and no alpha channel. Only its last fourth byte may not
-// be 0.
-fn undeclared(last_fourth: u8) -> List<u8> {
-  bmp_file(4, 4, 32, concat(["ABC\0".repeat(15), "xyz", [last_fourth]]))
-}
-
-test "a logo that may have undeclared transparency is refused, and nothing is written"
-    with scenarios {
-  options = "--logo 0 --space 1K --out art.rom {plain_blocks}"
+test "whatever fails, the packed file is the old one or the new one" with scenarios {
   with_tool(() => {
-    write_file("logo.bmp", undeclared(0x7f))
-    expect run_command("pack logo.bmp {options}") == refusal(
-      2,
-      "logo.bmp: it may have transparent pixels that its header doesn't declare, "
-        + "so flatten it onto its background, and save it with 24 bits a pixel",
-    )
-    expect read_file_bytes("art.rom") is none
-
-    write_file("solid.bmp", undeclared(0))
-    packed = run_command("pack solid.bmp {options}")
-    expect packed.exit_code == 0 and packed.stderr.ends_with("picture 0: 4x4, exact\n")
+    expect run_command("pack b.bmp -s 1K -o rom {plain_blocks}").exit_code == 0
+    check_all_or_nothing("pack a.bmp -s 1K -o rom {plain_blocks}", reads: ["info rom"])
   })
 }
+
+test "two commands at once act as if one ran after the other" with scenarios {
+  other = each("pack b.bmp b.bmp -s 1K -o rom {plain_blocks}", "info rom")
+  with_tool(() => {
+    expect run_command("pack b.bmp -s 1K -o rom {plain_blocks}").exit_code == 0
+    check_concurrent("pack a.bmp -s 1K -o rom {plain_blocks}", other)
+  })
+}
+
+// ---- Damaged and huge packed files ----
 
 test "info refuses a file that can't be drawn, for the reason that draw gives" with scenarios {
   // The second picture's last block has index 3, and there are three entries.
@@ -462,6 +456,20 @@ test "info refuses a file that can't be drawn, for the reason that draw gives" w
   })
 }
 
+test "runs that don't cover their picture are damage, even under a good checksum" with scenarios {
+  damage = refusal(2, "rom: a picture's runs cover more or fewer blocks than it has")
+  width = each(1024, 1029)
+  with_run_pictures(() => {
+    expect run_command("pack strip.bmp -s 200 --runs -o rom {plain_blocks}").exit_code == 0
+    var body = unsealed(read_file_bytes("rom") else panic("it was just packed"))
+    body.store_le16(14 + 3 * 48 + 8, u16(width))
+    write_file("rom", sealed(body))
+    expect run_command("draw rom 0 -o out.bmp") == damage
+    expect read_file_bytes("out.bmp") is none
+    expect run_command("info rom") == damage
+  })
+}
+
 test "info describes a tiny file of huge pictures" with scenarios {
   header = packed_header(entries: 1, pictures: 3)
   summary = """
@@ -475,5 +483,15 @@ test "info describes a tiny file of huge pictures" with scenarios {
   with_tool(() => {
     write_file("rom", sealed(concat([header, "A".repeat(48), List.filled(12, u8(0x7f))])))
     expect run_command("info rom") == CommandResult { stdout: "{summary}\n" }
+  })
+}
+
+test "a tiny file with a picture too large for BMP is refused" with scenarios {
+  header = packed_header(entries: 1, pictures: 1)
+  body = concat([header, List.filled(48, u8(0)), [255, 255, 255, 255]])
+  with_tool(() => {
+    write_file("rom", sealed(body))
+    expect run_command("draw rom 0 -o out.bmp")
+      == refusal(2, "rom: the picture is too large for a BMP file")
   })
 }
