@@ -11,11 +11,16 @@ const plain_blocks = "--block 4 --no-flips --no-shifts"
 
 // ---- Pictures and bytes ----
 
+// Returns a BMP with a column of pixels in each of these grays.
+fn gray_columns(levels: [u8], height: Size) -> List<u8> {
+  width = levels.size
+  pixels = List.filled_by(width * height, i => u32(levels[i % width]) * 0x010101)
+  bmp.write(Picture { width, height, pixels }) catch _ { panic("it's small") }
+}
+
 // Returns a BMP of flat 4x4 blocks side by side, in these grays.
 fn grays(levels: [u8]) -> List<u8> {
-  width = 4 * levels.size
-  pixels = List.filled_by(4 * width, i => u32(levels[i % width / 4]) * 0x010101)
-  bmp.write(Picture { width, height: 4, pixels }) catch _ { panic("it's small") }
+  gray_columns(levels.flat_map(level => List.filled(4, level)), height: 4)
 }
 
 // Returns a square BMP in two grays, with one bit for each pixel.
@@ -26,9 +31,7 @@ fn two_tone(side: u32, rows: Str) -> List<u8> {
 
 // Returns a BMP one pixel high, with runs of 100, 1, 75 and 81 blocks.
 fn strip() -> List<u8> {
-  levels = "A".repeat(400) + "BBBB" + "A".repeat(300) + "a".repeat(322)
-  pixels = levels.bytes.map(level => u32(level) * 0x010101)
-  bmp.write(Picture { width: 1026, height: 1, pixels }) catch _ { panic("it's small") }
+  gray_columns("A".repeat(400) + "BBBB" + "A".repeat(300) + "a".repeat(322), height: 1)
 }
 
 // Returns a 4x4 BMP with 32 bits a pixel and no alpha channel. Only its last fourth byte may not
@@ -98,6 +101,33 @@ test "one marked pixel keeps its whole block exact" with scenarios {
   })
 }
 
+test "blocks at an edge share one entry, which is the logo's if there is one" with scenarios {
+  (logo, quality) = each(("", "34.15"), ("--logo 0:7,2,1,1", "31.14"))
+  with_tool(() => {
+    write_file("two.bmp", gray_columns("AAAAKKKK", height: 3))
+    packed = run_command("pack two.bmp {logo} --space 70 --out rom {plain_blocks}")
+    expect packed.exit_code == 0 and packed.stderr.ends_with("picture 0: 8x3, {quality} dB\n")
+  })
+}
+
+test "a mirrored logo at an edge takes one entry and a flip" with scenarios {
+  summary = """
+    bytes: 71 (48 codebook, 1 indices, 22 headers)
+    entries: 1 of 4x4 pixels
+    bits a block: 2 (0 index, 2 flip, 0 shift)
+    picture 0: 8x3
+    """
+  with_tool(() => {
+    write_file("mirror.bmp", gray_columns("AKU__UKA", height: 3))
+    expect run_command("pack mirror.bmp --logo 0 --space 71 --no-shifts --out rom")
+      == CommandResult { stderr: "{summary}, exact\n" }
+    expect run_command("info rom") == CommandResult { stdout: "{summary}\n" }
+    expect run_command("draw rom 1 --out drawn.bmp")
+      == refusal(2, "rom: it has no picture 1, counting from 0")
+    expect read_file_bytes("drawn.bmp") is none
+  })
+}
+
 test "if the logo doesn't fit, the old file stays and the space it needs is given" with scenarios {
   with_tool(() => {
     write_file("rom", "old")
@@ -109,7 +139,7 @@ test "if the logo doesn't fit, the old file stays and the space it needs is give
   })
 }
 
-// ---- Bad input ----
+// ---- Reading the input ----
 
 test "bad input is refused, and nothing is written" with scenarios {
   with_tool(() => {
@@ -138,6 +168,15 @@ test "bad input is refused, and nothing is written" with scenarios {
   })
 }
 
+test "a logo that passes the picture's edge is refused, though it's within a block" with scenarios {
+  with_tool(() => {
+    write_file("two.bmp", gray_columns("AAAAKKKK", height: 3))
+    expect run_command("pack two.bmp --logo 0:7,2,2,1 --space 1K --out rom")
+      == refusal(2, "--logo 0:7,2,2,1: it doesn't lie inside the picture, which is 8x3")
+    expect read_file_bytes("rom") is none
+  })
+}
+
 test "a logo that may have undeclared transparency is refused, and nothing is written"
     with scenarios {
   options = "--logo 0 --space 1K --out art.rom {plain_blocks}"
@@ -156,7 +195,16 @@ test "a logo that may have undeclared transparency is refused, and nothing is wr
   })
 }
 
-// ---- --space ----
+test "the fourth byte of a palette's color is ignored" with scenarios {
+  rows = List.filled_by(16, i => u8(i % 4 is 1 | 2))
+  with_tool(() => {
+    write_file("palette.bmp", bmp_file(4, 4, 8, rows, concat(["ABC", [0], "xyz", [0x7f]])))
+    packed = run_command("pack palette.bmp --logo 0 --space 70 --out rom {plain_blocks}")
+    expect packed.exit_code == 0 and packed.stderr.ends_with("picture 0: 4x4, exact\n")
+  })
+}
+
+// ---- The space ----
 
 test "a space in bytes may have a unit" with scenarios {
   layout = """
@@ -193,7 +241,7 @@ test "a space that may be in bits is refused, and nothing is written" with scena
   })
 }
 
-// ---- --runs ----
+// ---- Runs ----
 
 test "runs fit a logo into a space that's refused without them" with scenarios {
   layout = """
@@ -266,7 +314,7 @@ test "runs of blocks at an edge are drawn exactly, and one run is singular" with
   })
 }
 
-// ---- --pad ----
+// ---- Padding ----
 
 test "a file is padded to the next whole erase block, and only the last line counts that"
     with scenarios {
@@ -335,6 +383,15 @@ test "the filler never passes the space, and a refusal allows for it" with scena
   })
 }
 
+test "a space that holds the file, but not its last erase block, is refused" with scenarios {
+  with_tool(() => {
+    write_file("two.bmp", gray_columns("AAAAKKKK", height: 3))
+    expect run_command("pack two.bmp --space 255 --pad 64 --block 8 --out rom")
+      == refusal(1, "this needs at least 256 bytes, but the space is 255")
+    expect read_file_bytes("rom") is none
+  })
+}
+
 test "an erase block that's out of range, inexact or may be in bits is refused" with scenarios {
   refused = refusal(
     2,
@@ -351,7 +408,7 @@ test "an erase block that's out of range, inexact or may be in bits is refused" 
   })
 }
 
-// ---- --out ----
+// ---- The output ----
 
 test "forgetting the output's name doesn't cost the first picture" with scenarios {
   with_tool(() => {
