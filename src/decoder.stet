@@ -10,7 +10,7 @@ import cursor/low_bits
 import ./checksum
 import ./format { Code, Dimensions, EntryCount, Flip, ShiftBits, ShiftStep, Side, Style }
 import ./meaning { Stored }
-import ./picture { Length }
+import ./picture { Length, Picture }
 
 pub table Damage | message: LogLine {
   not_packed     | "it isn't a file of packed pictures"
@@ -302,6 +302,25 @@ pub fn Screen.draw(self, edit frame: [u32], stride: u32) fails Damage {
       @draw_block(edit frame, stride, column, row, code)
     }
   }
+}
+
+// Draws a picture into memory of its own. This is for tools, which have a heap.
+pub fn picture_of(screen: Screen) -> Picture fails Damage {
+  claim succeeds == screen.stored().can_draw_all()
+  claim if succeeds {
+    result.width == screen.dimensions.width
+      and result.height == screen.dimensions.height
+      and every y in 0..result.height {
+        every x in 0..result.width {
+          result.pixels[y * result.width + x] == screen.stored().pixel(x, y)
+        }
+      }
+  }
+
+  Dimensions { width, height } = screen.dimensions
+  var pixels = List.filled(width * height, u32(0))
+  screen.draw(edit pixels, u32(width))
+  Picture { width, height, pixels }
 }
 
 inline fn Screen.draw_block(self, edit frame: [u32], stride: u32, column: Int, row: Int, code: Code)

@@ -124,7 +124,7 @@ fn draw(file: cli.File, number: u16, options: Draw) {
 fn draw_bmp(screen: decoder.Screen) -> List<u8> {
   // A tiny file can describe a huge picture, so this comes before any memory is taken for it.
   _ = bmp.written_size(screen.dimensions.width, screen.dimensions.height)
-  bmp.write(packer.picture_of(screen))
+  bmp.write(decoder.picture_of(screen))
 }
 
 fn info(file: cli.File) {

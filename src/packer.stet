@@ -135,7 +135,7 @@ pub proof fn logo_comes_back(
   spec original = artwork[number].picture
   claim if pack(artwork, space, choices, erase_size) returns packed {
     decoder.open(packed.file).screen(number) is some(screen)
-      and picture_of(screen).pixels.get(y * original.width + x) is some(pixel)
+      and decoder.picture_of(screen).pixels.get(y * original.width + x) is some(pixel)
       and pixel == promises.pixel_of(original, x, y)
   }
 
@@ -152,10 +152,10 @@ pub proof fn filler_is_ignored(file: [u8], longer: [u8], number: u16) {
     and archive.picture_count == decoder.open(file).picture_count
   claim if decoder.open(file).screen(number) is some(bare) {
     decoder.open(longer).screen(number) is some(screen)
-      and if picture_of(bare) returns drawn {
-        picture_of(screen) returns same and same == drawn
+      and if decoder.picture_of(bare) returns drawn {
+        decoder.picture_of(screen) returns same and same == drawn
       } else {
-        picture_of(screen) fails _
+        decoder.picture_of(screen) fails _
       }
   }
 
@@ -373,30 +373,12 @@ fn keeps_logo(file: [u8], artwork: [Artwork]) -> Bool {
 fn redraw(file: [u8], visit: fn(Int, Picture)) {
   screens = decoder.open(file).screens() catch damage { unreadable(damage) }
   for number, screen in screens {
-    visit(number, picture_of(screen) catch damage { unreadable(damage) })
+    visit(number, decoder.picture_of(screen) catch damage { unreadable(damage) })
   }
 }
 
 fn unreadable(damage: decoder.Damage) -> never {
   panic("the packed file is unreadable: {damage.message}")
-}
-
-pub fn picture_of(screen: decoder.Screen) -> Picture fails decoder.Damage {
-  claim succeeds == screen.stored().can_draw_all()
-  claim if succeeds {
-    result.width == screen.dimensions.width
-      and result.height == screen.dimensions.height
-      and every y in 0..result.height {
-        every x in 0..result.width {
-          result.pixels[y * result.width + x] == screen.stored().pixel(x, y)
-        }
-      }
-  }
-
-  Dimensions { width, height } = screen.dimensions
-  var pixels = List.filled(width * height, u32(0))
-  screen.draw(edit pixels, u32(width))
-  Picture { width, height, pixels }
 }
 
 // Compares the whole of each block that the rectangle touches.

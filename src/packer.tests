@@ -35,7 +35,9 @@ fn artwork_from(sketches: [Sketch], seed: u32) -> List<Artwork> {
   artwork
 }
 
-fn unpack(file: [u8], number: u16) -> Picture? { picture_of(try decoder.open(file).screen(number)) }
+fn unpack(file: [u8], number: u16) -> Picture? {
+  decoder.picture_of(try decoder.open(file).screen(number))
+}
 
 fn least_space(
   artwork: [Artwork],

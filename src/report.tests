@@ -3,11 +3,10 @@ import ./encoder
 import ./format { Code }
 import ./handmade { sealed, unsealed }
 import ./model { SmallStyle }
-import ./packer
 
 fn damage_in_drawing(file: [u8]) -> decoder.Damage? {
   {
-    for screen in decoder.open(file).screens() { _ = packer.picture_of(screen) }
+    for screen in decoder.open(file).screens() { _ = decoder.picture_of(screen) }
   } catch damage {
     return damage
   }
