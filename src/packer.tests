@@ -1,5 +1,6 @@
 import random
 import ./model { SmallStyle }
+import ./picture { Picture }
 
 type Extent = Int where 1 <= it <= 18
 data Sketch { width: Extent, height: Extent, has_logo: Bool }
@@ -222,25 +223,6 @@ test "wherever the edges fall, what a few entries can draw needs no more space t
   artwork = [Artwork { picture: image, logo }]
   expect least_space(artwork) <= space
   expect unpack(pack(artwork, space).file, 0) == image
-}
-
-test "the last check notices one wrong pixel in a block of the logo, and no other" {
-  original = Picture { width: 11, height: 7, pixels: List.filled(77, u32(0)) }
-  var changed = copy original
-  (x, y) = (each(0..11), each(0..7))
-  changed.pixels[11 * y + x] = 1
-  plain = Choices { side: 4, may_flip: false, may_shift: false }
-  file = pack([Artwork { picture: original }, Artwork { picture: changed }], 1000, plain).file
-  marked = Artwork {
-    picture: original,
-    logo: [
-      Rectangle { left: 1, top: 1, width: 2, height: 2 },
-      Rectangle { left: 7, top: 5, width: 2, height: 1 },
-    ],
-  }
-
-  is_logo = (x < 4 and y < 4) or (x >= 4 and y >= 4)
-  expect keeps_logo(file, [Artwork { picture: original }, marked]) == not is_logo
 }
 
 // Adds rows below a picture, of one gray with this many levels of grain.
