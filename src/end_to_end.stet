@@ -57,7 +57,7 @@ pub proof fn runs_are_never_worse(
   erase_size: EraseSize,
 ) {
   spec with_runs = Choices { ..choices, may_use_runs: true }
-  spec usable = space - space % erase_size
+  spec usable = usable_space(space, erase_size)
 
   require 1 <= artwork.size <= 65_535, not choices.may_use_runs
 
@@ -70,8 +70,8 @@ pub proof fn runs_are_never_worse(
     promises.is_no_worse(packed.file, plain.file, artwork)
   }
 
-  prove if best_within(artwork, space, usable, choices) returns plain {
-    best_within(artwork, space, usable, with_runs) returns found
+  prove if file_to_pad(artwork, space, usable, choices) returns plain {
+    file_to_pad(artwork, space, usable, with_runs) returns found
       and found.is_as_good_as(plain.error, plain.file.size)
   }
 }

@@ -1,7 +1,7 @@
 // Fits artwork into a given space: chooses a style, trains a codebook for it, and checks the
 // result.
 
-part end_to_end, runs, proofs/packer
+part end_to_end, padding, runs, proofs/packer
 
 import parallel
 import ./audit
@@ -70,7 +70,7 @@ pub fn pack(
 
   // The filler changes no picture.
   claim if succeeds
-      and best_within(artwork, space, space - space % erase_size, choices) returns bare {
+      and file_to_pad(artwork, space, usable_space(space, erase_size), choices) returns bare {
     result.file.size == bare.file.size.round_up(erase_size)
       and promises.total_error(result.file, artwork) == bare.error
   }
@@ -83,7 +83,7 @@ pub fn pack(
       and is_modest(too_small.needed - (erase_size - 1), artwork, choices)
   }
 
-  best = best_within(artwork, space, space - space % erase_size, choices) catch too_small {
+  best = file_to_pad(artwork, space, usable_space(space, erase_size), choices) catch too_small {
     fail TooSmall { needed: too_small.needed.round_up(erase_size) }
   }
 
@@ -94,11 +94,6 @@ pub fn pack(
   audit.check(file, artwork, space)
   errors = audit.errors(file, artwork)
   Packed { file, errors }
-}
-
-fn padded(take file: List<u8>, erase_size: EraseSize) -> List<u8> {
-  file.grow_to(file.size.round_up(erase_size), format.filler)
-  file
 }
 
 spec fn is_modest(needed: Int, artwork: [Artwork], choices: Choices) -> Bool {
@@ -114,32 +109,7 @@ spec fn is_within_plain_size(bytes: Int, artwork: [Artwork], choices: Choices, s
   bytes <= encoder.planned_size(Style { side }, count, pictures)
 }
 
-// `usable` is the part of the space that leaves room for the filler.
-fn best_within(artwork: [Artwork], space: Size, usable: Size, choices: Choices) -> Candidate
-    fails TooSmall {
-  var best = usual_or_smaller(artwork, space, usable, choices)
-  if usable == space or not choices.may_use_runs { return best }
-
-  // The file without runs may have been made for the other of the two sizes, and so be better.
-  without = Choices { ..choices, may_use_runs: false }
-  plain = usual_or_smaller(artwork, space, usable, without) catch _ { return best }
-  best.improve(plain, usable)
-  best
-}
-
-// Returns the file that the whole space would get, unless it's larger than the usable part.
-fn usual_or_smaller(artwork: [Artwork], space: Size, usable: Size, choices: Choices) -> Candidate
-    fails TooSmall {
-  claim if succeeds { result.is_sound(artwork) and result.file.size <= usable }
-
-  // This alone decides whether the space is accepted, so that a refusal's figure is the least.
-  smaller = best_candidate(artwork, usable, choices)
-  if usable == space { return smaller }
-  usual = best_candidate(artwork, space, choices) catch _ { panic("a larger space was refused") }
-  if usual.file.size <= usable { usual } else { smaller }
-}
-
-fn best_candidate(artwork: [Artwork], space: Size, choices: Choices) -> Candidate fails TooSmall {
+fn best_unpadded(artwork: [Artwork], space: Size, choices: Choices) -> Candidate fails TooSmall {
   claim if succeeds { result.is_sound(artwork) and result.file.size <= space }
   claim if fails too_small {
     space < too_small.needed and is_modest(too_small.needed, artwork, choices)

@@ -365,6 +365,6 @@ test "runs are no worse with padding, even if the two files are made for differe
   artwork = with_grainy_margin(seed: 13, grain: 2)
   (plain, runs) = (Choices { side: 4 }, Choices { side: 4, may_use_runs: true })
   without = pack(artwork, 1098, plain, erase_size: 64)
-  expect usual_or_smaller(artwork, 1098, 1088, runs).error > without.errors[0]
+  expect with_room_for_filler(artwork, 1098, 1088, runs).error > without.errors[0]
   expect pack(artwork, 1098, runs, erase_size: 64).errors[0] <= without.errors[0]
 }
