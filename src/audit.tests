@@ -1,4 +1,5 @@
-import ./packer { Choices, pack }
+import ./packer { pack }
+import ./styles { Choices }
 
 test "the last check notices one wrong pixel in a block of the logo, and no other" {
   original = Picture { width: 11, height: 7, pixels: List.filled(77, u32(0)) }

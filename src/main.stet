@@ -9,10 +9,11 @@ import ./decoder
 import ./format { EraseSize, Side }
 import ./marks { Mark }
 import ./meaning
-import ./packer { Choices }
+import ./packer
 import ./promises
 import ./report
 import ./sizes { Pad, Space }
+import ./styles { Choices }
 
 // Fits boot logos and setup backgrounds into spare flash, with one codebook of pixel blocks.
 data Options { command: Command }

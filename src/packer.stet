@@ -16,30 +16,8 @@ import ./format { Code, Dimensions, EntryCount, EraseSize, Side, Style }
 import ./meaning { Stored }
 import ./promises
 import ./brackets
+import ./styles { Choices }
 import ./training { Codebook }
-
-// The shifts that are tried, as bits and the levels in a step. Fine steps suit smooth backgrounds,
-// and coarse ones suit pictures with strong light and shade.
-const shift_ladders = [
-  (2, 2),
-  (2, 16),
-  (3, 1),
-  (3, 4),
-  (3, 16),
-  (4, 2),
-  (4, 8),
-  (5, 4),
-  (6, 2),
-  (8, 1),
-]
-
-// What the packer may choose among.
-pub data Choices {
-  side: Side? = none,
-  may_flip: Bool = true,
-  may_shift: Bool = true,
-  may_use_runs: Bool = false,
-}
 
 pub data TooSmall { needed: Int }
 
@@ -137,7 +115,10 @@ fn best_draft(artwork: [Artwork], space: Size, choices: Choices) -> Draft fails 
     all = blocks.cut(artwork, side)
     var plans = List<Plan>()
     spec earlier = needed
-    for tried, (style, logo_entries) in take logo_covers(all.distinct, styles(side, choices)) {
+    for tried, (style, logo_entries) in take logo_covers(
+      all.distinct,
+      styles.allowed(side, choices),
+    ) {
       invariant needed <= earlier
         and (space < needed or not drafts.is_empty() or not plans.is_empty())
       invariant if tried > 0 { is_within_plain_size(needed, artwork, choices, side) }
@@ -174,23 +155,6 @@ fn Draft.encoded(self, artwork: [Artwork], may_use_runs: Bool) -> Candidate {
   proof promises_follow(file, self, artwork)
   proof error_follows(file, self, artwork, artwork.size)
   Candidate { file, error: @error }
-}
-
-fn styles(side: Side, choices: Choices) -> List<Style> {
-  claim every style in result { style.side == side }
-  claim result.first() == Style { side }
-
-  var all = List<Style>()
-  for has_flips in [false, true] {
-    if has_flips and not choices.may_flip { continue }
-    all.push(Style { side, has_flips })
-    if not choices.may_shift { continue }
-    for (shift_bits, shift_step) in shift_ladders {
-      all.push(Style { side, has_flips, shift_bits, shift_step })
-    }
-  }
-
-  all
 }
 
 fn logo_covers(all: [Block], tried: [Style]) -> List<(Style, List<List<u8>>)> {

@@ -91,7 +91,7 @@ fn Sheet.new(artwork: [Artwork], side: Side, choices: Choices) -> Sheet {
     :large(training.samples_of<12>(all.distinct))
   }
 
-  starts = logo_covers(all.distinct, styles(side, choices))
+  starts = logo_covers(all.distinct, styles.allowed(side, choices))
     .map(((style, logo_entries)) => Start { style, logo_entries })
   Sheet { all, samples, starts }
 }
@@ -185,11 +185,11 @@ fn Sheet.race(self, error: Int, pictures: [Dimensions], space: Size) -> Race {
 
   // The styles with no shifts and with every shift go first. The others lie between them in size
   // and in error, so if all of those were too large and too poor, the others would be too.
-  @run_heat(edit race, pictures, space, style => style.shift_bits is 0 | 8)
+  @run_heat(edit race, pictures, space, styles.is_extreme)
   if race.has_loser and not race.has_fit { return race }
 
   // A large logo makes every try slow, so only the likeliest of the others is then entered.
-  others = @starts.filter(start => start.style.shift_bits is 1..=7)
+  others = @starts.filter(start => not styles.is_extreme(start.style))
   likeliest = @likely_smallest(others) else return race
   entered = if likeliest.has_large_logo(space) {
     [likeliest.style]
