@@ -3,9 +3,9 @@
 import parallel
 import ./blocks { Block, Blocks }
 import ./closeness { Patch }
-import ./folded
+import ./either_side { Index }
 import ./format { Code, Style }
-import ./search { Index, Match }
+import ./search { Match }
 
 // A codebook, and a code for each place in each picture.
 pub data Coding { entries: List<List<u8>>, codes: List<Code> }
@@ -57,13 +57,12 @@ pub spec fn can_draw_logo(entries: [List<u8>], style: Style, distinct: [Block]) 
 
 // Returns the coding, and its sum of squared differences over all the pictures. The logo needs no
 // special care here. The codebook can draw it exactly, so its closest entries do.
-pub fn assign<rows>(all: Blocks, entries: [List<u8>], style: Style) -> (Coding, Int) {
+pub fn assign(all: Blocks, entries: [List<u8>], style: Style) -> (Coding, Int) {
   claim result.0.entries.size <= entries.size and result.0.uses_every_entry()
   claim if can_draw_logo(entries, style, all.distinct) { result.0.suits(all, style) }
   claim result.1 == result.0.error_before(all, style, all.order.size)
 
-  index = search.index(entries.map(entry => folded.fold<rows>(entry)), style)
-  prove index.codebook() == entries
+  index = Index(entries, style)
   matches = parallel.map(all.distinct, block => closest(block, index, entries))
 
   codes = all.order.map(number => matches[number].code())
@@ -91,10 +90,10 @@ pub fn assign<rows>(all: Blocks, entries: [List<u8>], style: Style) -> (Coding, 
 
 // As `assign`, but a block at an edge only tries the entry that's closest with its hidden pixels
 // counted. That may not be its closest, so this is only for comparing codebooks.
-pub fn assign_roughly<rows>(all: Blocks, entries: [List<u8>], style: Style) -> (Coding, Int) {
-  index = search.index(entries.map(entry => folded.fold<rows>(entry)), style)
+pub fn assign_roughly(all: Blocks, entries: [List<u8>], style: Style) -> (Coding, Int) {
+  index = Index(entries, style)
   matches = parallel.map(all.distinct, block => {
-    found = index.closest(folded.fold<rows>(block.pixels))
+    found = index.closest(block)
     if block.is_whole(style.side) { return found }
     Match { ..found, fit: search.closest_at_edge(block, [entries[found.entry]], style).fit }
   })
@@ -103,16 +102,16 @@ pub fn assign_roughly<rows>(all: Blocks, entries: [List<u8>], style: Style) -> (
   (coding, all.order.sum(number => Int(matches[number].fit.error)))
 }
 
-fn closest<rows>(block: Block, index: Index<rows>, entries: [List<u8>]) -> Match {
+fn closest(block: Block, index: Index, entries: [List<u8>]) -> Match {
   claim if index.codebook() == entries {
-    closeness.is_closest(block.patch(), entries, index.style, result.code())
-      and search.is_true_match(result, block.patch(), entries, index.style)
+    closeness.is_closest(block.patch(), entries, index.style(), result.code())
+      and search.is_true_match(result, block.patch(), entries, index.style())
   }
 
-  if block.is_whole(index.style.side) {
-    index.closest(folded.fold<rows>(block.pixels))
+  if block.is_whole(index.style().side) {
+    index.closest(block)
   } else {
-    search.closest_at_edge(block, entries, index.style)
+    search.closest_at_edge(block, entries, index.style())
   }
 }
 

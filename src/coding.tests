@@ -8,7 +8,7 @@ fn gray(level: u8) -> List<u8> { List.filled(48, level) }
 test "an entry that's nobody's closest is dropped" {
   pixels = List.filled_by(9, x => if x / 4 == 1 { u32(0x0b0b0b) } else { u32(0xc8c8c8) })
   all = blocks.cut([Artwork { picture: Picture { width: 9, height: 1, pixels } }], 4)
-  (coding, error) = assign<3>(all, [gray(10), gray(100), gray(200)], Style { side: 4 })
+  (coding, error) = assign(all, [gray(10), gray(100), gray(200)], Style { side: 4 })
   expect coding.entries == [gray(200), gray(10)]
   expect coding.codes.map(code => code.entry) == [0, 1, 0]
   expect error == 4 * 3
@@ -28,7 +28,7 @@ test "a rough coding is never better than the real one, and is the same if there
   for _ in 0..20 { entries.push(model.random_pixels(edit rng, 4)) }
   all = blocks.cut([Artwork { picture: Picture { width, height, pixels } }], 4)
 
-  (rough, real) = (assign_roughly<3>(all, entries, style), assign<3>(all, entries, style))
+  (rough, real) = (assign_roughly(all, entries, style), assign(all, entries, style))
   expect rough.1 >= real.1
   if width % 4 == 0 and height % 4 == 0 { expect rough == real }
 

@@ -6,9 +6,8 @@
 // answer. No rule about the packed file rests on it.
 
 import ./blocks { Blocks }
-import ./folded
+import ./either_side { Index }
 import ./format { Style }
-import ./search
 
 // This is about twice what it takes to cut out a block, or to cover it in one style.
 const allowed_for_block = 300
@@ -24,7 +23,7 @@ const cost_at_edge = 4
 const most_samples = 256
 
 // `style_count` is how many styles the logo was covered in.
-pub fn affordable_files<rows>(
+pub fn affordable_files(
   all: Blocks,
   style_count: Size,
   logo_entries: [List<u8>],
@@ -35,7 +34,7 @@ pub fn affordable_files<rows>(
   edges = all.distinct.count(block => not block.is_whole(style.side))
 
   // Each block is searched for twice, to train the extra entries and to get its code.
-  cost = 2 * comparisons<rows>(all, logo_entries, style)
+  cost = 2 * comparisons(all, logo_entries, style)
     + cost_of_block * all.distinct.size
     + (cost_of_entry + cost_at_edge * edges * style.flip_count()) * logo_entries.size
 
@@ -44,14 +43,12 @@ pub fn affordable_files<rows>(
 }
 
 // How many entries a search can skip depends on the pictures, so this tries some of the blocks.
-fn comparisons<rows>(all: Blocks, entries: [List<u8>], style: Style) -> Int {
+fn comparisons(all: Blocks, entries: [List<u8>], style: Style) -> Int {
   if entries.is_empty() { return 0 }
-  index = search.index(entries.map(entry => folded.fold<rows>(entry)), style)
+  index = Index(entries, style)
   stride = all.distinct.size.ceil_div(most_samples)
   var sampled = 0
-  for i in 0..all.distinct.size by stride {
-    sampled += index.comparisons(folded.fold<rows>(all.distinct[i].pixels))
-  }
+  for i in 0..all.distinct.size by stride { sampled += index.comparisons(all.distinct[i]) }
 
   stride * sampled
 }

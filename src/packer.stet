@@ -10,6 +10,7 @@ import ./closeness
 import ./coding { Coding }
 import ./decoder
 import ./effort
+import ./either_side { Samples }
 import ./encoder
 import ./exact
 import ./format { Code, Dimensions, EntryCount, EraseSize, Side, Style }
@@ -17,7 +18,6 @@ import ./meaning { Stored }
 import ./promises
 import ./brackets
 import ./styles { Choices }
-import ./training { Codebook }
 
 pub data TooSmall { needed: Int }
 
@@ -134,7 +134,7 @@ fn best_draft(artwork: [Artwork], space: Size, choices: Choices) -> Draft fails 
     }
 
     if plans.is_empty() { continue }
-    found = if side == 4 { draft<3>(all, plans, pictures) } else { draft<12>(all, plans, pictures) }
+    found = draft(all, side, plans, pictures)
     proof draft_is_good(found, all, plans, artwork, side, space)
     drafts.push(found)
   }
@@ -174,14 +174,14 @@ fn logo_covers(all: [Block], tried: [Style]) -> List<(Style, List<List<u8>>)> {
 }
 
 // Returns the best coding that's found for one size of block.
-fn draft<rows>(all: blocks.Blocks, plans: [Plan], pictures: [Dimensions]) -> Draft {
+fn draft(all: blocks.Blocks, side: Side, plans: [Plan], pictures: [Dimensions]) -> Draft {
   proved require every plan in plans { plan.draws_logo(all.distinct) }
   claim result.coding.uses_every_entry() and result.coding.suits(all, result.style)
   claim result.error == result.coding.error_before(all, result.style, all.order.size)
   claim any plan in plans { plan.allows(result.style, result.coding.entries) }
 
-  (style, entries) = lossless(all.distinct, plans, pictures) else trained<rows>(all.distinct, plans)
-  (coded, error) = coding.assign<rows>(all, entries, style)
+  (style, entries) = lossless(all.distinct, plans, pictures) else trained(all.distinct, side, plans)
+  (coded, error) = coding.assign(all, entries, style)
   Draft { style, coding: coded, error }
 }
 
@@ -201,17 +201,16 @@ fn lossless(all: [Block], plans: [Plan], pictures: [Dimensions]) -> (Style, List
 }
 
 // Grows a codebook for each plan, and refines the one that does best.
-fn trained<rows>(all: [Block], plans: [Plan]) -> (Style, List<List<u8>>) {
+fn trained(all: [Block], side: Side, plans: [Plan]) -> (Style, List<List<u8>>) {
   proved require every plan in plans { plan.draws_logo(all) }
   claim coding.can_draw_logo(result.1, result.0, all)
   claim any plan in plans { plan.allows(result.0, result.1) }
 
-  samples = training.samples_of<rows>(all)
-  grown =
-    parallel.map(plans, plan => training.grow(samples, plan.logo_entries, plan.limit, plan.style))
+  samples = Samples(all, side)
+  grown = parallel.map(plans, plan => samples.grow(plan.logo_entries, plan.limit, plan.style))
   best = grown.find_min_by(codebook => codebook.error) else panic("there's at least one plan")
   plan = plans[best]
-  entries = training.refine(samples, grown[best], plan.limit, plan.style).entries
+  entries = samples.refine(grown[best], plan.limit, plan.style).entries
   prove plan.logo_entries.is_prefix_of(entries)
   (plan.style, entries)
 }

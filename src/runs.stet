@@ -15,8 +15,6 @@ const best_gain = 2
 // The artwork, cut into blocks of one side.
 type Sheet { all: blocks.Blocks, samples: Samples, starts: List<Start> }
 
-type Samples = small(List<training.Sample<3>>) | large(List<training.Sample<12>>)
-
 // A style, and the entries that draw the logo in it.
 type Start { style: Style, logo_entries: List<List<u8>> }
 
@@ -85,12 +83,7 @@ fn Sheet.new(artwork: [Artwork], side: Side, choices: Choices) -> Sheet {
   claim result.is_of(artwork)
 
   all = blocks.cut(artwork, side)
-  samples: Samples = if side == 4 {
-    :small(training.samples_of<3>(all.distinct))
-  } else {
-    :large(training.samples_of<12>(all.distinct))
-  }
-
+  samples = Samples(all.distinct, side)
   starts = logo_covers(all.distinct, styles.allowed(side, choices))
     .map(((style, logo_entries)) => Start { style, logo_entries })
   Sheet { all, samples, starts }
@@ -131,11 +124,7 @@ fn Sheet.likely_smallest(self, starts: [Start]) -> read Start? {
 }
 
 fn Sheet.affordable_files(self, start: Start) -> Size {
-  if start.style.side == 4 {
-    effort.affordable_files<3>(@all, @starts.size, start.logo_entries, start.style)
-  } else {
-    effort.affordable_files<12>(@all, @starts.size, start.logo_entries, start.style)
-  }
+  effort.affordable_files(@all, @starts.size, start.logo_entries, start.style)
 }
 
 // Draws everything exactly, in the style that's likely to take the least space for that.
@@ -269,40 +258,23 @@ fn Sheet.trained_file(
   proved require start.suits(@all, artwork)
   claim result.is_sound(artwork)
 
-  @file_with(artwork, start.style, @train(start, limit, is_refined))
+  @file_with(artwork, start.style, start.train(@samples, limit, is_refined))
 }
 
 // This is much quicker than making the file if many blocks hang over an edge, as those of icons do.
 fn Sheet.estimate(self, pictures: [Dimensions], start: Start, limit: Size) -> Estimate {
-  (style, entries) = (start.style, @train(start, limit, is_refined: false))
-  (coded, error) = if style.side == 4 {
-    coding.assign_roughly<3>(@all, entries, style)
-  } else {
-    coding.assign_roughly<12>(@all, entries, style)
-  }
-
+  (style, entries) = (start.style, start.train(@samples, limit, is_refined: false))
+  (coded, error) = coding.assign_roughly(@all, entries, style)
   file = encoder.encode(style, coded.entries, pictures, coded.codes, may_use_runs: true)
   Estimate { size: file.size, error }
 }
 
-fn Sheet.train(self, start: Start, limit: Size, is_refined: Bool) -> List<List<u8>> {
-  match @samples {
-    :small(samples) => start.train(samples, limit, is_refined)
-    :large(samples) => start.train(samples, limit, is_refined)
-  }
-}
-
-fn Start.train<rows>(
-  self,
-  samples: [training.Sample<rows>],
-  limit: Size,
-  is_refined: Bool,
-) -> List<List<u8>> {
+fn Start.train(self, samples: Samples, limit: Size, is_refined: Bool) -> List<List<u8>> {
   claim @logo_entries.is_prefix_of(result)
 
   if limit == @logo_entries.size { return copy @logo_entries }
-  grown = training.grow(samples, @logo_entries, limit, @style)
-  if is_refined { training.refine(samples, grown, limit, @style).entries } else { grown.entries }
+  grown = samples.grow(@logo_entries, limit, @style)
+  if is_refined { samples.refine(grown, limit, @style).entries } else { grown.entries }
 }
 
 fn Sheet.file_with(self, artwork: [Artwork], style: Style, entries: [List<u8>]) -> Candidate {
@@ -310,12 +282,7 @@ fn Sheet.file_with(self, artwork: [Artwork], style: Style, entries: [List<u8>]) 
   proved require coding.can_draw_logo(entries, style, @all.distinct)
   claim result.is_sound(artwork)
 
-  (coded, error) = if style.side == 4 {
-    coding.assign<3>(@all, entries, style)
-  } else {
-    coding.assign<12>(@all, entries, style)
-  }
-
+  (coded, error) = coding.assign(@all, entries, style)
   found = Draft { style, coding: coded, error }
   proof draft_suits(found, @all, artwork)
   found.encoded(artwork, may_use_runs: true)

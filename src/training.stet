@@ -19,7 +19,7 @@ const least_part = 64
 pub data Sample<rows> { block: Folded<rows>, uses: Size }
 
 // The error is the sum of squared differences over every use of every block.
-pub data Codebook {
+pub data Trained {
   entries: List<List<u8>>,
   fixed_count: Size,  // This many entries at the start are never changed or removed.
   error: Int,
@@ -45,7 +45,7 @@ pub fn grow<rows>(
   fixed: [List<u8>],
   limit: Size,
   style: Style,
-) -> Codebook {
+) -> Trained {
   require not samples.is_empty(), 1 <= limit, fixed.size <= limit
   claim result.entries.size <= limit
   claim result.fixed_count == fixed.size and fixed.is_prefix_of(result.entries)
@@ -59,10 +59,10 @@ pub fn grow<rows>(
 // pays.
 pub fn refine<rows>(
   samples: [Sample<rows>],
-  take codebook: Codebook,
+  take codebook: Trained,
   limit: Size,
   style: Style,
-) -> Codebook {
+) -> Trained {
   require codebook.fixed_count <= codebook.entries.size <= limit
   spec fixed = (old codebook).entries[..(old codebook).fixed_count]
   claim result.entries.size <= limit
@@ -125,7 +125,7 @@ fn split_until<rows>(
   fixed: [List<u8>],
   limit: Size,
   style: Style,
-) -> Codebook {
+) -> Trained {
   proved require groups.size <= limit, count_fixed(groups) == fixed.size
   claim result.entries.size <= limit
   claim result.fixed_count == fixed.size and fixed.is_prefix_of(result.entries)
@@ -151,7 +151,7 @@ fn split_until<rows>(
     }
   }
 
-  var codebook = Codebook { entries: copy fixed, fixed_count: fixed.size, error: 0 }
+  var codebook = Trained { entries: copy fixed, fixed_count: fixed.size, error: 0 }
   spec last = heap.items()
   for i, group in take heap.into_list() {
     invariant codebook.entries.size == fixed.size + count_free(last[..i])

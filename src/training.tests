@@ -13,7 +13,7 @@ fn gray_samples(levels: [(Int, Int)]) -> List<Sample<3>> {
   }))
 }
 
-fn levels_of(codebook: Codebook) -> List<u8> { codebook.entries.map(entry => entry[0]).sorted() }
+fn levels_of(codebook: Trained) -> List<u8> { codebook.entries.map(entry => entry[0]).sorted() }
 
 type FixedCount = Int where 0 <= it <= 2
 type SpareCount = Int where 1 <= it <= 6
