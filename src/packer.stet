@@ -6,15 +6,15 @@ part end_to_end, padding, runs, proofs/packer
 import parallel
 import ./audit
 import ./blocks { Artwork, Block, Rectangle }
-import ./closeness
-import ./coding { Coding }
+import ./coding
 import ./decoder
+import ./drafts { Candidate, Draft }
 import ./effort
 import ./either_side { Samples }
 import ./encoder
 import ./exact
-import ./format { Code, Dimensions, EntryCount, EraseSize, Side, Style }
-import ./meaning { Stored }
+import ./format { Dimensions, EntryCount, EraseSize, Side, Style }
+import ./meaning
 import ./promises
 import ./brackets
 import ./styles { Choices }
@@ -29,11 +29,6 @@ pub data Packed {
 
 // A style, the entries that draw the logo in it, and how many entries there's room for in all.
 type Plan { style: Style, logo_entries: List<List<u8>>, limit: EntryCount }
-
-type Draft { style: Style, coding: Coding, error: Int }
-
-// A finished file, and its sum of squared differences over all the pictures.
-type Candidate { file: List<u8>, error: Int }
 
 // The file is padded to a multiple of `erase_size`, and its filler has to fit in the space too.
 pub fn pack(
@@ -142,19 +137,6 @@ fn best_draft(artwork: [Artwork], space: Size, choices: Choices) -> Draft fails 
   drafts.min_by(
     each => (each.error, encoder.file_size(each.style, each.coding.entries.size, pictures))
   ) else fail TooSmall { needed }
-}
-
-fn Draft.encoded(self, artwork: [Artwork], may_use_runs: Bool) -> Candidate {
-  proved require @suits(artwork)
-  claim result.is_sound(artwork) and result.error == @error
-  claim result.file.size <= @planned_size(artwork)
-  claim may_use_runs or result.file.size == @planned_size(artwork)
-
-  pictures = artwork.map(art => art.dimensions())
-  file = encoder.encode(@style, @coding.entries, pictures, @coding.codes, may_use_runs)
-  proof promises_follow(file, self, artwork)
-  proof error_follows(file, self, artwork, artwork.size)
-  Candidate { file, error: @error }
 }
 
 fn logo_covers(all: [Block], tried: [Style]) -> List<(Style, List<List<u8>>)> {

@@ -63,12 +63,6 @@ fn best_with_runs(artwork: [Artwork], space: Size, choices: Choices) -> Candidat
   best
 }
 
-fn Candidate.improve(edit self, other: Candidate, space: Size) {
-  if other.file.size <= space and (other.error, other.file.size) < (@error, @file.size) {
-    self = other
-  }
-}
-
 // Large blocks come first. They're quicker to try, and what they achieve cuts the other search
 // short.
 fn sheets_of(artwork: [Artwork], choices: Choices) -> List<Sheet> {
@@ -284,6 +278,6 @@ fn Sheet.file_with(self, artwork: [Artwork], style: Style, entries: [List<u8>]) 
 
   (coded, error) = coding.assign(@all, entries, style)
   found = Draft { style, coding: coded, error }
-  proof draft_suits(found, @all, artwork)
+  proof drafts.draft_suits(found, @all, artwork)
   found.encoded(artwork, may_use_runs: true)
 }
