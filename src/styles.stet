@@ -28,6 +28,12 @@ pub data Choices {
   may_use_runs: Bool = false,
 }
 
+// Large blocks come first. They're quicker to try, and with runs, what they achieve cuts the search
+// of the small ones short.
+pub fn Choices.sides(self) -> List<Side> {
+  if @side is some(side) { [side] } else { [8, 4] }
+}
+
 pub fn allowed(side: Side, choices: Choices) -> List<Style> {
   claim every style in result { style.side == side }
   claim result.first() == Style { side }

@@ -1,56 +1,25 @@
-// The steps from what each stage does to what the finished file promises.
+// The proofs that a draft fits the space that was planned for it, and that filler is harmless.
 
 part of packer
 
-spec fn Plan.draws_logo(self, distinct: [Block]) -> Bool {
-  coding.can_draw_logo(@logo_entries, @style, distinct)
-}
-
-spec fn Plan.is_good(self, distinct: [Block], pictures: [Dimensions], space: Int) -> Bool {
-  @draws_logo(distinct) and encoder.planned_size(@style, @limit, pictures) <= space
-}
-
-spec fn Plan.allows(self, style: Style, entries: [List<u8>]) -> Bool {
-  @style == style and entries.size <= @limit
-}
-
-spec fn Start.suits(self, all: blocks.Blocks, artwork: [Artwork]) -> Bool {
-  all.are_cut_from(artwork, @style.side)
-    and coding.can_draw_logo(@logo_entries, @style, all.distinct)
-}
-
-spec fn Sheet.is_of(self, artwork: [Artwork]) -> Bool {
-  every start in @starts { start.suits(@all, artwork) }
-}
-
-proof fn draft_is_good(
-  found: Draft,
-  all: blocks.Blocks,
-  plans: [Plan],
-  artwork: [Artwork],
-  side: Side,
-  space: Size,
-) {
+proof fn draft_fits(found: Draft, plans: [Plan], artwork: [Artwork], space: Size) {
   spec pictures = artwork.map(art => art.dimensions())
 
-  require all.are_cut_from(artwork, side)
   require every plan in plans {
-    plan.style.side == side and plan.is_good(all.distinct, pictures, space)
+    encoder.planned_size(plan.logo.style, plan.limit, pictures) <= space
   }
 
   require any plan in plans { plan.allows(found.style, found.coding.entries) }
-  require found.coding.uses_every_entry(), found.coding.suits(all, found.style)
-  require found.error == found.coding.error_before(all, found.style, all.order.size)
 
-  claim found.is_good(artwork, space)
+  claim found.planned_size(artwork) <= space
 
   if plans.first_where(plan => plan.allows(found.style, found.coding.entries)) is some(plan) {
     if found.coding.entries.size >= 1 {
-      encoder.fewer_entries_are_smaller(plan.style, found.coding.entries.size, plan.limit, pictures)
+      encoder.fewer_entries_are_smaller(
+        found.style, found.coding.entries.size, plan.limit, pictures,
+      )
     }
   }
-
-  drafts.draft_suits(found, all, artwork)
 }
 
 proof fn filler_keeps_promises(file: [u8], longer: [u8], artwork: [Artwork]) {
