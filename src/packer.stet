@@ -5,17 +5,15 @@ part end_to_end, padding, plain, runs, proofs/packer
 
 import parallel
 import ./audit
-import ./blocks { Artwork, Block, Rectangle }
-import ./coding
+import ./blocks { Artwork, Rectangle }
 import ./decoder
 import ./drafts { Candidate, Draft }
 import ./effort
-import ./either_side { Samples }
 import ./encoder
-import ./format { Dimensions, EntryCount, EraseSize, Side, Style }
+import ./format { EntryCount, EraseSize, Side, Style }
 import ./meaning
 import ./promises
-import ./brackets
+import ./race
 import ./sheets { Codebook, Sheet }
 import ./styles { Choices }
 

@@ -50,7 +50,7 @@ fn least_space(
 }
 
 // Returns the block of a picture whose top left pixel is given, with zeros past the picture's edge.
-fn block_at(image: Picture, left: Int, top: Int, side: Int) -> Block {
+fn block_at(image: Picture, left: Int, top: Int, side: Int) -> blocks.Block {
   width = min(side, image.width - left)
   height = min(side, image.height - top)
   var pixels = List.filled(3 * side * side, u8(0))
@@ -63,7 +63,7 @@ fn block_at(image: Picture, left: Int, top: Int, side: Int) -> Block {
     }
   }
 
-  Block { pixels, width, height }
+  blocks.Block { pixels, width, height }
 }
 
 fn touches(area: Rectangle, left: Int, top: Int, side: Int) -> Bool {
@@ -213,7 +213,7 @@ test "wherever the edges fall, what a few entries can draw needs no more space t
   }
 
   image = Picture { width, height, pixels }
-  space = encoder.file_size(style, entries.size, [Dimensions { width, height }])
+  space = encoder.file_size(style, entries.size, [format.Dimensions { width, height }])
   logo: List<Rectangle> = if seed % 2 == 0 {
     [Rectangle { left: 0, top: 0, width, height }]
   } else {

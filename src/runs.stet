@@ -6,25 +6,7 @@ part of packer
 
 // The logo's entries alone seldom make the smallest file, since a background that none of them
 // suits keeps changing from one to another. So the search for that also tries this many more.
-const extra_entries = [0, 1, 4, few_entries]
-const few_entries = 16
-
-// Refining a codebook seldom divides its error by more than this.
-const best_gain = 2
-
-// About how large a file would be, and its sum of squared differences.
-type Estimate { size: Size, error: Int }
-
-// How the styles of one side have done so far.
-type Race {
-  error_to_beat: Int,
-  leader: Leader? = none,
-  has_fit: Bool = false,
-  has_loser: Bool = false,
-}
-
-// The position of a style among a sheet's logos, and a number of entries that fits with it.
-type Leader { number: Size, count: Size }
+const extra_entries = [0, 1, 4, 16]
 
 fn best_with_runs(artwork: [Artwork], space: Size, choices: Choices) -> Candidate fails TooSmall {
   spec without = Choices { ..choices, may_use_runs: false }
@@ -103,12 +85,11 @@ fn try_trained(sheet: Sheet, edit best: Candidate, space: Size) {
   claim best.improves_on(old best, sheet.artwork, space)
 
   samples = sheet.samples()
-  race = run_race(sheet, samples, best.error, space)
-  leader = race.leader else return
-  logo = sheet.logos[leader.number]
+  winner = race.winner(sheet, samples, space, best.error) else return
+  logo = sheet.logos[winner.logo_number]
 
   // Refining changes the runs, so the number of entries has to be found again.
-  var next = logo.bracket(space, leader.count)
+  var next = logo.bracket(space, winner.count)
   while next is some(bracket) and best.error > 0 {
     found = file_with(sheet, logo.trained(samples, bracket.count, is_refined: true))
     best.improve(found, space)
@@ -116,90 +97,9 @@ fn try_trained(sheet: Sheet, edit best: Candidate, space: Size) {
   }
 
   // Refining may have left no room for as many entries.
-  if race.error_to_beat <= best.error {
-    best.improve(file_with(sheet, logo.trained(samples, leader.count)), space)
+  if winner.error <= best.error {
+    best.improve(file_with(sheet, logo.trained(samples, winner.count)), space)
   }
-}
-
-// Finds the style that does best unrefined, unless refining is unlikely to make it beat `error`.
-fn run_race(sheet: Sheet, samples: Samples, error: Int, space: Size) -> Race {
-  var race = Race { error_to_beat: best_gain * error }
-
-  // The styles with no shifts and with every shift go first. The others lie between them in size
-  // and in error, so if all of those were too large and too poor, the others would be too.
-  run_heat(sheet, samples, edit race, space, styles.is_extreme)
-  if race.has_loser and not race.has_fit { return race }
-
-  // A large logo makes every try slow, so only the likeliest of the others is then entered.
-  others = sheet.logos.filter(logo => not styles.is_extreme(logo.style))
-  likeliest = sheet.likely_smallest(others) else return race
-  entered = if is_large_logo(likeliest, space) {
-    [likeliest.style]
-  } else {
-    others.map(logo => logo.style)
-  }
-
-  run_heat(sheet, samples, edit race, space, style => entered.has(style))
-  race
-}
-
-// Searches some of the styles side by side, and drops each once it can't win.
-fn run_heat(
-  sheet: Sheet,
-  samples: Samples,
-  edit race: Race,
-  space: Size,
-  is_entered: fn(Style) -> Bool,
-) {
-  var searches = List<(Size, brackets.Bracket)>()
-  for number, logo in sheet.logos {
-    if not is_entered(logo.style) { continue }
-    likely = race.leader?.count else encoder.most_entries(logo.style, sheet.pictures, space) else 0
-    searches.push(
-      (number, logo.bracket(space, max(likely, logo.count_with(few_entries))) else continue)
-    )
-  }
-
-  while not searches.is_empty() and race.error_to_beat > 0 {
-    tries = parallel.map(
-      searches,
-      ((number, search)) => estimate(sheet, sheet.logos[number].trained(samples, search.count)),
-    )
-    for i, found in tries {
-      if found.size <= space {
-        race.record_fit(searches[i].0, searches[i].1.count, found.error)
-      }
-    }
-
-    var remaining = List<(Size, brackets.Bracket)>()
-    for i, (number, search) in searches {
-      // A file that's too large would only get worse with fewer entries.
-      if tries[i].size > space and tries[i].error >= race.error_to_beat {
-        race.has_loser = true
-      } else if search.after(tries[i].size) is some(next) {
-        remaining.push((number, next))
-      }
-    }
-
-    searches = remaining
-  }
-}
-
-fn Race.record_fit(edit self, number: Size, count: Size, error: Int) {
-  @has_fit = true
-  if error < @error_to_beat {
-    (@leader, @error_to_beat) = (Leader { number, count }, error)
-  }
-}
-
-fn is_large_logo(logo: Codebook, space: Size) -> Bool { logo.bytes() > max(space / 8, 64 * 1024) }
-
-// This is much quicker than making the file if many blocks hang over an edge, as those of icons do.
-fn estimate(sheet: Sheet, codebook: Codebook) -> Estimate {
-  Codebook { style, entries } = codebook
-  (coded, error) = coding.assign_roughly(sheet.all, entries, style)
-  file = encoder.encode(style, coded.entries, sheet.pictures, coded.codes, may_use_runs: true)
-  Estimate { size: file.size, error }
 }
 
 fn file_with(sheet: Sheet, codebook: Codebook) -> Candidate {
