@@ -27,6 +27,11 @@ pub proof fn logo_comes_back(
 
   prove promises.is_logo_block(artwork[number], 4, x / 4, y / 4)
   prove promises.is_logo_block(artwork[number], 8, x / 8, y / 8)
+
+  // This step makes the proof quicker: the pixel lies inside the picture.
+  prove x < original.width
+    and y < original.height
+    and 0 <= y * original.width + x < original.width * original.height
 }
 
 // If the real decoder opens a file, it opens it with any bytes after it too, and finds the same

@@ -76,12 +76,12 @@ fn best_unpadded(artwork: [Artwork], space: Size, choices: Choices) -> Candidate
 
 // Whether a refusal asks for no more than storing every block would take, at each allowed side.
 spec fn is_modest(needed: Int, artwork: [Artwork], choices: Choices) -> Bool {
-  (choices.side == 8 or is_within_plain_size(needed, artwork, 4))
-    and (choices.side == 4 or is_within_plain_size(needed, artwork, 8))
+  (choices.side == 8 or is_within_raw_size(needed, artwork, 4))
+    and (choices.side == 4 or is_within_raw_size(needed, artwork, 8))
 }
 
 // Whether a file with an entry for every block has at least so many bytes.
-spec fn is_within_plain_size(bytes: Int, artwork: [Artwork], side: Side) -> Bool {
+spec fn is_within_raw_size(bytes: Int, artwork: [Artwork], side: Side) -> Bool {
   pictures = artwork.map(art => art.dimensions())
   count = meaning.first_place(pictures, side, pictures.size)
   if not 1 <= count <= 0xffff_ffff { return true }

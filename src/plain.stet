@@ -11,6 +11,11 @@ type Offer = fits(Draft) | needs(Int)
 
 fn best_without_runs(artwork: [Artwork], space: Size, choices: Choices) -> Candidate
     fails TooSmall {
+  claim if succeeds { result.is_sound(artwork) and result.file.size <= space }
+  claim if fails too_small {
+    space < too_small.needed and is_modest(too_small.needed, artwork, choices)
+  }
+
   // Sheets are large, so only one is kept at a time.
   offers = choices.sides().map(side => offer(Sheet(artwork, side, choices), space))
   best_offer(offers, artwork).encoded(artwork, may_use_runs: false)
@@ -36,13 +41,13 @@ fn best_offer(offers: [Offer], artwork: [Artwork]) -> read Draft fails TooSmall 
 fn offer(sheet: Sheet, space: Size) -> Offer {
   claim match result {
     :fits(draft) => draft.is_good(sheet.artwork, space)
-    :needs(bytes) => space < bytes and is_within_plain_size(bytes, sheet.artwork, sheet.side)
+    :needs(bytes) => space < bytes and is_within_raw_size(bytes, sheet.artwork, sheet.side)
   }
 
   var plans = List<Plan>(), needed = Int.max_value()
   for tried, logo in sheet.logos {
     invariant space < needed or not plans.is_empty()
-    invariant if tried > 0 { is_within_plain_size(needed, sheet.artwork, sheet.side) }
+    invariant if tried > 0 { is_within_raw_size(needed, sheet.artwork, sheet.side) }
 
     fewest = logo.count_with(0)
     needed = min(needed, encoder.file_size(logo.style, fewest, sheet.pictures))

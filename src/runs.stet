@@ -24,7 +24,7 @@ fn best_with_runs(artwork: [Artwork], space: Size, choices: Choices) -> Candidat
   // This alone decides whether the space is accepted. The rest only looks for a better file.
   var best = best_offer(sheets.map(sheet => offer(sheet, space)), artwork)
       .encoded(artwork, may_use_runs: true) catch plain {
-    small_file(sheets, space, plain.needed)
+    small_file(artwork, sheets, space, plain.needed)
   }
 
   spec first = best
@@ -42,30 +42,36 @@ fn best_with_runs(artwork: [Artwork], space: Size, choices: Choices) -> Candidat
 // This is for a space that's too small without runs. It tries one style of each side, for as long
 // as a refusal may take. The files that it tries don't depend on the space, so the size that a
 // refusal gives is accepted, and so is every larger one.
-fn small_file(sheets: [Sheet], space: Size, plain_size: Int) -> Candidate fails TooSmall {
-  proved require space < plain_size
-  claim if succeeds {
-    result.file.size <= space and any sheet in sheets { result.is_sound(sheet.artwork) }
-  }
-
+fn small_file(artwork: [Artwork], sheets: [Sheet], space: Size, plain_size: Int) -> Candidate
+    fails TooSmall {
+  proved require space < plain_size, every sheet in sheets { sheet.artwork == artwork }
+  claim if succeeds { result.is_sound(artwork) and result.file.size <= space }
   claim if fails too_small { space < too_small.needed <= plain_size }
 
   var needed = plain_size
   for sheet in sheets {
     logo = sheet.likely_smallest(sheet.logos) else panic("there's at least one style")
     if logo.bytes() >= needed { continue }
-    tries = effort.affordable_files(sheet.all, sheet.logos.size, logo.entries, logo.style)
-    samples = sheet.samples()
-    for found in parallel.map(
-      extra_entries.first_items(tries),
-      extra => file_with(sheet, logo.trained(samples, logo.count_with(extra))),
-    ) {
+    for found in files_with_few_entries(sheet, logo) {
       if found.file.size <= space { return found }
       needed = min(needed, found.file.size)
     }
   }
 
   fail TooSmall { needed }
+}
+
+// Makes as many files as there's time for, each with little more than the logo's entries.
+fn files_with_few_entries(sheet: Sheet, logo: Codebook) -> List<Candidate> {
+  proved require sheet.can_draw_logo(logo)
+  claim every found in result { found.is_sound(sheet.artwork) }
+
+  count = effort.affordable_files(sheet.all, sheet.logos.size, logo.entries, logo.style)
+  samples = sheet.samples()
+  parallel.map(
+    extra_entries.first_items(count),
+    extra => file_with(sheet, logo.trained(samples, logo.count_with(extra))),
+  )
 }
 
 // Draws everything exactly, in the style that's likely to take the least space for that.
