@@ -1,6 +1,10 @@
 import random
+import ./blocks { Block }
+import ./format { Dimensions }
 import ./model { SmallStyle }
 import ./picture { Picture }
+
+// ---- Artwork ----
 
 type Extent = Int where 1 <= it <= 18
 data Sketch { width: Extent, height: Extent, has_logo: Bool }
@@ -36,9 +40,25 @@ fn artwork_from(sketches: [Sketch], seed: u32) -> List<Artwork> {
   artwork
 }
 
-fn unpack(file: [u8], number: u16) -> Picture? {
-  decoder.picture_of(try decoder.open(file).screen(number))
+// Adds rows below a picture, of one gray with this many levels of grain.
+fn with_margin(art: Artwork, rows: Size, grain: Size = 1) -> Artwork {
+  var rng = random.new(1), pixels = copy art.picture.pixels
+  width = art.picture.width
+  for _ in 0..rows * width { pixels.push(0x010101 * u32(60 + rng.below(grain))) }
+  Artwork { picture: Picture { width, height: art.picture.height + rows, pixels }, logo: art.logo }
 }
+
+fn with_grainy_margin(seed: u32, grain: Size) -> List<Artwork> {
+  [
+    with_margin(
+      artwork_from([Sketch { width: 18, height: 18, has_logo: true }], seed)[0],
+      60,
+      grain,
+    ),
+  ]
+}
+
+// ---- Reading a result ----
 
 fn least_space(
   artwork: [Artwork],
@@ -49,28 +69,8 @@ fn least_space(
   panic("no file is empty")
 }
 
-// Returns the block of a picture whose top left pixel is given, with zeros past the picture's edge.
-fn block_at(image: Picture, left: Int, top: Int, side: Int) -> blocks.Block {
-  width = min(side, image.width - left)
-  height = min(side, image.height - top)
-  var pixels = List.filled(3 * side * side, u8(0))
-  for y in 0..height {
-    for x in 0..width {
-      pixel = image.pixels[(top + y) * image.width + left + x]
-      for color in 0..3 {
-        pixels[3 * (y * side + x) + color] = u8.wrap(pixel >> (16 - 8 * color))
-      }
-    }
-  }
-
-  blocks.Block { pixels, width, height }
-}
-
-fn touches(area: Rectangle, left: Int, top: Int, side: Int) -> Bool {
-  Int(area.left) < left + side
-    and left < Int(area.left) + area.width
-    and Int(area.top) < top + side
-    and top < Int(area.top) + area.height
+fn unpack(file: [u8], number: u16) -> Picture? {
+  decoder.picture_of(try decoder.open(file).screen(number))
 }
 
 // Checks the spec's four promises, going only by the file's bytes and what's drawn from them.
@@ -108,6 +108,32 @@ fn check_promises(artwork: [Artwork], space: Size, packed: Packed) {
   expect used.size == archive.entry_count
 }
 
+// Returns the block of a picture whose top left pixel is given, with zeros past the picture's edge.
+fn block_at(image: Picture, left: Int, top: Int, side: Int) -> Block {
+  width = min(side, image.width - left)
+  height = min(side, image.height - top)
+  var pixels = List.filled(3 * side * side, u8(0))
+  for y in 0..height {
+    for x in 0..width {
+      pixel = image.pixels[(top + y) * image.width + left + x]
+      for color in 0..3 {
+        pixels[3 * (y * side + x) + color] = u8.wrap(pixel >> (16 - 8 * color))
+      }
+    }
+  }
+
+  Block { pixels, width, height }
+}
+
+fn touches(area: Rectangle, left: Int, top: Int, side: Int) -> Bool {
+  Int(area.left) < left + side
+    and left < Int(area.left) + area.width
+    and Int(area.top) < top + side
+    and top < Int(area.top) + area.height
+}
+
+// ---- From the least space up ----
+
 test "every promise is kept, from the least space up" (
   first: Sketch,
   second: Sketch?,
@@ -134,6 +160,23 @@ test "the space that's asked for is exactly enough" {
   expect pack(artwork, needed - 1) fails TooSmall { needed }
 }
 
+test "a refusal allows for an entry that turns a grainy background into one run" {
+  // The logo's two grays are equally far from the background's.
+  pixels = List.filled_by(64 * 4, i => u32(if i % 64 < 32 { 0x333333 } else { 0x474747 }))
+  logo = Rectangle { left: 0, top: 0, width: 64, height: 4 }
+  artwork = [
+    with_margin(
+      Artwork { picture: Picture { width: 64, height: 4, pixels }, logo: [logo] },
+      1000,
+      grain: 3,
+    ),
+  ]
+  choices = Choices { side: 4, may_flip: false, may_shift: false, may_use_runs: true }
+  expect least_space(artwork, choices) == 30 + 3 * 48 + 6
+}
+
+// ---- Room to spare ----
+
 test "with room to spare, nothing is lost and the rest isn't used" {
   artwork = artwork_from([Sketch { width: 18, height: 13, has_logo: false }], 1)
   packed = pack(artwork, 1 << 56)
@@ -141,6 +184,21 @@ test "with room to spare, nothing is lost and the rest isn't used" {
   expect packed.file.size <= 22 + 20 * 48 + 13
   expect pack(artwork, packed.file.size).file == packed.file
 }
+
+test "with runs and room to spare, the file is exact, and is found in just its own size too" {
+  artwork = [
+    with_margin(
+      artwork_from([Sketch { width: 18, height: 13, has_logo: true }], each(1, 2, 3))[0],
+      300,
+    ),
+  ]
+  choices = Choices { may_use_runs: true }
+  file = pack(artwork, 1 << 56, choices).file
+  expect unpack(file, 0) == artwork[0].picture and file.size < pack(artwork, 1 << 56).file.size
+  expect pack(artwork, file.size, choices).file == file
+}
+
+// ---- What repeats is stored once ----
 
 test "a mirrored, brightened logo is stored once" {
   pixels = List.filled_by(32, i => {
@@ -213,7 +271,7 @@ test "wherever the edges fall, what a few entries can draw needs no more space t
   }
 
   image = Picture { width, height, pixels }
-  space = encoder.file_size(style, entries.size, [format.Dimensions { width, height }])
+  space = encoder.file_size(style, entries.size, [Dimensions { width, height }])
   logo: List<Rectangle> = if seed % 2 == 0 {
     [Rectangle { left: 0, top: 0, width, height }]
   } else {
@@ -225,13 +283,7 @@ test "wherever the edges fall, what a few entries can draw needs no more space t
   expect unpack(pack(artwork, space).file, 0) == image
 }
 
-// Adds rows below a picture, of one gray with this many levels of grain.
-fn with_margin(art: Artwork, rows: Size, grain: Size = 1) -> Artwork {
-  var rng = random.new(1), pixels = copy art.picture.pixels
-  width = art.picture.width
-  for _ in 0..rows * width { pixels.push(0x010101 * u32(60 + rng.below(grain))) }
-  Artwork { picture: Picture { width, height: art.picture.height + rows, pixels }, logo: art.logo }
-}
+// ---- With runs and without ----
 
 test "runs keep every promise, and never make things worse" (
   first: Sketch,
@@ -257,21 +309,6 @@ test "runs keep every promise, and never make things worse" (
   expect (packed.errors.sum(), packed.file.size) <= (without.errors.sum(), without.file.size)
 }
 
-test "a refusal allows for an entry that turns a grainy background into one run" {
-  // The logo's two grays are equally far from the background's.
-  pixels = List.filled_by(64 * 4, i => u32(if i % 64 < 32 { 0x333333 } else { 0x474747 }))
-  logo = Rectangle { left: 0, top: 0, width: 64, height: 4 }
-  artwork = [
-    with_margin(
-      Artwork { picture: Picture { width: 64, height: 4, pixels }, logo: [logo] },
-      1000,
-      grain: 3,
-    ),
-  ]
-  choices = Choices { side: 4, may_flip: false, may_shift: false, may_use_runs: true }
-  expect least_space(artwork, choices) == 30 + 3 * 48 + 6
-}
-
 test "the bytes that runs save go to more entries" {
   sketch = Sketch { width: 18, height: 18, has_logo: each(false, true) }
   artwork = [with_margin(artwork_from([sketch], 1)[0], 1000)]
@@ -282,20 +319,7 @@ test "the bytes that runs save go to more entries" {
   expect packed.errors[0] < without.errors[0] and packed.file.size > 900 - 48
 }
 
-test "with runs and room to spare, the file is exact, and is found in just its own size too" {
-  artwork = [
-    with_margin(
-      artwork_from([Sketch { width: 18, height: 13, has_logo: true }], each(1, 2, 3))[0],
-      300,
-    ),
-  ]
-  choices = Choices { may_use_runs: true }
-  file = pack(artwork, 1 << 56, choices).file
-  expect unpack(file, 0) == artwork[0].picture and file.size < pack(artwork, 1 << 56).file.size
-  expect pack(artwork, file.size, choices).file == file
-}
-
-test "without runs, the bytes are those from before there were any" {
+test "without runs, known artwork still packs to the same bytes" {
   artwork = artwork_from(
     [
       Sketch { width: 18, height: 13, has_logo: true },
@@ -307,6 +331,8 @@ test "without runs, the bytes are those from before there were any" {
   checksums = files.map(file => file.load_le32(file.size - 4))
   expect checksums == [1_157_588_341, 3_524_839_724, 4_083_728_230]
 }
+
+// ---- Padding ----
 
 test "a padded file is whole erase blocks, fits the space, and reads as it does without its filler" (
   sketch: Sketch,
@@ -341,16 +367,6 @@ test "filler that would pass the space is made room for, with fewer entries" {
   bare = pack(artwork, 768, choices).file
   expect pack(artwork, each(768, 1000, 1023), choices, erase_size: 256).file
     == bare + List.filled(768 - bare.size, u8(0xff))
-}
-
-fn with_grainy_margin(seed: u32, grain: Size) -> List<Artwork> {
-  [
-    with_margin(
-      artwork_from([Sketch { width: 18, height: 18, has_logo: true }], seed)[0],
-      60,
-      grain,
-    ),
-  ]
 }
 
 test "a file whose filler fits is kept, though just the whole erase blocks would give another" {
