@@ -4,10 +4,10 @@ set -eu
 here=$(dirname "$0")
 logo=798,378,324,324
 
-python3 "$here/artwork.py" 1920 1080
+python3 "$here/helpers/artwork.py" 1920 1080
 "$PROGRAM" pack splash.bmp setup.bmp clouds.bmp --space 256K --logo 0:$logo --out rom 2> summary
 for number in 0 1 2; do "$PROGRAM" draw rom $number --out drawn$number.bmp; done
-python3 "$here/reference.py" rom 262144 $logo splash.bmp setup.bmp clouds.bmp
+python3 "$here/helpers/reference.py" rom 262144 $logo splash.bmp setup.bmp clouds.bmp
 
 # A poor codebook would keep every promise, so this checks that each picture is over 41 dB.
 cat summary
@@ -24,7 +24,7 @@ erased $((-$(wc -c < rom) & 4095)) | cat rom - | cmp - padded
 
 # The most pictures that a file can have.
 mkdir tiny && cd tiny
-python3 "$here/artwork.py" 1 1
+python3 "$here/helpers/artwork.py" 1 1
 mv setup.bmp p
 "$PROGRAM" pack $(yes p | head -n 65535) --space 1M --logo 65534 --out rom 2> summary
 "$PROGRAM" draw rom 65534 --out last.bmp

@@ -1,7 +1,7 @@
 #!/bin/sh
 # However --out leads to a picture, pack leaves it alone. Every other kind of output gets the file.
 set -eu
-python3 "$(dirname "$0")/artwork.py" 8 8
+python3 "$(dirname "$0")/helpers/artwork.py" 8 8
 cp setup.bmp original
 pack() { timeout 60 "$PROGRAM" pack "${input:-splash.bmp}" --space 1K --out "$1" 2> err; }
 

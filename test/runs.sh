@@ -4,12 +4,12 @@ set -eu
 here=$(dirname "$0")
 logo=798,378,324,324
 
-python3 "$here/artwork.py" 1920 1080
+python3 "$here/helpers/artwork.py" 1920 1080
 
 # All three fit in 128K, each at 37 dB or better.
 "$PROGRAM" pack splash.bmp setup.bmp clouds.bmp --space 128K --logo 0:$logo --runs --out rom 2> summary
 for number in 0 1 2; do "$PROGRAM" draw rom $number --out drawn$number.bmp; done
-python3 "$here/reference.py" rom 131072 $logo splash.bmp setup.bmp clouds.bmp
+python3 "$here/helpers/reference.py" rom 131072 $logo splash.bmp setup.bmp clouds.bmp
 cat summary
 test "$(awk '/ dB$/ && $(NF - 1) >= 37' summary | wc -l)" -eq 3
 

@@ -6,6 +6,13 @@ import struct
 import sys
 
 
+def save_rows(name, width, height, rows):
+    """Writes a 24-bit BMP. The rows go from the bottom up, and are already padded."""
+    header = struct.pack("<2sIIIIiiHH24x", b"BM", 54 + len(rows), 0, 54, 40, width, height, 1, 24)
+    with open(name, "wb") as file:
+        file.write(header + rows)
+
+
 def save(name, width, height, color_at):
     """color_at takes a point measured from the center, in units of the height."""
     padding = bytes(-3 * width % 4)
@@ -17,9 +24,7 @@ def save(name, width, height, color_at):
             red, green, blue = color_at(u, v)
             rows += bytes((int(blue), int(green), int(red)))
         rows += padding
-    header = struct.pack("<2sIIIIiiHH24x", b"BM", 54 + len(rows), 0, 54, 40, width, height, 1, 24)
-    with open(name, "wb") as file:
-        file.write(header + rows)
+    save_rows(name, width, height, rows)
 
 
 def blend(under, over, amount):
@@ -28,7 +33,7 @@ def blend(under, over, amount):
     return over if amount >= 1 else [a + (b - a) * amount for a, b in zip(under, over)]
 
 
-def splash(u, v):
+def splash(u, v, height):
     """A badge, which fills the middle 0.3 of the height, in front of a glow."""
     radius = math.hypot(u, v)
     glow = math.exp(-5 * radius * radius) * (0.85 + 0.15 * math.cos(12 * math.atan2(v, u)))
@@ -41,7 +46,7 @@ def splash(u, v):
     return color
 
 
-def setup(u, v):
+def setup(u, v, height):
     """Panels and a title bar over diagonal lines."""
     light = 0.6 - 0.5 * v
     color = (24 + 50 * light, 20 + 10 * light, 24 + 16 * light)
@@ -53,7 +58,7 @@ def setup(u, v):
     return blend(color, (44 - 20 * v, 46 - 20 * v, 54 - 20 * v), (inside - 0.003) * height)
 
 
-def clouds(u, v):
+def clouds(u, v, rng):
     """Stands in for a photograph, with grain that makes every block different."""
     depth = 0
     for scale in (3, 7, 17, 41):
@@ -62,6 +67,15 @@ def clouds(u, v):
     level = 0.5 + 0.45 * depth
     grain = 6 * rng.random()
     return 20 + 220 * level**2 + grain, 20 + 170 * level**1.5 + grain, 70 + 130 * level + 40 * u + grain
+
+
+def save_screens(width, height):
+    """Writes the three sample screens, and returns their names."""
+    rng = random.Random(1)
+    save("splash.bmp", width, height, lambda u, v: splash(u, v, height))
+    save("setup.bmp", width, height, lambda u, v: setup(u, v, height))
+    save("clouds.bmp", width, height, lambda u, v: clouds(u, v, rng))
+    return "splash.bmp setup.bmp clouds.bmp"
 
 
 def save_icons(count, side):
@@ -74,7 +88,4 @@ def save_icons(count, side):
 
 
 if __name__ == "__main__":
-    width, height = map(int, sys.argv[1:])
-    rng = random.Random(1)
-    for paint in (splash, setup, clouds):
-        save(paint.__name__ + ".bmp", width, height, paint)
+    save_screens(*map(int, sys.argv[1:]))
