@@ -1,4 +1,4 @@
-// The decoder as a firmware would link it. test/stack.sh builds this as a C library.
+// The decoder as a firmware would link it. test/decoder_stack.sh builds this as a C library.
 
 import /src/decoder
 

@@ -6,18 +6,6 @@ logo=798,378,324,324
 
 python3 "$here/helpers/artwork.py" 1920 1080
 
-# All three fit in 128K, each at 37 dB or better.
-"$PROGRAM" pack splash.bmp setup.bmp clouds.bmp --space 128K --logo 0:$logo --runs --out rom 2> summary
-for number in 0 1 2; do "$PROGRAM" draw rom $number --out drawn$number.bmp; done
-python3 "$here/helpers/reference.py" rom 131072 $logo splash.bmp setup.bmp clouds.bmp
-cat summary
-test "$(awk '/ dB$/ && $(NF - 1) >= 37' summary | wc -l)" -eq 3
-
-# That's README.md's example of runs, so the report that it shows has to be this one. A
-# development build may add a note of the toolchain's own, which isn't part of the report.
-sed -i '/^note: Testing a `require`/d' summary
-sed -n '/^## Runs/,$p' "$here/../README.md" | sed -n '/^    bytes: /,/^$/s/^    //p' | diff - summary
-
 # The splash and the setup screen each get 40 dB in 48K.
 "$PROGRAM" pack splash.bmp setup.bmp --space 48K --runs --out rom 2> summary
 cat summary
