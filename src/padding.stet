@@ -4,7 +4,11 @@
 part of packer
 
 // A file has room for its filler if it ends within the space's whole erase blocks.
-fn usable_space(space: Size, erase_size: EraseSize) -> Size { space - space % erase_size }
+fn usable_space(space: Size, erase_size: EraseSize) -> Size {
+  claim result % erase_size == 0 and 0 <= space - result < erase_size
+
+  space - space % erase_size
+}
 
 // Making room for the filler may cost the file with runs more than it costs the one without. Runs
 // must never be worse, so in that case this makes both, and returns the better.

@@ -90,7 +90,7 @@ fn best_trained(sheet: Sheet, plans: [Plan]) -> Codebook {
   best = grown.find_min_by(trained => trained.error) else panic("there's at least one plan")
   Plan { logo, limit } = plans[best]
   entries = samples.refine(grown[best], limit, logo.style).entries
-  prove logo.entries.is_prefix_of(entries)
+  prove logo.entries.is_prefix_of(entries)  // So the logo can still be drawn.
   Codebook { style: logo.style, entries }
 }
 
